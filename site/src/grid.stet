@@ -1,0 +1,42 @@
+// Mushrooms and rings stand on whole numbers, so that the rules about them are exact.
+
+// The meadow is a square with sides this long, and y points down.
+pub const meadow_size = 1000
+
+// A mushroom's place is rounded to the grid, so it may be this far from its own ring's outline.
+const rounding = 1
+
+// This is wider than any cap, so an outline that's further away doesn't touch the mushroom.
+const clearance = 14
+
+pub type Coordinate = Int where 0 <= it <= meadow_size
+pub type Radius = Int where 50 <= it <= 500
+
+pub data Spot { x: Coordinate, y: Coordinate }
+pub data Circle { center: Spot, radius: Radius }
+
+pub fn Spot.squared_distance_to(self, other: Spot) -> Int {
+  (@x - other.x) * (@x - other.x) + (@y - other.y) * (@y - other.y)
+}
+
+// Twice the area of a triangle, which is zero if its corners are in a line.
+pub fn doubled_area(a: Spot, b: Spot, c: Spot) -> Int {
+  ((b.x - a.x) * (c.y - a.y) - (b.y - a.y) * (c.x - a.x)).abs()
+}
+
+fn Circle.comes_within(self, reach: Int, spot: Spot) -> Bool {
+  (inner, outer) = (@radius - reach, @radius + reach)
+  inner * inner <= spot.squared_distance_to(@center) <= outer * outer
+}
+
+pub fn Circle.passes_through(self, spot: Spot) -> Bool { @comes_within(rounding, spot) }
+
+pub fn Circle.stays_clear_of(self, spot: Spot) -> Bool {
+  claim not (result and @passes_through(spot))
+
+  not @comes_within(clearance, spot)
+}
+
+pub fn Circle.is_in_meadow(self) -> Bool {
+  @radius <= @center.x <= meadow_size - @radius and @radius <= @center.y <= meadow_size - @radius
+}
