@@ -1,0 +1,25 @@
+import ./samples { sample_ring, sample_rings }
+
+test "rings may overlap, as long as no mushroom is where they cross" {
+  var rings = sample_rings(100)
+  rings[1] = sample_ring(1, 350, 130, 100)
+  expect Season.of(rings, []) is none
+
+  rings[1] = sample_ring(1, 150, 150, 100)
+  expect Season.of(rings, []) is not none
+}
+
+test "a stray may stand inside a ring, but not on the missing part of its outline" {
+  inside = Stray { spot: Spot { x: 120, y: 200 }, species: :blewit }
+  on_outline = Stray { spot: Spot { x: 110, y: 200 }, species: :blewit }
+  expect Season.of(sample_rings(100), [inside]) is not none
+  expect Season.of(sample_rings(100), [inside, on_outline]) is none
+}
+
+test "a season has each ring once" {
+  var rings = sample_rings(100)
+  rings[8] = copy rings[7]
+  expect Season.of(rings, []) is none
+  rings.truncate(8)
+  expect Season.of(rings, []) is none
+}
