@@ -1,0 +1,55 @@
+import math { tau }
+
+// The angle that a remnant spans, which is a whole turn less the widest gap between its mushrooms.
+fn span_of(ring: Ring) -> F64 {
+  center = Vector.at(ring.circle.center)
+  angles = ring.mushrooms.map(spot => (Vector.at(spot) - center).angle()).sorted()
+  var widest_gap = angles[0] + tau - angles[angles.size - 1]
+  for i in 1..angles.size { widest_gap = max(widest_gap, angles[i] - angles[i - 1]) }
+  tau - widest_gap
+}
+
+// The center of the circle through three points, as a ruler and compass would find it.
+fn circumcenter(a: Vector, b: Vector, c: Vector) -> Vector {
+  (u, v) = (b - a, c - a)
+  (uu, vv) = (u.x * u.x + u.y * u.y, v.x * v.x + v.y * v.y)
+  a + Vector { x: v.y * uu - u.y * vv, y: u.x * vv - v.x * uu } / (2.0 * (u.x * v.y - u.y * v.x))
+}
+
+test "a number always grows the same meadow, and the next grows another" {
+  expect sow(12) == sow(12)
+  expect sow(12).meadow != sow(13).meadow
+}
+
+test "three of a ring's mushrooms give back its circle to within 6%" (number: MeadowNumber) {
+  for season in sow(number).meadow.seasons {
+    for ring in season.rings {
+      points = ring.mushrooms.map(Vector.at)
+      center = circumcenter(points[0], points[points.size / 2], points[points.size - 1])
+      radius = F64(ring.circle.radius)
+      expect center.distance_to(Vector.at(ring.circle.center)) < 0.06 * radius
+      expect center.distance_to(points[0]).is_near(radius, 0.06 * radius)
+    }
+  }
+}
+
+test "every ring's arc narrows every round" (number: MeadowNumber) {
+  seasons = sow(number).meadow.seasons
+  for round in 1..round_count {
+    for id, ring in seasons[round].rings {
+      expect span_of(ring) < span_of(seasons[round - 1].rings[id])
+    }
+  }
+}
+
+test "no mushroom grows on a rock or a path" (number: MeadowNumber) {
+  land = sow(number)
+  for round, season in land.meadow.seasons {
+    spots = season.rings.flat_map(ring => ring.mushrooms) + season.strays.map(stray => stray.spot)
+    expect spots.all(spot => land.terrain.is_open(Vector.at(spot), round, 5.0))
+  }
+}
+
+test "strays multiply as the meadow ages" {
+  expect sow(1).meadow.seasons.map(season => season.strays.size) == [8, 12, 16, 20, 24, 28, 32]
+}
