@@ -1,0 +1,54 @@
+// Decides which ring a stroke is scored against, and whether it's scored at all.
+import ./ring { Ring }
+import ./stroke { Stroke }
+import ./vector { Vector }
+
+// "Most of the way around" is three quarters of a turn.
+pub const least_degrees = 270
+
+// A stroke that sweeps this far about its own middle looks like a closed loop.
+const closed_degrees = 340
+
+// Why a stroke wasn't scored. One that's `beside_center` is a loop, but not around the ring's
+// center.
+pub type Refusal = too_short | stopped_short(degrees: Int) | beside_center
+
+// How badly a stroke fits a ring, in hundredths of a unit. It's the mean distance from the stroke
+// to the outline, plus that from the ring's mushrooms to the stroke. Without the second part, a
+// misjudged circle through one ring's arc could be given to a ring whose arc it never went near.
+pub fn misfit(stroke: Stroke, ring: Ring) -> Int {
+  center = Vector.at(ring.circle.center)
+  off_outline = stroke.mean(point => (point.distance_to(center) - F64(ring.circle.radius)).abs())
+  off_mushrooms = ring.mushrooms.sum(spot => stroke.distance_to(Vector.at(spot)))
+  (100.0 * (off_outline + off_mushrooms / F64(ring.mushrooms.size))).to_int_clamped()
+}
+
+pub fn travel(stroke: Stroke, ring: Ring) -> Int {
+  stroke.degrees_around(Vector.at(ring.circle.center))
+}
+
+// Of rings that fit equally well, this takes the first.
+fn best_fit(stroke: Stroke, rings: [Ring]) -> Ring {
+  require not rings.is_empty()
+
+  claim rings.has(result)
+  claim every other in rings { misfit(stroke, result) <= misfit(stroke, other) }
+
+  rings.min_by(ring => misfit(stroke, ring)) else panic("there are no rings")
+}
+
+pub fn ring_to_score(stroke: Stroke, rings: [Ring]) -> Ring fails Refusal {
+  require not rings.is_empty()
+
+  claim succeeds == (travel(stroke, best_fit(stroke, rings)) >= 270)
+  claim if succeeds { rings.has(result) and travel(stroke, result) >= 270 }
+  claim if succeeds {
+    every other in rings { misfit(stroke, result) <= misfit(stroke, other) }
+  }
+
+  best = best_fit(stroke, rings)
+  degrees = travel(stroke, best)
+  if degrees >= least_degrees { return best }
+  if stroke.degrees_around(stroke.centroid()) >= closed_degrees { fail Refusal.beside_center }
+  fail Refusal.stopped_short(degrees)
+}

@@ -1,0 +1,40 @@
+import ./hands { Hand, stroke_of }
+import ./meadow { Round }
+import ./samples { sample_ring, sample_rings }
+import ./sowing { MeadowNumber, sow }
+
+test "a stroke counts from three quarters of the way around" {
+  rings = sample_rings(100)
+  hand = Hand.on(rings[4].circle)
+  expect ring_to_score(Hand { ..hand, to: 274.0 }.stroke(), rings).id == 4
+  expect ring_to_score(Hand { ..hand, to: -274.0 }.stroke(), rings).id == 4
+  expect ring_to_score(Hand { ..hand, to: 269.5 }.stroke(), rings) fails Refusal.stopped_short(269)
+}
+
+test "a loop drawn about the mushrooms themselves doesn't count" {
+  lasso = Hand { center: Vector { x: 590.0, y: 590.0 }, radius: 90.0 }
+  expect ring_to_score(lasso.stroke(), sample_rings(100)) fails Refusal.beside_center
+}
+
+test "a straight line past the center doesn't count" {
+  line = stroke_of([Vector { x: 400.0, y: 501.0 }, Vector { x: 600.0, y: 501.0 }])
+  expect ring_to_score(line, sample_rings(100)) fails Refusal.stopped_short(178)
+}
+
+test "a stroke that stops short isn't given to a worse ring that it does go around" {
+  rings = [sample_ring(0, 500, 500, 300), sample_ring(1, 430, 700, 75)]
+  stroke = Hand { ..Hand.on(rings[0].circle), to: 240.0 }.stroke()
+  expect travel(stroke, rings[1]) >= 270
+  expect ring_to_score(stroke, rings) fails Refusal.stopped_short(239)
+}
+
+test "a rough stroke through an arc goes to that arc's ring" (number: MeadowNumber, round: Round) {
+  rings = sow(number).meadow.seasons[round].rings
+  for ring in rings {
+    // This circle touches the middle of the arc, but is a fifth too small.
+    middle = Vector.at(ring.mushrooms[ring.mushrooms.size / 2])
+    center = Vector.at(ring.circle.center).toward(middle, 0.2)
+    hand = Hand { center, radius: 0.8 * F64(ring.circle.radius), stretch: 0.04, tremor: 0.02 }
+    expect ring_to_score(hand.stroke(), rings).id == ring.id
+  }
+}

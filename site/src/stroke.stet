@@ -1,0 +1,64 @@
+// A freehand stroke, and what can be measured about it.
+import ./vector { Vector, turn_between }
+
+// Anything shorter is a tap or a slip of the hand.
+const shortest = 40.0
+
+const spacing = 5.0
+const most_points = 1500
+
+// The points are evenly spaced, so a part that was drawn slowly counts no more than the rest.
+pub type Stroke { pub readonly points: List<Vector> }
+  claim @points.size > 0
+
+// `trace` is where the pointer was seen. Returns none if it hardly moved.
+pub fn Stroke.of(trace: [Vector]) -> Stroke? {
+  length = length_of(trace)
+  if length < shortest { return none }
+
+  step = max(spacing, length / F64(most_points))
+  var points: List<Vector> = [trace[0]]
+  var walked = 0.0
+  for i in 1..trace.size {
+    leg = trace[i - 1].distance_to(trace[i])
+    while F64(points.size) * step <= walked + leg {
+      points.push(trace[i - 1].toward(trace[i], (F64(points.size) * step - walked) / leg))
+    }
+
+    walked += leg
+  }
+
+  Stroke { points }
+}
+
+fn length_of(trace: [Vector]) -> F64 {
+  var length = 0.0
+  for i in 1..trace.size { length += trace[i - 1].distance_to(trace[i]) }
+  length
+}
+
+pub fn Stroke.mean(self, measure: fn(Vector) -> F64) -> F64 {
+  @points.sum(point => measure(point)) / F64(@points.size)
+}
+
+pub fn Stroke.centroid(self) -> Vector {
+  Vector { x: @mean(point => point.x), y: @mean(point => point.y) }
+}
+
+// How many whole degrees it sweeps about a point. Going back over the same ground adds nothing.
+pub fn Stroke.degrees_around(self, center: Vector) -> Int {
+  var turned = 0.0, least = 0.0, most = 0.0
+  for i in 1..@points.size {
+    turned += turn_between((@points[i - 1] - center).angle(), (@points[i] - center).angle())
+    least = min(least, turned)
+    most = max(most, turned)
+  }
+
+  (most - least).to_degrees().floor().to_int_clamped()
+}
+
+pub fn Stroke.distance_to(self, target: Vector) -> F64 {
+  var nearest = F64.infinity()
+  for point in @points { nearest = min(nearest, point.distance_to(target)) }
+  nearest
+}
