@@ -52,7 +52,12 @@ fn grow_meadow(edit rng: Rng, terrain: Terrain) -> Meadow? {
   colonies = try scatter(edit rng)
   var seasons = List<Season>()
   for round in 0..round_count {
-    bed = Bed { terrain, round, outlines: colonies.map(colony => colony.circle(round)) }
+    bed = Bed {
+      terrain: copy terrain,
+      round,
+      outlines: colonies.map(colony => colony.circle(round)),
+    }
+
     var rings = List<Ring>()
     for colony in colonies {
       var most = age_in(round).mushrooms

@@ -1,0 +1,57 @@
+// A stroke that counted, with its errors sorted by kind.
+import ./judge
+import ./oval { Oval }
+import ./ring { Ring }
+import ./score { Errors, Permille }
+import ./stroke { Stroke }
+import ./vector { Vector }
+
+pub type Attempt {
+  pub readonly stroke: Stroke,
+  pub readonly ring: Ring,
+  pub readonly oval: Oval,
+  pub readonly errors: Errors,
+}
+  // Only a stroke that travels most of the way around has a score.
+  claim judge.travel(@stroke, @ring) >= 270
+
+pub fn Attempt.new(stroke: Stroke, rings: [Ring]) -> Attempt fails judge.Refusal {
+  require not rings.is_empty()
+
+  claim if succeeds { rings.has(result.ring) and identical(result.stroke, stroke) }
+  claim if succeeds {
+    every other in rings {
+      judge.misfit(stroke, result.ring) <= judge.misfit(stroke, other)
+    }
+  }
+
+  ring = judge.ring_to_score(stroke, rings)
+  oval = Oval.under(stroke)
+  Attempt { stroke, ring, oval, errors: errors_of(stroke, oval, ring) }
+}
+
+// The first two errors compare the oval with the ring, and are the eye's. The other two don't
+// depend on the ring at all, and are the hand's.
+fn errors_of(stroke: Stroke, oval: Oval, ring: Ring) -> Errors {
+  radius = F64(ring.circle.radius)
+  Errors {
+    center: permille(oval.center.distance_to(Vector.at(ring.circle.center)) / radius),
+    radius: permille((oval.radius() - radius).abs() / radius),
+    oval: permille(oval.long / oval.short - 1.0),
+    shake: permille(wobble(stroke, oval) / oval.radius()),
+  }
+}
+
+// The root mean square of the stroke's distance from its oval.
+fn wobble(stroke: Stroke, oval: Oval) -> F64 {
+  stroke
+    .mean(point => {
+      spoke = point - oval.center
+      (spoke.length() - oval.reach(spoke.angle())).powi(2)
+    })
+    .sqrt()
+}
+
+fn permille(share: F64) -> Permille {
+  u32((1000.0 * share).round().to_int_clamped(0, Int(u32.max_value())))
+}

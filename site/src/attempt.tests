@@ -1,0 +1,74 @@
+import ./hands { Hand, stroke_of }
+import ./samples { sample_ring }
+
+const steady = Hand { center: Vector { x: 500.0, y: 500.0 }, radius: 200.0 }
+const flawless = Errors { center: 0, radius: 0, oval: 0, shake: 0 }
+
+type Percent = Int where -15 <= it <= 15
+
+fn errors_by(hand: Hand) -> Errors {
+  Attempt(hand.stroke(), [sample_ring(0, 500, 500, 200)]).errors
+}
+
+test "a true circle has no errors, even with a gap or an overlap" {
+  expect errors_by(Hand { ..steady, to: each(280.0, 360.0, -360.0, 450.0) }) == flawless
+}
+
+test "a misplaced circle is only off center" {
+  expect errors_by(Hand { ..steady, center: Vector { x: 518.0, y: 476.0 } })
+    == Errors { ..flawless, center: 150 }
+}
+
+test "a circle that's too large or too small has only the wrong radius" {
+  expect errors_by(Hand { ..steady, radius: each(176.0, 224.0) })
+    == Errors { ..flawless, radius: 120 }
+}
+
+test "a smooth oval isn't called shaky, whichever way it leans" {
+  // Its axes are 220 and 180, so it's 22.2% longer than it's wide.
+  hand = Hand { ..steady, stretch: 0.1, tilt: each(0.0, 30.0, 90.0, 135.0) }
+  expect errors_by(hand) == Errors { ..flawless, oval: 222 }
+}
+
+test "a shaky circle loses points only for its shake" {
+  // The root mean square of a ripple of 3% is 3% / √2, or 2.1%. The ripple's outer bends are a
+  // little longer than its inner ones, which adds 0.07% to the radius, too little to cost a point.
+  expect errors_by(Hand { ..steady, tremor: 0.03 }) == Errors { ..flawless, radius: 1, shake: 21 }
+}
+
+test "mixed errors are told apart" (
+  shift: Percent,
+  growth: Percent,
+  stretch: Percent,
+  tilt: u8,
+  has_gap: Bool,
+) {
+  hand = Hand {
+    center: steady.center + Vector.polar(2.0 * F64(shift), 1.0),
+    radius: 200.0 + 2.0 * F64(growth),
+    stretch: F64(stretch.abs()) / 100.0,
+    tilt: F64(tilt),
+    tremor: 0.02,
+    to: if has_gap { 320.0 } else { 360.0 },
+  }
+
+  errors = errors_by(hand)
+  expect F64(errors.center).is_near(10.0 * F64(shift.abs()), 5.0)
+  expect F64(errors.radius).is_near(10.0 * F64(growth.abs()), 5.0)
+  expect F64(errors.oval).is_near(2000.0 * hand.stretch / (1.0 - hand.stretch), 8.0)
+  expect errors.shake is 13..=15
+}
+
+test "any scribble that counts has an oval that can be drawn" (corners: List<(i8, i8)>) {
+  trace = corners.map(((x, y)) => steady.center + Vector { x: F64(x), y: F64(y) } * 5.0)
+  stroke = Stroke.of(trace) else return
+  attempt = Attempt(stroke, [sample_ring(0, 500, 500, 200)]) catch _ { return }
+  expect attempt.oval.center.length().is_finite() and attempt.oval.long.is_finite()
+  expect 0.0 < attempt.oval.short <= attempt.oval.long
+}
+
+test "a sliver around the center counts, and scores nothing" {
+  corners = [(300.0, 498.0), (700.0, 498.0), (700.0, 502.0), (300.0, 502.0), (300.0, 498.0)]
+  sliver = stroke_of(corners.map(((x, y)) => Vector { x, y }))
+  expect Attempt(sliver, [sample_ring(0, 500, 500, 200)]).errors.score() == 0
+}

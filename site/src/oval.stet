@@ -1,0 +1,52 @@
+// The smooth oval that lies under a freehand stroke.
+import ./least_squares
+import ./stroke { Stroke }
+import ./vector { Vector }
+
+// At this skew an oval is about six times as long as it's wide, and at 1 it no longer closes.
+const most_skew = 0.95
+
+// `long` and `short` are half of each axis, and `tilt` is the angle of the long one.
+pub data Oval { center: Vector, long: F64, short: F64, tilt: F64 }
+
+// The radius of the circle that it was meant to be.
+pub fn Oval.radius(self) -> F64 { (@long + @short) / 2.0 }
+
+// How far its outline is from its center, in one direction.
+pub fn Oval.reach(self, angle: F64) -> F64 {
+  @long * @short / (@short * (angle - @tilt).cos()).hypot(@long * (angle - @tilt).sin())
+}
+
+// A scribble that's like no oval gets the circle about its middle.
+pub fn Oval.under(stroke: Stroke) -> Oval {
+  middle = stroke.centroid()
+  size = stroke.mean(point => point.distance_to(middle))
+
+  // The sums are more accurate for points that are about one unit from the origin.
+  unit = fit(stroke.points.map(point => (point - middle) / size))
+    else Oval { center: Vector {}, long: 1.0, short: 1.0, tilt: 0.0 }
+  Oval {
+    ..unit,
+    center: middle + unit.center * size,
+    long: unit.long * size,
+    short: unit.short * size,
+  }
+}
+
+// Every ellipse can be written as x² + y² = p(x² - y²) + q(2xy) + dx + ey + f, which is linear in
+// its five unknowns. Fitting them together means that a gap in the stroke doesn't pull the center.
+fn fit(points: [Vector]) -> Oval? {
+  rows = points.map(it => least_squares.Row {
+    terms: [it.x * it.x - it.y * it.y, 2.0 * it.x * it.y, it.x, it.y, 1.0],
+    target: it.x * it.x + it.y * it.y,
+  })
+
+  [p, q, d, e, f] = try least_squares.solve(rows, 5) else return none
+  skew = p.hypot(q)
+  if skew > most_skew { return none }
+
+  center = Vector { x: (1.0 + p) * d + q * e, y: q * d + (1.0 - p) * e } / (2.0 - 2.0 * skew * skew)
+  level = f + (center.x * d + center.y * e) / 2.0
+  (long, short) = ((level / (1.0 - skew)).sqrt(), (level / (1.0 + skew)).sqrt())
+  Oval { center, long, short, tilt: q.atan2(p) / 2.0 }
+}
