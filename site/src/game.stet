@@ -1,0 +1,70 @@
+// A game: one ring to finish in each round, while the meadow ages.
+import ./attempt { Attempt }
+import ./judge { Refusal }
+import ./meadow { Meadow, Round, round_count }
+import ./ring { Ring }
+import ./score { full_marks }
+import ./season { Season }
+import ./stroke { Stroke }
+
+pub const best_total = round_count * full_marks
+
+pub type Phase = drawing | reviewing | over
+
+pub type Game {
+  pub readonly meadow: Meadow,
+  pub readonly round: Round = 0,
+  pub readonly phase: Phase = :drawing,
+  pub readonly attempts: List<Attempt> = [],
+}
+  // Each round is scored exactly once, and the game isn't over until they all have been.
+  claim @attempts.size == @round + (if @phase == :drawing { 0 } else { 1 })
+  claim if @phase == :over { @round == round_count - 1 }
+  // A ring whose circle has been shown can't be scored again.
+  claim every later in 0..@attempts.size {
+    every earlier in 0..later { @attempts[earlier].ring.id != @attempts[later].ring.id }
+  }
+
+pub fn Game.new(take meadow: Meadow) -> Game { Game { meadow } }
+
+pub fn Game.season(self) -> read Season { @meadow.seasons[@round] }
+
+// A finished ring goes to flower, and has no mushrooms in later rounds. These are the rest.
+pub fn Game.unfinished_rings(self) -> List<Ring> {
+  @season().rings.filter(ring => @attempts.all(attempt => attempt.ring.id != ring.id))
+}
+
+pub fn Game.under_review(self) -> read Attempt? {
+  if @phase == :reviewing { @attempts[@round] } else { none }
+}
+
+pub fn Game.total(self) -> Int { @attempts.sum(attempt => attempt.errors.score()) }
+
+// Scores a stroke, unless this round already has one.
+pub fn Game.submit(edit self, stroke: Stroke) fails Refusal {
+  spec rings = old @unfinished_rings()
+
+  // A stroke that doesn't count costs nothing.
+  claim if fails or old @phase != :drawing { identical(self, old self) }
+  claim if @phase != old @phase {
+    scored = @attempts[@round].ring
+    rings.has(scored)
+      and judge.travel(stroke, scored) >= 270
+      and every other in rings { judge.misfit(stroke, scored) <= judge.misfit(stroke, other) }
+  }
+
+  if @phase != :drawing { return }
+  @attempts.push(Attempt(stroke, @unfinished_rings()))
+  @phase = :reviewing
+}
+
+// Ages the meadow, or ends the game. This does nothing until the round has been scored.
+pub fn Game.advance(edit self) {
+  if @phase != :reviewing { return }
+  if @round == round_count - 1 {
+    @phase = :over
+  } else {
+    @round += 1
+    @phase = :drawing
+  }
+}

@@ -1,0 +1,36 @@
+import ./hands { Hand }
+import ./sowing { MeadowNumber, sow }
+
+fn hand_on(game: Game, id: Int) -> Hand { Hand.on(game.season().rings[id].circle) }
+
+test "any seven rings can be finished for full marks" (number: MeadowNumber, pick: u8) {
+  var game = Game(sow(number).meadow)
+  for round in 0..7 {
+    rings = game.unfinished_rings()
+    expect game.round == round and game.phase == :drawing and rings.size == 9 - round
+    ring = rings[Int(pick) % rings.size]
+    game.submit(Hand.on(ring.circle).stroke())
+    expect game.under_review()?.ring == ring
+    game.advance()
+  }
+
+  expect game.phase == :over and game.total() == 700
+}
+
+test "a round can't be skipped, or scored twice" {
+  var game = Game(sow(5).meadow)
+  game.advance()
+  game.submit(hand_on(game, 2).stroke())
+  game.submit(hand_on(game, 3).stroke())
+  game.advance()
+  game.advance()
+  expect game.round == 1 and game.attempts.map(attempt => attempt.ring.id) == [2]
+}
+
+test "a stroke that stops short can be drawn again" {
+  var game = Game(sow(5).meadow)
+  short = Hand { ..hand_on(game, 2), to: 260.0 }.stroke()
+  expect game.submit(short) fails Refusal.stopped_short(_)
+  game.submit(hand_on(game, 2).stroke())
+  expect game.total() == 100
+}
