@@ -20,7 +20,9 @@ const cap_room = 9.0
 // round to the next, so every arc narrows.
 const arc_slack = 14
 
-pub type MeadowNumber = Int where 1 <= it <= 9999
+pub const last_meadow = 9999
+
+pub type MeadowNumber = Int where 1 <= it <= last_meadow
 
 pub data Land { terrain: Terrain, meadow: Meadow }
 
