@@ -44,6 +44,56 @@ html, body { background: var(--night); }
 }
 
 .stage canvas { position: absolute; inset: 0; width: 100%; height: 100%; }
+.stage .ready { cursor: crosshair; touch-action: none; }
+
+.refusal {
+  position: absolute;
+  inset: auto 0.75rem 0.9rem;
+  width: fit-content;
+  margin: 0 auto;
+  padding: 0.55rem 1rem;
+  border: 1px solid #f2d48866;
+  border-radius: 1.2rem;
+  background: #0a141be0;
+  text-align: center;
+  pointer-events: none;
+}
+
+.panel { grid-area: panel; min-width: 0; }
+.panel, .panel section { display: flex; flex-direction: column; gap: 1rem; }
+.panel p, .panel h2 { margin: 0; }
+.panel h2 { font-size: 1.5rem; font-weight: 500; }
+
+.years { display: flex; justify-content: space-between; margin: 0; padding: 0; list-style: none; }
+
+.years li {
+  display: grid;
+  place-items: center;
+  width: 2.6rem;
+  height: 2.6rem;
+  margin: 0;
+  border: 2px dotted #3d565e;
+  border-radius: 50%;
+  color: var(--mist);
+}
+
+.years li[aria-current="step"] { border-color: var(--gold); color: var(--gold); box-shadow: 0 0 16px #f2d48830; }
+.years li:has(b) { border: 0; }
+
+/* A year's ring is filled as far around as its score. */
+.years b {
+  display: grid;
+  place-items: center;
+  place-self: stretch;
+  border-radius: 50%;
+  background:
+    radial-gradient(closest-side, var(--night) 83%, transparent 87%),
+    conic-gradient(var(--gold) var(--share), var(--line) 0);
+  color: var(--moon);
+}
+
+.omen { font: italic 1.15rem/1.45 var(--font-heading); color: var(--mist); }
+.task { font-size: 1.05rem; font-weight: 600; }
 
 @media (max-aspect-ratio: 1 / 1), (max-width: 47rem) {
   .game {

@@ -1,8 +1,9 @@
+import ./panel { Panel }
 import ./play
 import ./stage { Stage }
 
 view Page() {
-  <main class="game dark">
+  <main class="game dark" on.keydown.escape={play.rub_out()}>
     <header class="masthead">
       <hgroup>
         <h1>"Finish the Fairy Ring"</h1>
@@ -10,5 +11,6 @@ view Page() {
       </hgroup>
     </header>
     <Stage/>
+    <Panel/>
   </main>
 }

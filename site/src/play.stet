@@ -1,12 +1,59 @@
 // The game that's being played, and all that the player can do to it.
 import router
 import ./rules/game { Game }
+import ./rules/judge { Refusal }
 import ./rules/sowing { MeadowNumber, last_meadow, sow }
+import ./rules/stroke { Stroke }
+import ./rules/vector { Vector }
+
+// A stroke that hasn't been scored. One that was refused stays in sight until the next is begun.
+pub type Sketch =
+  | blank
+  | under_way(pointer: Int, trace: List<Vector>)
+  | refused(reason: Refusal, trace: List<Vector>)
 
 pub var number = linked_number() else random_number()
 pub live land = sow(@number)
 pub var game = Game(@land.meadow)
+pub var sketch = Sketch.blank
 
 fn linked_number() -> MeadowNumber? { MeadowNumber.of(try router.query("meadow")?.to_int()) }
 
 fn random_number() -> MeadowNumber { 1 + Random.below(last_meadow) }
+
+// Only the pointer that began a stroke can go on with it, so a second finger does no harm.
+pub fn begin_stroke(pointer: Int, point: Vector) {
+  if @game.phase != :drawing { return }
+  if @sketch is :under_way(owner, _) and owner != pointer { return }
+  @sketch = :under_way(pointer, [point])
+}
+
+pub fn extend_stroke(pointer: Int, point: Vector) {
+  if edit @sketch is :under_way(owner, trace) and owner == pointer { trace.push(point) }
+}
+
+pub fn end_stroke(pointer: Int) {
+  :under_way(owner, trace) = copy @sketch else return
+  if owner != pointer { return }
+
+  @sketch = :blank
+  submit(trace) catch reason { @sketch = :refused(reason, trace) }
+}
+
+fn submit(trace: [Vector]) { @game.submit(Stroke.of(trace) else fail Refusal.too_short) }
+
+pub fn lose_pointer(pointer: Int) {
+  if @sketch is :under_way(owner, _) and owner == pointer { rub_out() }
+}
+
+pub fn rub_out() { @sketch = :blank }
+
+// A button that's let go in another window may never be reported.
+task rub_out_on_leaving {
+  loop {
+    await Window.wait_for(["blur"])
+    rub_out()
+  }
+}
+
+pub fn advance() { @game.advance() }

@@ -2,9 +2,12 @@
 import browser
 import ./paint/brush { Pen }
 import ./paint/ground
+import ./paint/ink
 import ./paint/mushrooms
 import ./play
 import ./rules/grid { meadow_size }
+import ./rules/remarks
+import ./rules/vector { Vector }
 
 // More pixels than this across cost frames, and can hardly be seen.
 const most_pixels = 1800
@@ -16,9 +19,22 @@ pub view Stage() {
       id="meadow"
       role="img"
       aria-label="A meadow with {play.game.unfinished_rings().size} broken rings of mushrooms"
+      class.ready={play.game.phase == :drawing}
       on.mount={await animate(element)}
+      on.pointerdown={if event.button == 0 { play.begin_stroke(event.id, point_of(event)) }}
+      on.pointermove={play.extend_stroke(event.id, point_of(event))}
+      on.pointerup={play.end_stroke(event.id)}
+      on.pointercancel={play.lose_pointer(event.id)}
+      on.contextmenu={if play.sketch is :under_way(_, _) { event.prevent_default() }}
     ></canvas>
+    if play.sketch is :refused(reason, _) {
+      <p class="refusal" role="alert">{remarks.on_refusal(reason)}</p>
+    }
   </div>
+}
+
+fn point_of(event: PointerEvent) -> Vector {
+  Vector { x: event.x / event.width, y: event.y / event.height } * F64(meadow_size)
 }
 
 fn keep_ground_painted(canvas: HTMLCanvasElement) {
@@ -41,6 +57,12 @@ fn animate(canvas: HTMLCanvasElement) {
     for stray in play.game.season().strays { mushrooms.paint(pen, stray.spot, stray.species) }
     for ring in play.game.unfinished_rings() {
       for spot in ring.mushrooms { mushrooms.paint(pen, spot, ring.species) }
+    }
+
+    match play.sketch {
+      :blank => {}
+      :under_way(_, trace) => ink.paint_wet(pen, trace)
+      :refused(_, trace) => ink.paint_refused(pen, trace)
     }
   }
 }

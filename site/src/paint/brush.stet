@@ -31,6 +31,12 @@ pub fn line(pen: Pen, points: [Vector], width: F64, color: Str) {
   ink(pen, width, color)
 }
 
+pub fn circle(pen: Pen, center: Vector, radius: F64, width: F64, color: Str) {
+  pen.begin_path()
+  pen.arc(center.x, center.y, radius, 0, tau)
+  ink(pen, width, color)
+}
+
 pub fn polygon(pen: Pen, corners: [Vector], color: Str) {
   follow(pen, corners)
   pen.fill_style = color

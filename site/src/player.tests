@@ -1,0 +1,44 @@
+// Plays the page as a person would, with positions given in the meadow's units.
+import test_tabs { BrowserTab, TestColor, css, open_blank_tab }
+import ./rules/hands { Hand }
+import ./rules/ring { Ring }
+import ./rules/sowing { sow }
+import ./rules/vector { Vector }
+
+pub const canvas = css("#meadow")
+
+// Opens meadow 42, with few frames so that waiting is quick.
+pub fn open_meadow() -> BrowserTab {
+  tab = open_blank_tab()
+  tab.visit("/?meadow=42")
+  tab.set_frame_rate(4)
+  tab
+}
+
+pub fn ring_in(round: Int, id: Int) -> Ring { sow(42).meadow.seasons[round].rings[id] }
+
+pub fn hand_on(round: Int, id: Int) -> Hand { Hand.on(ring_in(round, id).circle) }
+
+pub fn pixels_per_unit(tab: BrowserTab) -> F64 { tab.bounding_box(canvas).width / 1000.0 }
+
+// Drags the pointer along a hand's stroke, and keeps the button down.
+pub fn hold_stroke(tab: BrowserTab, hand: Hand, steps: Size = 48) {
+  scale = pixels_per_unit(tab)
+  for i, point in hand.trace(steps: steps) {
+    tab.point_at(canvas, point.x * scale, point.y * scale)
+    if i == 0 { tab.pointer_down() }
+  }
+}
+
+pub fn draw(tab: BrowserTab, hand: Hand, steps: Size = 48) {
+  hold_stroke(tab, hand, steps: steps)
+  tab.pointer_up()
+}
+
+pub fn scores(tab: BrowserTab) -> List<Text> { tab.texts(css(".years b")) }
+
+// What's painted over the ground at a point.
+pub fn color_at(tab: BrowserTab, point: Vector) -> TestColor {
+  scale = pixels_per_unit(tab)
+  tab.color_at(canvas, point.x * scale, point.y * scale)
+}

@@ -1,0 +1,72 @@
+import test_tabs { css, role }
+import ./player { canvas, draw, hand_on, hold_stroke, open_meadow, pixels_per_unit, scores }
+import ./rules/hands { Hand }
+
+with test_tabs
+
+test "a ring that's traced exactly gets full marks, and then the meadow ages" {
+  tab = open_meadow()
+  draw(tab, hand_on(0, 3))
+  expect scores(tab) == ["100"]
+  tab.click("Let a year pass")
+  expect tab.texts(css("h2")) == ["Year 2 of 7"]
+  expect tab.name_of(canvas) == "A meadow with 8 broken rings of mushrooms"
+}
+
+test "a stroke that stops short is explained, and costs nothing" {
+  tab = open_meadow()
+  draw(tab, Hand { ..hand_on(0, 3), to: 255.0 })
+  expect tab.texts(role(:alert))
+    == ["That went 70% of the way around. It takes 75% to count, so try again."]
+  expect scores(tab).is_empty()
+  draw(tab, hand_on(0, 3))
+  expect scores(tab) == ["100"] and not tab.is_visible(role(:alert))
+}
+
+test "a click is told to hold down and draw" {
+  tab = open_meadow()
+  tab.right_click(canvas)
+  expect not tab.is_visible(role(:alert))
+  tab.click(canvas)
+  expect tab.texts(role(:alert)) == ["Hold down and draw a whole ring, without letting go."]
+}
+
+test "Escape takes back a stroke that's under way" {
+  tab = open_meadow()
+  hold_stroke(tab, hand_on(0, 3))
+  tab.press("escape")
+  tab.pointer_up()
+  expect scores(tab).is_empty() and not tab.is_visible(role(:alert))
+}
+
+test "a second stroke in the same year is ignored" {
+  tab = open_meadow()
+  draw(tab, hand_on(0, 3))
+  draw(tab, Hand { ..hand_on(0, 4), stretch: 0.1 })
+  expect scores(tab) == ["100"]
+}
+
+test "a second finger neither joins nor ends a stroke, and a phone call drops it" {
+  is_interrupted = each(false, true)
+  tab = open_meadow()
+  scale = pixels_per_unit(tab)
+  for i, point in hand_on(0, 3).trace(steps: 48) {
+    if i == 0 { tab.finger_down(canvas, point.x * scale, point.y * scale) }
+    tab.finger_move(canvas, point.x * scale, point.y * scale)
+    if i == 10 {
+      tab.finger_down(canvas, 20.0, 20.0, finger: 2)
+      tab.finger_move(canvas, 90.0, 20.0, finger: 2)
+      tab.finger_up(finger: 2)
+    }
+  }
+
+  if is_interrupted {
+    tab.cancel_touch()
+    expect scores(tab).is_empty()
+    draw(tab, hand_on(0, 4))
+  } else {
+    tab.finger_up()
+  }
+
+  expect scores(tab) == ["100"]
+}
