@@ -95,6 +95,40 @@ html, body { background: var(--night); }
 .omen { font: italic 1.15rem/1.45 var(--font-heading); color: var(--mist); }
 .task { font-size: 1.05rem; font-weight: 600; }
 
+.verdict { display: flex; align-items: center; gap: 1rem; }
+.verdict strong { font: 500 4rem/1 var(--font-heading); font-variant-numeric: lining-nums; color: var(--gold); }
+.verdict p { color: var(--mist); }
+
+.faults { display: grid; gap: 0.25rem; width: auto; padding: 0; border: 0; background: none; box-shadow: none; }
+
+.faults [role="tab"] {
+  display: flex;
+  gap: 0.8rem;
+  align-items: center;
+  height: auto;
+  margin: 0;
+  padding: 0.45rem 0.9rem;
+  border: 1px solid transparent;
+  border-radius: var(--radius);
+  background: var(--raised);
+  box-shadow: none;
+  color: var(--moon);
+  text-align: start;
+  white-space: normal;
+}
+
+.faults [role="tab"]:hover { border-color: var(--line); background: #182c35; }
+.faults [role="tab"][aria-selected="true"] { border-color: var(--mist); background: #1b313b; }
+.swatch { flex: none; width: 1.25rem; height: 1.25rem; border: 4px solid; border-radius: 50%; }
+.swatch.all { color: var(--moon); }
+.finding { flex: 1; font-weight: 600; line-height: 1.35; }
+.finding small { font-size: 0.85rem; font-weight: 400; color: var(--mist); }
+.cost { font-size: 1.15rem; font-variant-numeric: tabular-nums; }
+.caption { min-height: 3lh; margin: 0; padding: 0; color: var(--mist); }
+
+/* This stays in reach on a screen that's too short for the whole review. */
+.onward { position: sticky; bottom: 0.75rem; min-height: 2.8rem; font-size: 1rem; }
+
 @media (max-aspect-ratio: 1 / 1), (max-width: 47rem) {
   .game {
     grid-template: "masthead" "stage" "panel" / minmax(0, max(20rem, 66svh));

@@ -1,13 +1,13 @@
 // What's said beside the meadow, in each phase of the game.
 import ./play
+import ./review { Review }
 import ./rules/meadow { round_count }
 
 pub view Panel() {
   <div class="panel">
     <Years/>
     if play.game.under_review() is some(attempt) {
-      <p class="score"><strong>"{attempt.errors.score()}"</strong></p>
-      <button class="primary" autofocus on.click={play.advance()}>"Let a year pass"</button>
+      <Review attempt={attempt}/>
     } else if play.game.phase == :drawing {
       <Brief/>
     }

@@ -2,6 +2,7 @@
 import router
 import ./rules/game { Game }
 import ./rules/judge { Refusal }
+import ./rules/score { Fault }
 import ./rules/sowing { MeadowNumber, last_meadow, sow }
 import ./rules/stroke { Stroke }
 import ./rules/vector { Vector }
@@ -16,6 +17,9 @@ pub var number = linked_number() else random_number()
 pub live land = sow(@number)
 pub var game = Game(@land.meadow)
 pub var sketch = Sketch.blank
+
+// The one kind of error that the review shows, or none for all of them.
+pub var lens: Fault? = none
 
 fn linked_number() -> MeadowNumber? { MeadowNumber.of(try router.query("meadow")?.to_int()) }
 
@@ -56,4 +60,9 @@ task rub_out_on_leaving {
   }
 }
 
-pub fn advance() { @game.advance() }
+pub fn look_at(fault: Fault?) { @lens = fault }
+
+pub fn advance() {
+  @game.advance()
+  @lens = none
+}

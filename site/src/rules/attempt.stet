@@ -30,6 +30,11 @@ pub fn Attempt.new(stroke: Stroke, rings: [Ring]) -> Attempt fails judge.Refusal
   Attempt { stroke, ring, oval, errors: errors_of(stroke, oval, ring) }
 }
 
+// The step from the ring's center to the stroke's.
+pub fn Attempt.drift(self) -> Vector { @oval.center - Vector.at(@ring.circle.center) }
+
+pub fn Attempt.is_too_small(self) -> Bool { @oval.radius() < F64(@ring.circle.radius) }
+
 // The first two errors compare the oval with the ring, and are the eye's. The other two don't
 // depend on the ring at all, and are the hand's.
 fn errors_of(stroke: Stroke, oval: Oval, ring: Ring) -> Errors {

@@ -1,0 +1,84 @@
+// A scored stroke, in words and figures.
+import icons { Icon }
+import widgets/tabs
+import ./paint/colors
+import ./play
+import ./rules/attempt { Attempt }
+import ./rules/meadow { round_count }
+import ./rules/remarks
+import ./rules/score { Fault }
+
+const lenses: List<Fault?> = [none, Fault.center, Fault.radius, Fault.oval, Fault.shake]
+
+pub view Review(attempt: Attempt) {
+  live score = attempt.errors.score()
+
+  <section class="review">
+    <Verdict score={@score} title={remarks.on_score(@score)}>
+      "A ring of {attempt.ring.mushrooms.size} {attempt.ring.species.title}"
+    </Verdict>
+    <tabs.Tabs
+      id="faults"
+      class="faults"
+      aria-label="Errors by kind"
+      is_vertical={true}
+      items={lenses}
+      selected={play.lens}
+      on.select={play.look_at(value)}
+    >
+      view label(lens) {
+        if lens is some(fault) {
+          <OneFault attempt={attempt} fault={fault}/>
+        } else {
+          <AllFaults attempt={attempt}/>
+        }
+      }
+    </tabs.Tabs>
+    <tabs.Panel id="faults" class="caption">{caption(play.lens)}</tabs.Panel>
+    <button class="primary onward" autofocus on.click={play.advance()}>
+      if play.game.round == round_count - 1 { "See your meadow" } else { "Let a year pass" }
+      <Icon name={icons.arrow_right}/>
+    </button>
+  </section>
+}
+
+pub view Verdict(score: Int, title: Str, children: view()) {
+  <div class="verdict" role="status">
+    <strong>"{score}"</strong>
+    <div><h2>{title}</h2><p>children()</p></div>
+  </div>
+}
+
+view AllFaults(attempt: Attempt) {
+  live eye = attempt.errors.cost_of(:center) + attempt.errors.cost_of(:radius)
+  live hand = attempt.errors.cost_of(:oval) + attempt.errors.cost_of(:shake)
+
+  <i class="swatch all"></i>
+  <Finding
+    title="All errors"
+    detail="Your eye lost {@eye}, and your hand {@hand}"
+    cost={@eye + @hand}
+  />
+}
+
+view OneFault(attempt: Attempt, fault: Fault) {
+  <i class="swatch" style.color={colors.of_fault(fault)}></i>
+  <Finding
+    title={fault.title}
+    detail={remarks.on_fault(attempt, fault)}
+    cost={attempt.errors.cost_of(fault)}
+  />
+}
+
+view Finding(title: Str, detail: Str, cost: Int) {
+  <div class="finding"><div>{title}</div><small>{detail}</small></div>
+  <div class="cost">{remarks.on_cost(cost)}</div>
+}
+
+table caption(lens: Fault?) -> Str {
+  none          => "Gold is the true ring, and white is your stroke. Each color between them is one kind of error. Choose one to see it alone."
+  some(:center) => "An error of the eye. This is the true ring, slid over to where you put the center."
+  some(:radius) => "An error of the eye. About your own center, the dashed circle is the size you needed."
+  some(:oval)   => "An error of the hand. This is your stroke smoothed out, over a dashed circle of the same size."
+  some(:shake)  => "An error of the hand. This is all that’s left: your stroke wandering about its own dashed oval."
+}
