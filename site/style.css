@@ -4,6 +4,7 @@
 
 :root {
   --font-heading: "Iowan Old Style", "Palatino Linotype", Palatino, Georgia, "Liberation Serif", serif;
+  --font-size: 15px;
   --radius: 10px;
   --night: #0a141b;
   --raised: #12222a;
@@ -44,6 +45,8 @@ html, body { background: var(--night); }
 }
 
 .stage canvas { position: absolute; inset: 0; width: 100%; height: 100%; }
+.stage #ground { transform-origin: 0 0; }
+.stage #air { pointer-events: none; }
 .stage .ready { cursor: crosshair; touch-action: none; }
 
 .refusal {
@@ -62,7 +65,7 @@ html, body { background: var(--night); }
 .panel { grid-area: panel; min-width: 0; }
 .panel, .panel section { display: flex; flex-direction: column; gap: 1rem; }
 .panel p, .panel h2 { margin: 0; }
-.panel h2 { font-size: 1.5rem; font-weight: 500; }
+.panel h2 { font: 500 1.6rem/1.25 var(--font-heading); letter-spacing: 0; }
 
 .years { display: flex; justify-content: space-between; margin: 0; padding: 0; list-style: none; }
 

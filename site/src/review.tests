@@ -1,15 +1,17 @@
-import test_tabs { css, role }
-import ./player { draw, hand_on, open_meadow, ring_in }
+import test_tabs { BrowserTab, css, role, wait }
+import ./player { color_at, draw, hand_on, open_meadow, ring_in }
+import ./rules/attempt { Attempt }
+import ./rules/camera { Camera }
 import ./rules/hands { Hand }
 import ./rules/vector { Vector }
 
 with test_tabs
 
-// This is 12% of a radius to the left, 8% too large, and 1.05 / 0.95 as tall as it's wide.
+// This is 12% of a radius too high, 8% too large, and 1.05 / 0.95 as wide as it's tall.
 fn faulty_hand() -> Hand {
   exact = hand_on(0, 3)
-  center = exact.center - Vector { x: 0.12 * exact.radius }
-  Hand { center, radius: 1.08 * exact.radius, stretch: 0.05, tilt: 90.0 }
+  center = exact.center - Vector { y: 0.12 * exact.radius }
+  Hand { center, radius: 1.08 * exact.radius, stretch: 0.05 }
 }
 
 test "each kind of error is listed with its size and its cost" {
@@ -19,11 +21,41 @@ test "each kind of error is listed with its size and its cost" {
     == ["75 A fair ring A ring of {ring_in(0, 3).mushrooms.size} chanterelles"]
   expect tab.texts(role(:tab)) == [
     "All errors Your eye lost 20, and your hand 5 −25",
-    "Center 12.0% of a radius to the left −12",
+    "Center 12.0% of a radius too high −12",
     "Radius 8.0% too large −8",
-    "Oval 10.5% taller than wide −5",
+    "Oval 10.5% wider than tall −5",
     "Shake Perfectly steady 0",
   ]
+}
+
+// Names the color that's a number of radii below the true center.
+fn tint(tab: BrowserTab, radii: F64) -> Text {
+  exact = hand_on(0, 3)
+  camera = Camera.close_on(Attempt(faulty_hand().stroke(), [ring_in(0, 3)]))
+  point = exact.center + Vector { y: radii * exact.radius }
+  color = color_at(tab, (point - camera.corner) * camera.zoom())
+  match (color.r, color.g, color.b) {
+    (255, 210, 94) => "gold"
+    (255, 253, 244) => "white"
+    (r, _, b) if b > r + 50 => "blue"
+    (r, _, b) if r > b + 50 => "orange"
+    else => "dark"
+  }
+}
+
+test "the diagram marks both centers, and shows each error where it lies" {
+  tab = open_meadow()
+  draw(tab, faulty_hand())
+  wait(4s)
+  expect [0.0, -0.12, 1.0].map(radii => tint(tab, radii)) == ["gold", "white", "gold"]
+
+  // At the bottom, the ring is moved in from 1 radius to 0.88, and then widened to 0.96.
+  tab.click(css("[role=tab]", showing: "Center"))
+  wait(500ms)
+  expect [0.85, 0.93, 0.96, 1.06].map(radii => tint(tab, radii)) == ["dark", "blue", "blue", "dark"]
+  tab.press("down")
+  wait(500ms)
+  expect [0.85, 0.93, 0.98].map(radii => tint(tab, radii)) == ["dark", "orange", "dark"]
 }
 
 test "Enter goes on to the next year, whose review starts with all the errors" {

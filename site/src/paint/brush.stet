@@ -31,6 +31,24 @@ pub fn line(pen: Pen, points: [Vector], width: F64, color: Str) {
   ink(pen, width, color)
 }
 
+pub fn dashes(pen: Pen, points: [Vector], width: F64, color: Str) {
+  pen.save()
+  pen.set_line_dash([7.0, 9.0])
+  line(pen, points, width, color)
+  pen.restore()
+}
+
+pub fn arrow(pen: Pen, from: Vector, to: Vector, color: Str) {
+  back = (from - to).angle()
+  line(pen, [from, to], 2.0, color)
+  line(
+    pen,
+    [to + Vector.polar(14.0, back - 0.4), to, to + Vector.polar(14.0, back + 0.4)],
+    2.0,
+    color,
+  )
+}
+
 pub fn circle(pen: Pen, center: Vector, radius: F64, width: F64, color: Str) {
   pen.begin_path()
   pen.arc(center.x, center.y, radius, 0, tau)

@@ -2,11 +2,12 @@
 import browser
 import ../rules/vector { Vector }
 import ./brush { Pen }
+import ./colors
 
-pub fn paint(pen: Pen, points: [Vector]) {
+fn paint(pen: Pen, points: [Vector]) {
   brush.line(pen, points, 16.0, "rgb(255 250 230 / 0.07)")
   brush.line(pen, points, 8.0, "rgb(255 250 230 / 0.14)")
-  brush.line(pen, points, 3.6, "#fffdf4")
+  brush.line(pen, points, 3.6, colors.stroke)
 }
 
 // A line that's still being drawn has a spark at its tip, and a small target where it began.
@@ -18,8 +19,5 @@ pub fn paint_wet(pen: Pen, points: [Vector]) {
 }
 
 pub fn paint_refused(pen: Pen, points: [Vector]) {
-  pen.save()
-  pen.set_line_dash([2.0, 9.0])
-  brush.line(pen, points, 3.0, "rgb(255 253 244 / 0.55)")
-  pen.restore()
+  brush.dashes(pen, points, 2.5, "rgb(255 253 244 / 0.55)")
 }

@@ -1,0 +1,77 @@
+// The true ring, the player's stroke, and the errors that lie between them.
+import browser
+import math { pi, tau }
+import ../rules/attempt { Attempt }
+import ../rules/bands { Band }
+import ../rules/ring { Ring }
+import ../rules/score { Fault }
+import ../rules/vector { Vector }
+import ./brush { Pen }
+import ./colors
+import ./timing { ease }
+
+// The ring draws itself, and then turns into the stroke one error at a time.
+pub fn paint_all(pen: Pen, attempt: Attempt, seconds: F64) {
+  for i, fault in Fault.all {
+    share = ease(seconds, 1.1 + 0.55 * F64(i), 0.5)
+    if share > 0.0 {
+      paint_band(pen, Band(attempt, fault), share, 1.1, colors.of_fault(fault))
+    }
+  }
+
+  paint_ring(pen, attempt.ring, ease(seconds, 0.1, 0.7))
+  brush.line(pen, attempt.stroke.points, 2.4, colors.stroke)
+  if seconds > 0.8 { paint_centers(pen, attempt, ease(seconds, 1.1, 0.5)) }
+}
+
+pub fn paint_one(pen: Pen, attempt: Attempt, fault: Fault) {
+  band = Band(attempt, fault)
+  color = colors.of_fault(fault)
+  brush.line(pen, attempt.stroke.points, 1.3, "rgb(255 253 244 / 0.25)")
+  paint_band(pen, band, 1.0, 2.2, color)
+  if fault != :center {
+    brush.dashes(pen, band.before, 1.3, "rgb(255 253 244 / 0.85)")
+  }
+
+  oval = attempt.oval
+  match fault {
+    :center => {
+      paint_ring(pen, attempt.ring, 1.0)
+      paint_centers(pen, attempt, 1.0)
+    }
+    :radius => {
+      brush.disc(pen, oval.center, 5.0, color)
+      brush.arrow(pen, oval.center, oval.center + Vector.polar(oval.radius(), -pi / 4.0), color)
+    }
+    :oval => for quarter in 0..4 {
+      angle = oval.tilt + F64(quarter) * pi / 2.0
+      brush.arrow(pen, oval.center, oval.center + Vector.polar(oval.reach(angle), angle), color)
+    }
+    :shake => {}
+  }
+}
+
+fn paint_band(pen: Pen, band: Band, share: F64, edge_width: F64, color: Str) {
+  edge = band.partway(share)
+  brush.polygon(pen, band.before + edge.reversed(), "{color}59")
+  brush.line(pen, edge, edge_width, color)
+}
+
+// The outline spreads both ways from the middle of the surviving arc.
+fn paint_ring(pen: Pen, ring: Ring, share: F64) {
+  center = Vector.at(ring.circle.center)
+  middle = (Vector.at(ring.mushrooms[ring.mushrooms.size / 2]) - center).angle()
+  start = middle - pi * share
+  pen.begin_path()
+  pen.arc(center.x, center.y, ring.circle.radius, start, start + tau * share)
+  brush.ink(pen, 8.0, "{colors.true_ring}26")
+  brush.ink(pen, 3.0, colors.true_ring)
+}
+
+fn paint_centers(pen: Pen, attempt: Attempt, share: F64) {
+  center = Vector.at(attempt.ring.circle.center)
+  mistaken = center + attempt.drift() * share
+  brush.line(pen, [center, mistaken], 3.0, colors.of_fault(:center))
+  brush.disc(pen, center, 5.0, colors.true_ring)
+  brush.disc(pen, mistaken, 3.6, colors.stroke)
+}
