@@ -49,6 +49,26 @@ html, body { background: var(--night); }
 .stage #air { pointer-events: none; }
 .stage .ready { cursor: crosshair; touch-action: none; }
 
+/* Each new year dawns through this. */
+.winter {
+  position: absolute;
+  inset: 0;
+  display: grid;
+  place-items: center;
+  background: radial-gradient(#24404f, var(--night));
+  font: italic 3.5rem var(--font-heading);
+  opacity: 0;
+  pointer-events: none;
+}
+
+@media (prefers-reduced-motion: no-preference) {
+  .winter { animation: thaw 1.2s ease-in-out; }
+}
+
+@keyframes thaw {
+  0%, 25% { opacity: 1; }
+}
+
 .refusal {
   position: absolute;
   inset: auto 0.75rem 0.9rem;

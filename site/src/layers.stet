@@ -29,9 +29,11 @@ data Picture {
 
 var seconds_in_phase = 0.0
 
-// The view closes in on a stroke that's under review, since its errors may be only a few units wide.
+// The view closes in on a stroke that's under review, since its errors may be only a few units
+// wide.
 pub live camera = match play.game.under_review() {
-  some(attempt) => Camera {}.toward(Camera.close_on(attempt), timing.ease(@seconds_in_phase, 0.2, 0.9))
+  some(attempt) =>
+    Camera {}.toward(Camera.close_on(attempt), timing.ease(@seconds_in_phase, 0.2, 0.9))
   none => Camera {}
 }
 
@@ -61,7 +63,7 @@ pub fn keep_painted(canvas: HTMLCanvasElement, layer: Layer) {
     match layer {
       :ground => ground.paint(pen, play.land.terrain, play.game.round, play.number)
       :meadow => scene.paint(pen, play.game, picture.lens, picture.seconds)
-      :air => paint_air(pen)
+      :air => paint_air(pen, if prefers_stillness() { 0.0 } else { picture.seconds })
     }
 
     painted = picture
@@ -82,7 +84,8 @@ fn picture_of(layer: Layer, pixels: Int, clock: F64) -> Picture {
   }
 }
 
-fn paint_air(pen: Pen) {
+fn paint_air(pen: Pen, clock: F64) {
+  scene.paint_lights(pen, play.game, play.lens, @seconds_in_phase, clock)
   match play.sketch {
     :blank => {}
     :under_way(_, trace) => ink.paint_wet(pen, trace)

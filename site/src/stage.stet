@@ -31,6 +31,9 @@ pub view Stage() {
       on.contextmenu={if play.sketch is :under_way(_, _) { event.prevent_default() }}
     ></canvas>
     <canvas id="air" aria-hidden="true" on.mount={await keep_painted(element, :air)}></canvas>
+    if play.game.phase == :drawing and play.game.round > 0 {
+      <div class="winter" aria-hidden="true">"Year {play.game.round + 1}"</div>
+    }
     if play.sketch is :refused(reason, _) {
       <p class="refusal" role="alert">{remarks.on_refusal(reason)}</p>
     }

@@ -1,8 +1,28 @@
-import test_tabs { css, role }
-import ./player { canvas, draw, hand_on, hold_stroke, open_meadow, pixels_per_unit, scores }
+import test_tabs { css, role, wait }
+import ./player {
+  canvas, color_at, ring_in, draw, hand_on, hold_stroke, open_meadow, pixels_per_unit, scores,
+}
 import ./rules/hands { Hand }
+import ./rules/sowing { sow }
+import ./rules/vector { Vector }
 
 with test_tabs
+
+test "each mushroom is painted in its place, and next year the finished ring's are gone" {
+  tab = open_meadow()
+  wait(2s)
+  seasons = sow(42).meadow.seasons
+  for spot in ring_in(0, 3).mushrooms + seasons[0].strays.map(stray => stray.spot) {
+    expect color_at(tab, Vector.at(spot)).a == 255
+  }
+
+  draw(tab, hand_on(0, 3), steps: 12)
+  tab.click("Let a year pass")
+  wait(2s)
+  for ring in seasons[1].rings {
+    expect (color_at(tab, Vector.at(ring.mushrooms[0])).a == 255) == (ring.id != 3)
+  }
+}
 
 test "a ring that's traced exactly gets full marks, and then the meadow ages" {
   tab = open_meadow()

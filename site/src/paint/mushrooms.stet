@@ -17,6 +17,8 @@ table look_of(species: Species) -> Look {
   :roundhead   => Look { cap: "104 212 226", rim: "#2c8596", width: 8.5, height: 15.0 }
 }
 
+pub fn color_of(species: Species) -> Text { look_of(species).cap }
+
 // The cap is centered on the spot, since that's what a player aims for. `growth` is 1 at full size,
 // and `light` is 1 for one that's lit up. Nothing here depends on whether it's a stray.
 pub fn paint(pen: Pen, spot: Spot, species: Species, growth: F64 = 1.0, light: F64 = 0.0) {

@@ -4,7 +4,7 @@ import ./judge { Refusal }
 import ./meadow { Meadow, Round, round_count }
 import ./ring { Ring }
 import ./score { full_marks }
-import ./season { Season }
+import ./season { Mushroom, Season }
 import ./stroke { Stroke }
 
 pub const best_total = round_count * full_marks
@@ -32,6 +32,16 @@ pub fn Game.season(self) -> read Season { @meadow.seasons[@round] }
 // A finished ring goes to flower, and has no mushrooms in later rounds. These are the rest.
 pub fn Game.unfinished_rings(self) -> List<Ring> {
   @season().rings.filter(ring => @attempts.all(attempt => attempt.ring.id != ring.id))
+}
+
+// The mushrooms as the player sees them, from back to front, with nothing to say which are strays.
+pub fn Game.standing_mushrooms(self) -> List<Mushroom> {
+  var standing = copy @season().strays
+  for ring in @unfinished_rings() {
+    for spot in ring.mushrooms { standing.push(Mushroom { spot, species: ring.species }) }
+  }
+
+  standing.sorted_by(mushroom => mushroom.spot.y)
 }
 
 pub fn Game.under_review(self) -> read Attempt? {

@@ -4,11 +4,11 @@ import ./ring { Ring, Species }
 
 pub const ring_count = 9
 
-pub data Stray { spot: Spot, species: Species }
+pub data Mushroom { spot: Spot, species: Species }
 
 // Every mushroom belongs to exactly one ring or is a stray, and that's true of where it stands as
 // well as of which list it's in. So none grows where two outlines cross, and no stray is on one.
-pub type Season { pub readonly rings: List<Ring>, pub readonly strays: List<Stray> }
+pub type Season { pub readonly rings: List<Ring>, pub readonly strays: List<Mushroom> }
   claim @rings.size == ring_count
   claim every id, ring in @rings { ring.id == id }
   claim every ring in @rings {
@@ -21,7 +21,7 @@ pub type Season { pub readonly rings: List<Ring>, pub readonly strays: List<Stra
   }
 
 // Returns none if these wouldn't keep a season's rules.
-pub fn Season.of(take rings: List<Ring>, take strays: List<Stray>) -> Season? {
+pub fn Season.of(take rings: List<Ring>, take strays: List<Mushroom>) -> Season? {
   if rings.size != ring_count { return none }
   for id, ring in rings {
     if ring.id != id { return none }

@@ -10,8 +10,8 @@ test "rings may overlap, as long as no mushroom is where they cross" {
 }
 
 test "a stray may stand inside a ring, but not on the missing part of its outline" {
-  inside = Stray { spot: Spot { x: 120, y: 200 }, species: :blewit }
-  on_outline = Stray { spot: Spot { x: 110, y: 200 }, species: :blewit }
+  inside = Mushroom { spot: Spot { x: 120, y: 200 }, species: :blewit }
+  on_outline = Mushroom { spot: Spot { x: 110, y: 200 }, species: :blewit }
   expect Season.of(sample_rings(100), [inside]) is not none
   expect Season.of(sample_rings(100), [inside, on_outline]) is none
 }

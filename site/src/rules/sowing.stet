@@ -6,7 +6,7 @@ import ./colony { Colony, scatter }
 import ./grid { Circle, Spot }
 import ./meadow { Meadow, Round, round_count }
 import ./ring { Ring, Species }
-import ./season { Season, Stray }
+import ./season { Mushroom, Season }
 import ./terrain { Terrain }
 import ./vector { Vector }
 
@@ -109,14 +109,14 @@ fn Bed.sprout(self, id: Int, start: Int, arc: Int) -> List<Spot>? {
   if last - first < arc - arc_slack { none } else { spots }
 }
 
-fn Bed.grow_strays(self, edit rng: Rng, rings: [Ring]) -> List<Stray> {
+fn Bed.grow_strays(self, edit rng: Rng, rings: [Ring]) -> List<Mushroom> {
   var taken = rings.flat_map(ring => ring.mushrooms)
-  var strays = List<Stray>()
+  var strays = List<Mushroom>()
   while strays.size < age_in(@round).strays {
     spot = nearest_spot(chance.point(edit rng, margin: 40.0))
     if not @has_room(spot) or taken.any(other => are_crowded(spot, other)) { continue }
     taken.push(spot)
-    strays.push(Stray { spot, species: Species.all[rng.below(Species.all.size)] })
+    strays.push(Mushroom { spot, species: Species.all[rng.below(Species.all.size)] })
   }
 
   strays

@@ -1,0 +1,45 @@
+// A finished ring goes to flower, just where the player drew it.
+import browser
+import math { tau }
+import random
+import ../rules/attempt { Attempt }
+import ../rules/chance
+import ../rules/vector { Vector }
+import ./brush { Pen }
+import ./mushrooms
+import ./timing { ease }
+
+// The flowers open along the stroke, over the first two seconds. Better rings have more of them.
+pub fn paint_garland(pen: Pen, attempt: Attempt, size: F64, seconds: F64) {
+  var rng = random.new(attempt.ring.id)
+  points = attempt.stroke.points
+  color = "rgb({mushrooms.color_of(attempt.ring.species)})"
+  for i in 0..points.size by 2 {
+    opened = size * ease(seconds, 1.5 * F64(i) / F64(points.size), 0.5)
+    angle = chance.angle(edit rng)
+    aside = Vector.polar(0.6 * size, angle)
+    brush.blob(pen, points[i] - aside, opened, 0.38 * opened, "#4f9a62", tilt: angle)
+    if rng.below(150) < 15 + attempt.errors.score() {
+      paint_flower(
+        pen,
+        points[i] + aside,
+        opened * chance.between(edit rng, 0.6, 1.1),
+        angle,
+        color,
+      )
+    }
+  }
+}
+
+fn paint_flower(pen: Pen, center: Vector, radius: F64, angle: F64, color: Str) {
+  pen.fill_style = color
+  pen.begin_path()
+  for i in 0..5 {
+    petal = center + Vector.polar(0.6 * radius, angle + tau * F64(i) / 5.0)
+    pen.move_to(petal.x, petal.y)
+    pen.arc(petal.x, petal.y, 0.4 * radius, 0, tau)
+  }
+
+  pen.fill()
+  brush.disc(pen, center, 0.28 * radius, "#fff2b0")
+}
