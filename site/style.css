@@ -18,13 +18,17 @@ html, body { background: var(--night); }
 
 /* The meadow is as large a square as will fit beside the panel. */
 .game {
+  --background: var(--night);
+  --card: var(--raised);
+  --popover: var(--raised);
+  --secondary: #1b313b;
+  --border: var(--line);
   --side: max(18rem, min(100dvh - 2.5rem, 100vw - 29rem));
   display: grid;
   grid-template: "stage masthead" auto "stage panel" 1fr / var(--side) 24rem;
   gap: 1rem 2rem;
   justify-content: center;
   padding: max(1.25rem, (100dvh - var(--side)) / 2) 1rem 1.25rem;
-  background: var(--night);
   color: var(--moon);
 }
 
@@ -39,7 +43,7 @@ html, body { background: var(--night); }
   aspect-ratio: 1;
   overflow: hidden;
   border-radius: 18px;
-  box-shadow: 0 0 0 1px var(--line), 0 20px 80px #0008;
+  box-shadow: 0 0 0 1px var(--line);
   user-select: none;
   -webkit-user-select: none;
 }
@@ -151,6 +155,14 @@ html, body { background: var(--night); }
 
 /* This stays in reach on a screen that's too short for the whole review. */
 .onward { position: sticky; bottom: 0.75rem; min-height: 2.8rem; font-size: 1rem; }
+
+.ending [tabindex="-1"] { outline: none; }
+.ledger { width: auto; max-width: 100%; margin-inline: 0; padding-inline: 0; }
+.ledger, .ledger * { background: none; }
+.ledger th, .ledger td { height: auto; padding: 0.4rem 0.3rem; }
+.ledger td:last-child { font-weight: 700; }
+.choices { display: flex; flex-wrap: wrap; gap: 0.5rem; }
+.choices button { flex: auto; min-height: 2.8rem; }
 
 @media (max-aspect-ratio: 1 / 1), (max-width: 47rem) {
   .game {

@@ -1,3 +1,4 @@
+import widgets/toasts
 import ./panel { Panel }
 import ./play
 import ./stage { Stage }
@@ -12,5 +13,6 @@ view Page() {
     </header>
     <Stage/>
     <Panel/>
+    <toasts.ToastList/>
   </main>
 }

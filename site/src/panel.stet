@@ -1,4 +1,5 @@
 // What's said beside the meadow, in each phase of the game.
+import ./ending { Ending }
 import ./play
 import ./review { Review }
 import ./rules/meadow { round_count }
@@ -10,6 +11,8 @@ pub view Panel() {
       <Review attempt={attempt}/>
     } else if play.game.phase == :drawing {
       <Brief/>
+    } else {
+      <Ending/>
     }
   </div>
 }

@@ -1,5 +1,6 @@
 // The game that's being played, and all that the player can do to it.
 import router
+import storage
 import ./rules/game { Game }
 import ./rules/judge { Refusal }
 import ./rules/score { Fault }
@@ -20,6 +21,11 @@ pub var sketch = Sketch.blank
 
 // The one kind of error that the review shows, or none for all of them.
 pub var lens: Fault? = none
+
+live saved_best = storage.slot("fairy-ring-best", 0, shows_notice: false)
+
+// The highest total so far. It counts this game's even if the browser wouldn't save that.
+pub live best = max(@saved_best.value, @game.total())
 
 fn linked_number() -> MeadowNumber? { MeadowNumber.of(try router.query("meadow")?.to_int()) }
 
@@ -65,4 +71,22 @@ pub fn look_at(fault: Fault?) { @lens = fault }
 pub fn advance() {
   @game.advance()
   @lens = none
+  if @game.phase == :over {
+    total = @game.total()
+    @saved_best.change(it => it = max(it, total))
+  }
+}
+
+pub fn start_over() {
+  @game = Game(@land.meadow)
+  @sketch = :blank
+  @lens = none
+}
+
+// Starts a game in any meadow but this one.
+pub fn start_elsewhere() {
+  left = @number
+  while @number == left { @number = random_number() }
+  router.replace("?meadow={@number}")
+  start_over()
 }

@@ -8,6 +8,11 @@ import ./rules/vector { Vector }
 
 pub view Stage() {
   live shift = layers.camera.corner * (-100.0 / layers.camera.side)
+  live description = match play.game.phase {
+    :drawing => "A meadow with {play.game.unfinished_rings().size} broken rings of mushrooms"
+    :reviewing => "Your stroke, beside the true ring"
+    :over => "The rings that you drew, in flower"
+  }
 
   <div class="stage">
     // The ground is slow to paint, so the browser enlarges it for a close-up.
@@ -21,7 +26,7 @@ pub view Stage() {
     <canvas
       id="meadow"
       role="img"
-      aria-label="A meadow with {play.game.unfinished_rings().size} broken rings of mushrooms"
+      aria-label={@description}
       class.ready={play.game.phase == :drawing}
       on.mount={await keep_painted(element, :meadow)}
       on.pointerdown={if event.button == 0 { play.begin_stroke(event.id, point_of(event)) }}

@@ -18,7 +18,7 @@ pub fn paint_garland(pen: Pen, attempt: Attempt, size: F64, seconds: F64) {
     opened = size * ease(seconds, 1.5 * F64(i) / F64(points.size), 0.5)
     angle = chance.angle(edit rng)
     aside = Vector.polar(0.6 * size, angle)
-    brush.blob(pen, points[i] - aside, opened, 0.38 * opened, "#4f9a62", tilt: angle)
+    brush.blob(pen, points[i] - aside, opened, 0.38 * opened, "#3a7d54", tilt: angle)
     if rng.below(150) < 15 + attempt.errors.score() {
       paint_flower(
         pen,

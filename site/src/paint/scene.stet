@@ -13,6 +13,7 @@ import ./timing { ease, settled }
 
 pub fn paint(pen: Pen, game: Game, lens: Fault?, seconds: F64) {
   if game.phase == :over {
+    dim(pen, 0.45)
     for i, attempt in game.attempts {
       flowers.paint_garland(pen, attempt, 8.5, seconds - 0.3 * F64(i))
     }
@@ -51,8 +52,7 @@ fn paint_growth(pen: Pen, game: Game, seconds: F64) {
 // The rest of the meadow dims, which shows just which mushrooms were this ring's.
 fn paint_review(pen: Pen, attempt: Attempt, lens: Fault?, seconds: F64) {
   shown = ease(seconds, 0.0, 0.5)
-  pen.fill_style = "rgb(7 18 26 / {0.76 * shown})"
-  pen.fill_rect(0, 0, meadow_size, meadow_size)
+  dim(pen, 0.76 * shown)
   for spot in attempt.ring.mushrooms {
     mushrooms.paint(pen, spot, attempt.ring.species, growth: 1.0 - 0.25 * shown, light: 0.2 * shown)
   }
@@ -61,4 +61,9 @@ fn paint_review(pen: Pen, attempt: Attempt, lens: Fault?, seconds: F64) {
     some(fault) => diagram.paint_one(pen, attempt, fault)
     none => diagram.paint_all(pen, attempt, seconds)
   }
+}
+
+fn dim(pen: Pen, share: F64) {
+  pen.fill_style = "rgb(7 18 26 / {share})"
+  pen.fill_rect(0, 0, meadow_size, meadow_size)
 }

@@ -1,0 +1,63 @@
+import test_tabs { BrowserTab, css }
+import ./player { draw, hand_on, open_meadow, scores }
+import ./rules/hands { Hand }
+import ./rules/vector { Vector }
+
+with test_tabs
+
+// Each stroke is an octagon, which is 5% too small and has a wobble of 2.4%, and so costs 5 and 10
+// points. Its center is off by another 2% each year.
+fn play_to_last_review(tab: BrowserTab) {
+  for round in 0..7 {
+    if round > 0 { tab.click("Let a year pass") }
+    exact = hand_on(round, round)
+    slip = Vector { x: 0.02 * F64(round) * exact.radius }
+    draw(tab, Hand { ..exact, center: exact.center - slip }, steps: 8)
+  }
+}
+
+test "a whole game is totaled, tabled, copied and remembered" {
+  set_time_limit(4m)
+  tab = open_meadow()
+  tab.store(:local, "fairy-ring-best", "500")
+  play_to_last_review(tab)
+  tab.double_click("See your meadow")
+  expect tab.texts(css(".verdict")) == ["553 Keeper of the rings Out of 700. Your best is 553."]
+  expect tab.texts(css("tr")) == [
+    "Year Center Radius Oval Shake Score",
+    "1 0 −5 0 −10 85",
+    "2 −2 −5 0 −10 83",
+    "3 −4 −5 0 −10 81",
+    "4 −6 −5 0 −10 79",
+    "5 −8 −5 0 −10 77",
+    "6 −10 −5 0 −10 75",
+    "7 −12 −5 0 −10 73",
+  ]
+  expect tab.has_text(css(".omen"), "A shaky hand cost you most: 70 points.")
+  expect tab.stored(:local, "fairy-ring-best") == "553"
+
+  tab.click("Copy result")
+  copied = tab.copied() else ""
+  expect copied.starts_with(
+    "Finish the Fairy Ring: 553 of 700\n🍄 85 · 83 · 81 · 79 · 77 · 75 · 73\nhttp"
+  )
+  expect copied.ends_with("/?meadow=42")
+
+  tab.click("Replay")
+  expect tab.is_visible("Meadow 42") and tab.is_visible("Year 1 of 7") and scores(tab).is_empty()
+}
+
+test "a game fits a phone, and a worse one leaves the best total alone" {
+  set_time_limit(4m)
+  tab = open_meadow()
+  tab.resize(360, 740)
+  tab.store(:local, "fairy-ring-best", "600")
+  play_to_last_review(tab)
+  expect not tab.overflows_horizontally(css("html"))
+  tab.click("See your meadow")
+  expect not tab.overflows_horizontally(css("html, .ledger"))
+  expect tab.texts(css(".verdict")) == ["553 Keeper of the rings Out of 700. Your best is 600."]
+
+  tab.click("Play another")
+  expect tab.is_visible("Year 1 of 7") and not tab.is_visible("Meadow 42")
+}

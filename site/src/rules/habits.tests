@@ -1,0 +1,24 @@
+import ./hands { Hand }
+import ./samples { sample_ring }
+import ./vector { Vector }
+
+const steady = Hand { center: Vector { x: 500.0, y: 500.0 }, radius: 200.0 }
+
+fn advice_for(hands: [Hand]) -> Text {
+  advice(hands.map(hand => Attempt(hand.stroke(), [sample_ring(0, 500, 500, 200)])))
+}
+
+test "the advice is about the error that cost most over the whole game" {
+  oval = Hand { ..steady, stretch: 0.1 }
+  misplaced = Hand { ..steady, center: Vector { x: 530.0, y: 500.0 } }
+  expect advice_for([oval, misplaced]).starts_with("Mistaken centers cost you most: 15 points.")
+  expect advice_for([oval, misplaced, oval]).starts_with("Ovals cost you most: 22 points.")
+  expect advice_for([steady]).starts_with("Not a point lost.")
+}
+
+test "rings run small or large by the points lost, and not by their number" {
+  expect advice_for([204.0, 204.0, 180.0].map(radius => Hand { ..steady, radius }))
+    == "Mistaken radii cost you most: 14 points. Your rings run small."
+  expect advice_for([196.0, 196.0, 220.0].map(radius => Hand { ..steady, radius }))
+    == "Mistaken radii cost you most: 14 points. Your rings run large."
+}
