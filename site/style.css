@@ -32,7 +32,8 @@ html, body { background: var(--night); }
   color: var(--moon);
 }
 
-.masthead { grid-area: masthead; }
+.masthead { grid-area: masthead; display: flex; align-items: start; gap: 0.25rem; }
+.masthead hgroup { flex: 1; }
 .masthead h1 { font-size: 1.75rem; font-style: italic; font-weight: 500; color: var(--gold); }
 .masthead p { margin: 0; color: var(--mist); }
 
@@ -67,6 +68,7 @@ html, body { background: var(--night); }
 
 @media (prefers-reduced-motion: no-preference) {
   .winter { animation: thaw 1.2s ease-in-out; }
+  .demonstration { animation: demonstrate 3.5s ease-in-out 3; }
 }
 
 @keyframes thaw {
@@ -120,7 +122,23 @@ html, body { background: var(--night); }
 }
 
 .omen { font: italic 1.15rem/1.45 var(--font-heading); color: var(--mist); }
-.task { font-size: 1.05rem; font-weight: 600; }
+.aside { color: var(--mist); }
+
+.task { display: flex; gap: 1rem; align-items: center; padding: 1rem; border-radius: 14px; background: var(--raised); }
+.task svg { flex: none; width: 7rem; }
+.task p { color: var(--mist); }
+.task strong { display: block; margin-bottom: 0.3rem; color: var(--moon); }
+.demonstration { fill: none; stroke: var(--moon); stroke-width: 2; stroke-dasharray: 1; }
+
+@keyframes demonstrate {
+  0%, 15% { stroke-dashoffset: 1; }
+  70%, 100% { stroke-dashoffset: 0; }
+}
+
+.kinds { display: grid; grid-template-columns: repeat(4, 1fr); margin: 0; padding: 0; list-style: none; }
+.kinds li { display: grid; justify-items: center; margin: 0; }
+.kinds svg { width: 4rem; }
+.kinds small { color: var(--mist); }
 
 .verdict { display: flex; align-items: center; gap: 1rem; }
 .verdict strong { font: 500 4rem/1 var(--font-heading); font-variant-numeric: lining-nums; color: var(--gold); }

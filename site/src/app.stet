@@ -1,18 +1,51 @@
+import icons { Icon }
+import widgets/dialog
 import widgets/toasts
+import widgets/tooltips
 import ./panel { Panel }
 import ./play
 import ./stage { Stage }
 
 view Page() {
   <main class="game dark" on.keydown.escape={play.rub_out()}>
-    <header class="masthead">
-      <hgroup>
-        <h1>"Finish the Fairy Ring"</h1>
-        <p>"Meadow {play.number}"</p>
-      </hgroup>
-    </header>
+    <Masthead/>
     <Stage/>
     <Panel/>
+    <dialog.ConfirmDialog/>
     <toasts.ToastList/>
+    <tooltips.Tooltips/>
   </main>
+}
+
+view Masthead() {
+  <header class="masthead">
+    <hgroup>
+      <h1>"Finish the Fairy Ring"</h1>
+      <p>"Meadow {play.number}"</p>
+    </hgroup>
+    <button
+      class="ghost icon"
+      aria-label="New meadow"
+      data-tip="New meadow"
+      on.click={leave_meadow()}
+    >
+      <Icon name={icons.shuffle}/>
+    </button>
+  </header>
+}
+
+action leave_meadow() {
+  skip if running
+
+  if play.game.phase != :over and not play.game.attempts.is_empty() {
+    is_sure = await dialog.confirm(
+      "Leave this meadow?",
+      detail: "The rings that you’ve finished here will be lost.",
+      accept: "Leave",
+      decline: "Stay",
+    )
+    if not is_sure { return }
+  }
+
+  play.start_elsewhere()
 }

@@ -1,4 +1,5 @@
 import test_tabs { css, open_tab }
+import ./player { draw, hand_on, hold_stroke, open_meadow, scores }
 
 with test_tabs
 
@@ -7,4 +8,32 @@ test "a link names its meadow" { expect open_tab("/?meadow=42").is_visible("Mead
 test "a link to no meadow still opens one" {
   tab = open_tab("/?meadow={each("0", "10000", "moss", "")}")
   expect tab.name_of(css("#meadow")) == "A meadow with 9 broken rings of mushrooms"
+}
+
+test "leaving a game that has begun needs a yes, and a reload finds the new meadow" {
+  tab = open_meadow()
+  draw(tab, hand_on(0, 3), steps: 8)
+  tab.click("New meadow")
+  tab.click("Stay")
+  expect scores(tab) == ["85"] and tab.is_visible("Meadow 42")
+
+  tab.click("New meadow")
+  tab.click("Leave")
+  expect scores(tab).is_empty() and not tab.is_visible("Meadow 42")
+  heading = tab.texts(css("hgroup"))
+  tab.reload()
+  expect tab.texts(css("hgroup")) == heading
+}
+
+test "a stroke that was begun in one meadow isn't scored in the next" {
+  tab = open_meadow()
+  hold_stroke(tab, hand_on(0, 3), steps: 8)
+  tab.press_in("New meadow", "enter")
+  tab.pointer_up()
+  expect not tab.is_visible("Meadow 42")
+  expect scores(tab).is_empty() and tab.count(css(".refusal")) == 0
+}
+
+test "the page survives someone who clicks at random" {
+  expect open_meadow().run_random_steps(30) succeeds
 }
