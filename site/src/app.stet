@@ -2,6 +2,7 @@ import icons { Icon }
 import widgets/dialog
 import widgets/toasts
 import widgets/tooltips
+import ./chimes
 import ./panel { Panel }
 import ./play
 import ./stage { Stage }
@@ -18,11 +19,21 @@ view Page() {
 }
 
 view Masthead() {
+  live sound_label = if chimes.is_on { "Mute" } else { "Unmute" }
+
   <header class="masthead">
     <hgroup>
       <h1>"Finish the Fairy Ring"</h1>
       <p>"Meadow {play.number}"</p>
     </hgroup>
+    <button
+      class="ghost icon"
+      aria-label={@sound_label}
+      data-tip={@sound_label}
+      on.click={chimes.toggle()}
+    >
+      if chimes.is_on { <Icon name={icons.volume_2}/> } else { <Icon name={icons.volume_x}/> }
+    </button>
     <button
       class="ghost icon"
       aria-label="New meadow"

@@ -34,6 +34,14 @@ test "a stroke that was begun in one meadow isn't scored in the next" {
   expect scores(tab).is_empty() and tab.count(css(".refusal")) == 0
 }
 
+test "muting is remembered" {
+  tab = open_meadow()
+  tab.click("Mute")
+  tab.reload()
+  tab.click("Unmute")
+  expect tab.is_visible("Mute")
+}
+
 test "the page survives someone who clicks at random" {
   expect open_meadow().run_random_steps(30) succeeds
 }

@@ -4,6 +4,7 @@ import browser
 import ./paint/brush { Pen }
 import ./paint/ground
 import ./paint/ink
+import ./paint/mushrooms
 import ./paint/scene
 import ./paint/timing
 import ./play
@@ -88,7 +89,10 @@ fn paint_air(pen: Pen, clock: F64) {
   scene.paint_lights(pen, play.game, play.lens, @seconds_in_phase, clock)
   match play.sketch {
     :blank => {}
-    :under_way(_, trace) => ink.paint_wet(pen, trace)
+    :under_way(_, trace) => {
+      for lit in play.touched { mushrooms.paint(pen, lit.spot, lit.species, light: 1.0) }
+      ink.paint_wet(pen, trace)
+    }
     :refused(_, trace) => ink.paint_refused(pen, trace)
   }
 }

@@ -1,12 +1,17 @@
 // The game that's being played, and all that the player can do to it.
 import router
 import storage
+import ./chimes
 import ./rules/game { Game }
 import ./rules/judge { Refusal }
 import ./rules/score { Fault }
+import ./rules/season { Mushroom }
 import ./rules/sowing { MeadowNumber, last_meadow, sow }
 import ./rules/stroke { Stroke }
 import ./rules/vector { Vector }
+
+// A stroke touches a mushroom if it passes this close to the middle of its cap.
+const touching = 13.0
 
 // A stroke that hasn't been scored. One that was refused stays in sight until the next is begun.
 pub type Sketch =
@@ -18,6 +23,10 @@ pub var number = linked_number() else random_number()
 pub live land = sow(@number)
 pub var game = Game(@land.meadow)
 pub var sketch = Sketch.blank
+
+// The mushrooms that the latest stroke has lit. Strays light up too, so it gives nothing away.
+pub var touched: List<Mushroom> = []
+live standing = @game.standing_mushrooms()
 
 // The one kind of error that the review shows, or none for all of them.
 pub var lens: Fault? = none
@@ -36,10 +45,25 @@ pub fn begin_stroke(pointer: Int, point: Vector) {
   if @game.phase != :drawing { return }
   if @sketch is :under_way(owner, _) and owner != pointer { return }
   @sketch = :under_way(pointer, [point])
+  @touched = []
 }
 
 pub fn extend_stroke(pointer: Int, point: Vector) {
-  if edit @sketch is :under_way(owner, trace) and owner == pointer { trace.push(point) }
+  if edit @sketch is :under_way(owner, trace) and owner == pointer {
+    previous = trace[trace.size - 1]
+    trace.push(point)
+    touch_mushrooms(previous, point)
+  }
+}
+
+fn touch_mushrooms(from: Vector, to: Vector) {
+  for mushroom in @standing {
+    is_near = Vector.at(mushroom.spot).distance_to_segment(from, to) <= touching
+    if is_near and not @touched.has(mushroom) {
+      chimes.ring_for_mushroom(@touched.size)
+      @touched.push(mushroom)
+    }
+  }
 }
 
 pub fn end_stroke(pointer: Int) {
@@ -48,6 +72,7 @@ pub fn end_stroke(pointer: Int) {
 
   @sketch = :blank
   submit(trace) catch reason { @sketch = :refused(reason, trace) }
+  if @game.under_review() is some(attempt) { chimes.ring_for_score(attempt.errors.score()) }
 }
 
 fn submit(trace: [Vector]) { @game.submit(Stroke.of(trace) else fail Refusal.too_short) }

@@ -51,6 +51,19 @@ test "a click is told to hold down and draw" {
   expect tab.texts(role(:alert)) == ["Hold down and draw a whole ring, without letting go."]
 }
 
+test "a stroke shows as it's drawn, and lights the mushrooms that it touches" {
+  tab = open_meadow()
+  hold_stroke(tab, hand_on(0, 3), steps: 16)
+  wait(500ms)
+  scale = pixels_per_unit(tab)
+  drawn = hand_on(0, 3).trace(steps: 16)[4] * scale
+  expect tab.color_at(css("#air"), drawn.x, drawn.y).a > 200
+  for id in [3, 0] {
+    cap = Vector.at(ring_in(0, id).mushrooms[2]) * scale
+    expect (tab.color_at(css("#air"), cap.x + 4.0, cap.y).a == 255) == (id == 3)
+  }
+}
+
 test "Escape takes back a stroke that's under way" {
   tab = open_meadow()
   hold_stroke(tab, hand_on(0, 3))
