@@ -172,7 +172,7 @@ html, body { background: var(--night); }
 .caption { min-height: 3lh; margin: 0; padding: 0; color: var(--mist); }
 
 /* This stays in reach on a screen that's too short for the whole review. */
-.onward { position: sticky; bottom: 0.75rem; min-height: 2.8rem; font-size: 1rem; }
+.onward { position: sticky; bottom: 0.75rem; min-height: 2.8rem; font-size: 1rem; box-shadow: 0 0.5rem 0 0.5rem var(--night); }
 
 .ending [tabindex="-1"] { outline: none; }
 .ledger { width: auto; max-width: 100%; margin-inline: 0; padding-inline: 0; }
@@ -190,4 +190,19 @@ html, body { background: var(--night); }
   }
 
   .masthead h1 { font-size: 1.4rem; }
+  .panel, .panel section { gap: 0.65rem; }
+
+  /* On a phone, the review is packed up under the diagram that it explains. */
+  .panel .review { order: -1; }
+  .verdict strong { font-size: 3rem; }
+  .panel .verdict h2 { font-size: 1.3rem; }
+  .faults { grid-template-columns: 1fr 1fr; }
+  .faults [role="tab"] { gap: 0.45rem; min-height: 0; padding: 0.25rem 0.5rem; }
+  .faults [role="tab"]:first-child { grid-column: span 2; }
+  .swatch { width: 0.8rem; height: 0.8rem; border-width: 3px; }
+  .finding small { display: block; font-size: 0.75rem; line-height: 1.2; }
+  .cost { font-size: 1rem; }
+  .caption { order: 1; }
+  .brief .task { order: -1; padding: 0.6rem; }
+  .task svg { width: 5rem; }
 }

@@ -7,6 +7,15 @@ import ./panel { Panel }
 import ./play
 import ./stage { Stage }
 
+live is_over = play.game.phase == :over
+
+// On a phone, the button that leads on may be a long way below the meadow.
+task keep_meadow_in_view {
+  restart on play.number, play.game.round, @is_over
+
+  Window.scroll_into_view("meadow")
+}
+
 view Page() {
   <main class="game dark" on.keydown.escape={play.rub_out()}>
     <Masthead/>

@@ -34,6 +34,16 @@ test "a stroke that was begun in one meadow isn't scored in the next" {
   expect scores(tab).is_empty() and tab.count(css(".refusal")) == 0
 }
 
+test "on a short screen, a new year scrolls back to the meadow" {
+  tab = open_meadow()
+  tab.resize(360, 560)
+  draw(tab, hand_on(0, 3), steps: 8)
+  tab.scroll_by(css(".verdict"), 0.0, 600.0)
+  expect tab.bounding_box(css("#meadow")).y < -100.0
+  tab.click("Let a year pass")
+  expect tab.bounding_box(css("#meadow")).y.round() >= 0.0
+}
+
 test "muting is remembered" {
   tab = open_meadow()
   tab.click("Mute")

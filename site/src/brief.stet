@@ -9,7 +9,7 @@ table omen(round: Int) -> Str {
   0    => "A fairy ring is a circle of mushrooms that widens each year. Rocks and paths have left these in pieces."
   1    => "Your ring has gone to flower. The others have crept outward, and lost a little more."
   2    => "Less than half of each ring is left. Find its center before you start."
-  3    => "Walkers have worn a second path. A ring is all of one kind, but so are some strays."
+  3    => "Walkers have worn a second path. Each ring is all of one kind, but a stray can be any."
   4    => "The flatter the arc, the bigger the ring. Trust the mushrooms at its two ends."
   5    => "Only about a quarter of each ring is left, with strays all around."
   else => "The last year. A handful of mushrooms remember each circle, and they’re enough."
