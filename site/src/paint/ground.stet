@@ -17,11 +17,11 @@ pub fn paint(pen: Pen, terrain: Terrain, round: Round, seed: Int) {
   paint_turf(pen, edit rng, round)
   paint_grass(pen, edit rng, round)
   for i, trail in terrain.trails {
-    if trail.since <= round { paint_trail(pen, random.stream(seed, 1 + i), trail, round) }
+    if trail.since <= round { paint_trail(pen, trail, round, seed + i) }
   }
 
   for i, rock in terrain.rocks {
-    if rock.since <= round { paint_rock(pen, random.stream(seed, 10 + i), rock) }
+    if rock.since <= round { paint_rock(pen, rock, seed + i) }
   }
 
   paint_ferns(pen, edit rng)
@@ -60,7 +60,8 @@ fn add_tuft(pen: Pen, edit rng: Rng) {
   }
 }
 
-fn paint_trail(pen: Pen, take rng: Rng, trail: Trail, round: Round) {
+fn paint_trail(pen: Pen, trail: Trail, round: Round, seed: Int) {
+  var rng = random.new(seed)
   half = trail.half_width(round)
   course = List.filled_by(151, step => trail.point(10.0 * F64(step) - 750.0))
   brush.line(pen, course, 2.0 * half + 14.0, "rgb(62 72 54 / 0.45)")
@@ -78,7 +79,8 @@ fn paint_trail(pen: Pen, take rng: Rng, trail: Trail, round: Round) {
   }
 }
 
-fn paint_rock(pen: Pen, take rng: Rng, rock: Rock) {
+fn paint_rock(pen: Pen, rock: Rock, seed: Int) {
+  var rng = random.new(seed)
   (center, radius) = (rock.center, rock.radius)
   corners = List.filled_by(8, i => {
     angle = tau * (F64(i) + 0.6 * rng.float()) / 8.0
