@@ -21,12 +21,16 @@ pub type Layer = ground | meadow | air
 // All that a layer's picture depends on.
 data Picture {
   pixels: Int,
+  losses: Int,
   number: Int,
   round: Int,
   phase: Phase? = none,
   lens: Fault? = none,
   seconds: F64 = 0.0,
 }
+
+// How often the browser has emptied a canvas, as a phone may while the page is in the background.
+var losses = 0
 
 var seconds_in_phase = 0.0
 
@@ -53,6 +57,7 @@ fn prefers_stillness() -> Bool { Window.matches_media("(prefers-reduced-motion: 
 
 pub fn keep_painted(canvas: HTMLCanvasElement, layer: Layer) {
   pen = canvas.get_context("2d") else return
+  canvas.on_contextrestored(_ => @losses += 1)
   var painted: Picture? = none
   loop {
     now = await Window.next_frame()
@@ -72,7 +77,7 @@ pub fn keep_painted(canvas: HTMLCanvasElement, layer: Layer) {
 }
 
 fn picture_of(layer: Layer, pixels: Int, clock: F64) -> Picture {
-  place = Picture { pixels, number: play.number, round: play.game.round }
+  place = Picture { pixels, losses: @losses, number: play.number, round: play.game.round }
   match layer {
     :ground => place
     :meadow => Picture {
