@@ -21,23 +21,23 @@ test "a number always grows the same meadow, and the next grows another" {
   expect sow(12).meadow != sow(13).meadow
 }
 
-test "three of a ring's mushrooms give back its circle to within 6%" (number: MeadowNumber) {
-  for season in sow(number).meadow.seasons {
-    for ring in season.rings {
-      points = ring.mushrooms.map(Vector.at)
-      center = circumcenter(points[0], points[points.size / 2], points[points.size - 1])
-      radius = F64(ring.circle.radius)
-      expect center.distance_to(Vector.at(ring.circle.center)) < 0.06 * radius
-      expect center.distance_to(points[0]).is_near(radius, 0.06 * radius)
-    }
-  }
+fn gives_back_its_circle(ring: Ring) -> Bool {
+  points = ring.mushrooms.map(Vector.at)
+  center = circumcenter(points[0], points[points.size / 2], points[points.size - 1])
+  radius = F64(ring.circle.radius)
+  center.distance_to(Vector.at(ring.circle.center)) < 0.06 * radius
+    and center.distance_to(points[0]).is_near(radius, 0.06 * radius)
 }
 
-test "every ring's arc narrows every round" (number: MeadowNumber) {
-  seasons = sow(number).meadow.seasons
-  for round in 1..round_count {
-    for id, ring in seasons[round].rings {
-      expect span_of(ring) < span_of(seasons[round - 1].rings[id])
+test "every meadow grows, its arcs narrow, and three mushrooms give each circle to within 6%" {
+  set_time_limit(10m)
+  for number in 1..=last_meadow {
+    seasons = sow(number).meadow.seasons
+    for round, season in seasons {
+      for id, ring in season.rings {
+        expect gives_back_its_circle(ring)
+        if round > 0 { expect span_of(ring) < span_of(seasons[round - 1].rings[id]) }
+      }
     }
   }
 }
