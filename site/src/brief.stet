@@ -18,8 +18,8 @@ table omen(round: Int) -> Str {
 table meaning(fault: Fault) -> Str {
   :center => "Wrong place"
   :radius => "Wrong size"
-  :oval => "Squashed"
-  :shake => "Unsteady"
+  :oval   => "Squashed"
+  :shake  => "Unsteady"
 }
 
 pub view Brief() {
@@ -57,7 +57,13 @@ view Demonstration() {
 
 // A circle that has just one thing wrong with it.
 view FaultSign(fault: Fault) {
-  <svg viewBox="-20 -20 40 40" aria-hidden="true" fill="none" stroke={colors.of_fault(fault)} stroke-width="1.5">
+  <svg
+    viewBox="-20 -20 40 40"
+    aria-hidden="true"
+    fill="none"
+    stroke={colors.of_fault(fault)}
+    stroke-width="1.5"
+  >
     <circle r="14" stroke="#a3b8b8" stroke-width="0.7" stroke-dasharray="2 2"/>
     match fault {
       :center => <circle cx="4" cy="-3" r="14"/>
@@ -68,8 +74,10 @@ view FaultSign(fault: Fault) {
   </svg>
 }
 
-const ripple = List.filled_by(72, step => {
-  angle = F64(5 * step).to_radians()
-  point = Vector.polar(14.0 + 1.5 * (9.0 * angle).sin(), angle)
-  "{point.x.to_fixed(1)},{point.y.to_fixed(1)}"
-}).join(" ")
+const ripple = List
+  .filled_by(72, step => {
+    angle = F64(5 * step).to_radians()
+    point = Vector.polar(14.0 + 1.5 * (9.0 * angle).sin(), angle)
+    "{point.x.to_fixed(1)},{point.y.to_fixed(1)}"
+  })
+  .join(" ")

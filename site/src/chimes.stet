@@ -29,7 +29,10 @@ fn ring(note: Int, delay: F64 = 0.0) {
 
   // A finger's first stroke comes before the browser allows sound. Notes that were played then
   // would wait, and all ring at once.
-  if window.supports("UserActivation") and not window.navigator.user_activation.has_been_active { return }
+  if window.supports("UserActivation") and not window.navigator.user_activation.has_been_active {
+    return
+  }
+
   if @audio is none and window.supports("AudioContext") { @audio = AudioContext() }
   context = @audio else return
 

@@ -18,6 +18,7 @@ pub type Attempt {
 pub fn Attempt.new(stroke: Stroke, rings: [Ring]) -> Attempt fails judge.Refusal {
   require not rings.is_empty()
 
+  claim succeeds == (judge.travel(stroke, judge.best_fit(stroke, rings)) >= 270)
   claim if succeeds { rings.has(result.ring) and identical(result.stroke, stroke) }
   claim if succeeds {
     every other in rings {

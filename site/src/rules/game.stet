@@ -31,6 +31,11 @@ pub fn Game.season(self) -> read Season { @meadow.seasons[@round] }
 
 // A finished ring goes to flower, and has no mushrooms in later rounds. These are the rest.
 pub fn Game.unfinished_rings(self) -> List<Ring> {
+  claim every ring in result { @season().rings.has(ring) }
+  claim every ring in @season().rings {
+    result.has(ring) == (every attempt in @attempts { attempt.ring.id != ring.id })
+  }
+
   @season().rings.filter(ring => @attempts.all(attempt => attempt.ring.id != ring.id))
 }
 
@@ -53,6 +58,10 @@ pub fn Game.total(self) -> Int { @attempts.sum(attempt => attempt.errors.score()
 // Scores a stroke, unless this round already has one.
 pub fn Game.submit(edit self, stroke: Stroke) fails Refusal {
   spec rings = old @unfinished_rings()
+
+  claim if old @phase == :drawing and not rings.is_empty() {
+    (@phase == :reviewing) == (judge.travel(stroke, judge.best_fit(stroke, rings)) >= 270)
+  }
 
   // A stroke that doesn't count costs nothing.
   claim if fails or old @phase != :drawing { identical(self, old self) }

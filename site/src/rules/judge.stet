@@ -28,7 +28,7 @@ pub fn travel(stroke: Stroke, ring: Ring) -> Int {
 }
 
 // Of rings that fit equally well, this takes the first.
-fn best_fit(stroke: Stroke, rings: [Ring]) -> Ring {
+pub fn best_fit(stroke: Stroke, rings: [Ring]) -> Ring {
   require not rings.is_empty()
 
   claim rings.has(result)
