@@ -9,7 +9,7 @@ with test_tabs
 
 // This is 12% of a radius too high, 8% too large, and 1.05 / 0.95 as wide as it's tall.
 fn faulty_hand() -> Hand {
-  exact = hand_on(0, 3)
+  exact = hand_on(0, 7)
   center = exact.center - Vector { y: 0.12 * exact.radius }
   Hand { center, radius: 1.08 * exact.radius, stretch: 0.05 }
 }
@@ -18,7 +18,7 @@ test "each kind of error is listed with its size and its cost" {
   tab = open_meadow()
   draw(tab, faulty_hand(), steps: 90)
   expect tab.texts(css(".verdict"))
-    == ["75 A fair ring A ring of {ring_in(0, 3).mushrooms.size} chanterelles"]
+    == ["75 A fair ring A ring of {ring_in(0, 7).mushrooms.size} wood blewits"]
   expect tab.texts(role(:tab)) == [
     "All errors Your eye lost 20, and your hand 5 −25",
     "Center 12.0% of a radius too high −12",
@@ -28,10 +28,10 @@ test "each kind of error is listed with its size and its cost" {
   ]
 }
 
-// Names the color that's a number of radii below the true center.
+// Names the color that's a number of radii below the true center. This ring has no mushrooms there.
 fn tint(tab: BrowserTab, radii: F64) -> Text {
-  exact = hand_on(0, 3)
-  camera = Camera.close_on(Attempt(faulty_hand().stroke(), [ring_in(0, 3)]))
+  exact = hand_on(0, 7)
+  camera = Camera.close_on(Attempt(faulty_hand().stroke(), [ring_in(0, 7)]))
   point = exact.center + Vector { y: radii * exact.radius }
   color = color_at(tab, (point - camera.corner) * camera.zoom())
   match (color.r, color.g, color.b) {
@@ -52,7 +52,7 @@ test "the diagram marks both centers, and shows each error where it lies" {
   // At the bottom, the ring is moved in from 1 radius to 0.88, and then widened to 0.96.
   tab.click(css("[role=tab]", showing: "Center"))
   wait(500ms)
-  expect [0.85, 0.93, 0.96, 1.06].map(radii => tint(tab, radii)) == ["dark", "blue", "blue", "dark"]
+  expect [0.85, 0.93, 0.95, 1.06].map(radii => tint(tab, radii)) == ["dark", "blue", "blue", "dark"]
   tab.press("down")
   wait(500ms)
   expect [0.85, 0.93, 0.98].map(radii => tint(tab, radii)) == ["dark", "orange", "dark"]
@@ -60,7 +60,7 @@ test "the diagram marks both centers, and shows each error where it lies" {
 
 test "Enter goes on to the next year, whose review starts with all the errors" {
   tab = open_meadow()
-  draw(tab, hand_on(0, 3), steps: 12)
+  draw(tab, hand_on(0, 7), steps: 12)
   tab.press("enter")
   draw(tab, hand_on(1, 4), steps: 12)
   tab.click(css("[role=tab]", showing: "Oval"))

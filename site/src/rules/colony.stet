@@ -43,6 +43,8 @@ fn new_colony(edit rng: Rng, id: Int) -> Colony {
   Colony { id, species, center: Spot { x, y }, last_radius, hardy_side: rng.below(360) }
 }
 
+// A player's errors grow with the ring, so a large one needs more room than the least.
 fn are_apart(a: Colony, b: Colony) -> Bool {
-  a.center.squared_distance_to(b.center) >= least_separation * least_separation
+  separation = max(least_separation, max(a.last_radius, b.last_radius) / 2)
+  a.center.squared_distance_to(b.center) >= separation * separation
 }

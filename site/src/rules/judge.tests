@@ -28,13 +28,23 @@ test "a stroke that stops short isn't given to a worse ring that it does go arou
   expect ring_to_score(stroke, rings) fails Refusal.stopped_short(239)
 }
 
-test "a rough stroke through an arc goes to that arc's ring" (number: MeadowNumber, round: Round) {
+// The ids of the rings that get a rough stroke through each ring's arc in turn. Each stroke touches
+// the middle of its arc, but is a fifth too small.
+fn rough_matches(number: MeadowNumber, round: Round) -> List<Int> {
   rings = sow(number).meadow.seasons[round].rings
-  for ring in rings {
-    // This circle touches the middle of the arc, but is a fifth too small.
+  rings.map(ring => {
     middle = Vector.at(ring.mushrooms[ring.mushrooms.size / 2])
     center = Vector.at(ring.circle.center).toward(middle, 0.2)
     hand = Hand { center, radius: 0.8 * F64(ring.circle.radius), stretch: 0.04, tremor: 0.02 }
-    expect ring_to_score(hand.stroke(), rings).id == ring.id
-  }
+    ring_to_score(hand.stroke(), rings).id
+  })
+}
+
+test "a rough stroke through an arc goes to that arc's ring" (number: MeadowNumber, round: Round) {
+  expect rough_matches(number, round) == [0, 1, 2, 3, 4, 5, 6, 7, 8]
+}
+
+// These meadows went wrong while large rings were kept no further apart than small ones.
+test "a large ring doesn't lose a rough stroke to its neighbor" {
+  expect rough_matches(each(67, 221, 390, 415), 6) == [0, 1, 2, 3, 4, 5, 6, 7, 8]
 }
