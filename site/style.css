@@ -22,6 +22,7 @@ html, body { background: var(--night); }
   --card: var(--raised);
   --popover: var(--raised);
   --secondary: #1b313b;
+  --accent: #27424e;
   --border: var(--line);
   --side: max(18rem, min(100dvh - 2.5rem, 100vw - 29rem));
   display: grid;
@@ -181,6 +182,7 @@ html, body { background: var(--night); }
 .ledger td:last-child { font-weight: 700; }
 .choices { display: flex; flex-wrap: wrap; gap: 0.5rem; }
 .choices button { flex: auto; min-height: 2.8rem; }
+.choices button:not(.primary):hover { background: var(--accent); }
 
 @media (max-aspect-ratio: 1 / 1), (max-width: 47rem) {
   .game {
