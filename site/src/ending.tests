@@ -1,5 +1,5 @@
-import test_tabs { BrowserTab, css }
-import ./player { draw, hand_on, open_meadow, scores }
+import test_tabs { BrowserTab, css, wait }
+import ./player { color_at, draw, hand_on, open_meadow, scores }
 import ./rules/hands { Hand }
 import ./rules/vector { Vector }
 
@@ -7,12 +7,15 @@ with test_tabs
 
 // Each stroke is an octagon, which is 5% too small and has a wobble of 2.4%, and so costs 5 and 10
 // points. Its center is off by another 2% each year.
+fn slipping_hand(round: Int) -> Hand {
+  exact = hand_on(round, round)
+  Hand { ..exact, center: exact.center - Vector { x: 0.02 * F64(round) * exact.radius } }
+}
+
 fn play_to_last_review(tab: BrowserTab) {
   for round in 0..7 {
     if round > 0 { tab.click("Let a year pass") }
-    exact = hand_on(round, round)
-    slip = Vector { x: 0.02 * F64(round) * exact.radius }
-    draw(tab, Hand { ..exact, center: exact.center - slip }, steps: 8)
+    draw(tab, slipping_hand(round), steps: 8)
   }
 }
 
@@ -35,6 +38,13 @@ test "a whole game is totaled, tabled, copied and remembered" {
   ]
   expect tab.has_text(css(".omen"), "A shaky hand cost you most: 70 points.")
   expect tab.stored(:local, "fairy-ring-best") == "553"
+
+  // Every stroke has flowered, though there are gaps between the leaves.
+  wait(4s)
+  for round in 0..7 {
+    corners = slipping_hand(round).trace(steps: 8)
+    expect corners.count(corner => color_at(tab, corner).a == 255) >= 4
+  }
 
   tab.click("Copy result")
   copied = tab.copied() else ""

@@ -28,10 +28,14 @@ test "each kind of error is listed with its size and its cost" {
   ]
 }
 
+fn close_up() -> Camera {
+  Camera.close_on(Attempt(faulty_hand().stroke(), [ring_in(0, 7)]))
+}
+
 // Names the color that's a number of radii below the true center. This ring has no mushrooms there.
 fn tint(tab: BrowserTab, radii: F64) -> Text {
   exact = hand_on(0, 7)
-  camera = Camera.close_on(Attempt(faulty_hand().stroke(), [ring_in(0, 7)]))
+  camera = close_up()
   point = exact.center + Vector { y: radii * exact.radius }
   color = color_at(tab, (point - camera.corner) * camera.zoom())
   match (color.r, color.g, color.b) {
@@ -48,6 +52,11 @@ test "the diagram marks both centers, and shows each error where it lies" {
   draw(tab, faulty_hand())
   wait(4s)
   expect [0.0, -0.12, 1.0].map(radii => tint(tab, radii)) == ["gold", "white", "gold"]
+
+  // The ground moves with the close-up, to within two pixels.
+  (ground, frame) = (tab.bounding_box(css("#ground")), tab.bounding_box(css("#meadow")))
+  hidden = Vector { x: frame.x - ground.x, y: frame.y - ground.y }
+  expect hidden.distance_to(close_up().corner * (frame.width / close_up().side)) < 2.0
 
   // At the bottom, the ring is moved in from 1 radius to 0.88, and then widened to 0.96.
   tab.click(css("[role=tab]", showing: "Center"))
