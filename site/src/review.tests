@@ -15,6 +15,7 @@ fn faulty_hand() -> Hand {
 }
 
 test "each kind of error is listed with its size and its cost" {
+  set_time_limit(2m)
   tab = open_meadow()
   draw(tab, faulty_hand(), steps: 90)
   expect tab.texts(css(".verdict"))

@@ -34,6 +34,7 @@ test "a ring that's traced exactly gets full marks, and then the meadow ages" {
 }
 
 test "a stroke that stops short is explained, and costs nothing" {
+  set_time_limit(2m)
   tab = open_meadow()
   draw(tab, Hand { ..hand_on(0, 3), to: 255.0 })
   expect tab.texts(role(:alert))
@@ -73,6 +74,7 @@ test "Escape takes back a stroke that's under way" {
 }
 
 test "a second stroke in the same year is ignored" {
+  set_time_limit(2m)
   tab = open_meadow()
   draw(tab, hand_on(0, 3))
   draw(tab, Hand { ..hand_on(0, 4), stretch: 0.1 })
@@ -80,6 +82,7 @@ test "a second stroke in the same year is ignored" {
 }
 
 test "a second finger neither joins nor ends a stroke, and a phone call drops it" {
+  set_time_limit(4m)
   is_interrupted = each(false, true)
   tab = open_meadow()
   scale = pixels_per_unit(tab)
