@@ -72,3 +72,11 @@ test "a sliver around the center counts, and scores nothing" {
   sliver = stroke_of(corners.map(((x, y)) => Vector { x, y }))
   expect Attempt(sliver, [sample_ring(0, 500, 500, 200)]).errors.score() == 0
 }
+
+// Each lap is as long as the points' spacing, so they're all in one place and the oval has no size.
+test "a pointer that jitters around the center scores nothing" {
+  corners = [(499.5, 499.5), (500.75, 499.5), (500.75, 500.75), (499.5, 500.75)]
+  jitter = stroke_of(List.filled_by(41, i => Vector { x: corners[i % 4].0, y: corners[i % 4].1 }))
+  attempt = Attempt(jitter, [sample_ring(0, 500, 500, 200)])
+  expect attempt.errors.score() == 0 and attempt.oval.center.length().is_finite()
+}

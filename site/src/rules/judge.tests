@@ -11,6 +11,26 @@ test "a stroke counts from three quarters of the way around" {
   expect ring_to_score(Hand { ..hand, to: 269.5 }.stroke(), rings) fails Refusal.stopped_short(269)
 }
 
+// This was refused as 268 degrees while travel was measured on the evenly spaced points.
+test "an arc of 271 degrees counts in the first year of meadow 42" {
+  rings = sow(42).meadow.seasons[0].rings
+  stroke = Hand { center: Vector { x: 658.0, y: 354.0 }, radius: 111.0, to: 271.0 }.stroke()
+  expect ring_to_score(stroke, rings).id == 3 and travel(stroke, rings[3]) == 271
+}
+
+test "270 degrees count and 269.9 don't, on a ring of any size, in either direction" {
+  (from, way) = (each(0.0, 100.0, 180.0, -37.5), each(1.0, -1.0))
+  for radius in 50..=500 {
+    rings = [sample_ring(0, 500, 500, radius)]
+    hand = Hand { ..Hand.on(rings[0].circle), from }
+    expect ring_to_score(Hand { ..hand, to: from + way * 270.0 }.stroke(), rings) succeeds
+    expect ring_to_score(
+      Hand { ..hand, to: from + way * 269.9 }.stroke(),
+      rings,
+    ) fails Refusal.stopped_short(269)
+  }
+}
+
 test "a loop drawn about the mushrooms themselves doesn't count" {
   lasso = Hand { center: Vector { x: 590.0, y: 590.0 }, radius: 90.0 }
   expect ring_to_score(lasso.stroke(), sample_rings(100)) fails Refusal.beside_center
@@ -25,7 +45,7 @@ test "a stroke that stops short isn't given to a worse ring that it does go arou
   rings = [sample_ring(0, 500, 500, 300), sample_ring(1, 430, 700, 75)]
   stroke = Hand { ..Hand.on(rings[0].circle), to: 240.0 }.stroke()
   expect travel(stroke, rings[1]) >= 270
-  expect ring_to_score(stroke, rings) fails Refusal.stopped_short(239)
+  expect ring_to_score(stroke, rings) fails Refusal.stopped_short(240)
 }
 
 // The ids of the rings that get a rough stroke through each ring's arc in turn. Each stroke touches

@@ -6,6 +6,9 @@ import ./vector { Vector }
 // At this skew an oval is about six times as long as it's wide, and at 1 it no longer closes.
 const most_skew = 0.95
 
+// A pointer that jitters can leave every point in one place, and a size of 0 can't be divided by.
+const least_size = 1.0
+
 // `long` and `short` are half of each axis, and `tilt` is the angle of the long one.
 pub data Oval { center: Vector, long: F64, short: F64, tilt: F64 }
 
@@ -20,7 +23,7 @@ pub fn Oval.reach(self, angle: F64) -> F64 {
 // A scribble that's like no oval gets the circle about its middle.
 pub fn Oval.under(stroke: Stroke) -> Oval {
   middle = stroke.centroid()
-  size = stroke.mean(point => point.distance_to(middle))
+  size = max(least_size, stroke.mean(point => point.distance_to(middle)))
 
   // The sums are more accurate for points that are about one unit from the origin.
   unit = fit(stroke.points.map(point => (point - middle) / size))

@@ -7,11 +7,15 @@ const shortest = 40.0
 const spacing = 5.0
 const most_points = 1500
 
-// The points are evenly spaced, so a part that was drawn slowly counts no more than the rest.
-pub type Stroke { pub readonly points: List<Vector> }
+// Rounding can leave a sum of turns just under a whole degree that the stroke did reach.
+const degree_slack = 0.001
+
+// `trace` is where the pointer was seen. The points are evenly spaced along it, so a part that was
+// drawn slowly counts no more than the rest.
+pub type Stroke { trace: List<Vector>, pub readonly points: List<Vector> }
   claim @points.size > 0
 
-// `trace` is where the pointer was seen. Returns none if it hardly moved.
+// Returns none if the pointer hardly moved.
 pub fn Stroke.of(trace: [Vector]) -> Stroke? {
   length = length_of(trace)
   if length < shortest { return none }
@@ -28,7 +32,7 @@ pub fn Stroke.of(trace: [Vector]) -> Stroke? {
     walked += leg
   }
 
-  Stroke { points }
+  Stroke { trace, points }
 }
 
 fn length_of(trace: [Vector]) -> F64 {
@@ -46,15 +50,16 @@ pub fn Stroke.centroid(self) -> Vector {
 }
 
 // How many whole degrees it sweeps about a point. Going back over the same ground adds nothing.
+// This follows the trace, since the points stop short of its end and cut its corners.
 pub fn Stroke.degrees_around(self, center: Vector) -> Int {
   var turned = 0.0, least = 0.0, most = 0.0
-  for i in 1..@points.size {
-    turned += turn_between((@points[i - 1] - center).angle(), (@points[i] - center).angle())
+  for i in 1..@trace.size {
+    turned += turn_between((@trace[i - 1] - center).angle(), (@trace[i] - center).angle())
     least = min(least, turned)
     most = max(most, turned)
   }
 
-  (most - least).to_degrees().floor().to_int_clamped()
+  ((most - least).to_degrees() + degree_slack).floor().to_int_clamped()
 }
 
 pub fn Stroke.distance_to(self, target: Vector) -> F64 {

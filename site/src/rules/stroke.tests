@@ -23,15 +23,36 @@ test "travel is measured in either direction, from any start" {
   from = each(0.0, 100.0, 170.0, -95.0)
   sweep = each(90.0, -90.0, 300.0, -300.0, 400.0)
   degrees = Hand { ..hand, from, to: from + sweep }.stroke().degrees_around(center)
-  expect sweep.abs() - 2.0 <= F64(degrees) <= sweep.abs()
+  expect F64(degrees) == sweep.abs()
 }
 
 test "going back and forth over half a circle is still half a circle" {
   there = Hand { ..hand, to: 180.0 }.trace()
-  expect stroke_of(there + there.reversed() + there).degrees_around(center) is 178..=180
+  expect stroke_of(there + there.reversed() + there).degrees_around(center) == 180
+}
+
+// A straight move of the pointer, which turns that far about the center and ends that far from it.
+data Move { degrees: Int, distance: Int } where -170 <= degrees <= 170 and 5 <= distance <= 700
+
+test "travel is the widest angle between any two moments of a stroke" (moves: List<Move>) {
+  var bearings: List<Int> = [0]
+  var trace: List<Vector> = [center + Vector { x: 200.0 }]
+  for move in moves {
+    bearing = bearings[bearings.size - 1] + move.degrees
+    bearings.push(bearing)
+    trace.push(center + Vector.polar(F64(move.distance), F64(bearing).to_radians()))
+  }
+
+  stroke = Stroke.of(trace) else return
+  expect stroke.degrees_around(center) == bearings.flat_map(a => bearings.map(b => a - b)).max()
+}
+
+test "a stroke that doubles back is measured to where it turned" {
+  there = Hand { ..hand, to: 270.0 }.trace()
+  expect stroke_of(there + there.reversed()).degrees_around(center) == 270
 }
 
 test "a loop doesn't travel around a point outside it" {
   // From twice its radius away, a circle fills 60 degrees.
-  expect hand.stroke().degrees_around(Vector { x: 800.0, y: 300.0 }) == 59
+  expect hand.stroke().degrees_around(Vector { x: 800.0, y: 300.0 }) == 60
 }
