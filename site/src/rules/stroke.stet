@@ -10,6 +10,10 @@ const most_points = 1500
 // Rounding can leave a sum of turns just under a whole degree that the stroke did reach.
 const degree_slack = 0.001
 
+// A line straight through a point passes on neither side of it. So turns are measured about a point
+// that's this far off, which is too little to use up the slack.
+const nudge = Vector { x: 0.000001, y: 0.0000016180339887 }
+
 // `trace` is where the pointer was seen. The points are evenly spaced along it, so a part that was
 // drawn slowly counts no more than the rest.
 pub type Stroke { trace: List<Vector>, pub readonly points: List<Vector> }
@@ -52,9 +56,10 @@ pub fn Stroke.centroid(self) -> Vector {
 // How many whole degrees it sweeps about a point. Going back over the same ground adds nothing.
 // This follows the trace, since the points stop short of its end and cut its corners.
 pub fn Stroke.degrees_around(self, center: Vector) -> Int {
+  pivot = center + nudge
   var turned = 0.0, least = 0.0, most = 0.0
   for i in 1..@trace.size {
-    turned += turn_between((@trace[i - 1] - center).angle(), (@trace[i] - center).angle())
+    turned += turn_between((@trace[i - 1] - pivot).angle(), (@trace[i] - pivot).angle())
     least = min(least, turned)
     most = max(most, turned)
   }

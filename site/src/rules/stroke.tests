@@ -52,6 +52,14 @@ test "a stroke that doubles back is measured to where it turned" {
   expect stroke_of(there + there.reversed()).degrees_around(center) == 270
 }
 
+// Each pass used to be half a turn the same way, so that two of them made a whole ring.
+test "going back and forth along a line through the center is only half a turn" {
+  (x, y) = each((100.0, 0.0), (-100.0, 0.0), (0.0, 100.0), (70.1, 70.1), (30.3, -90.9))
+  shares: List<F64> = each([-1.0, 1.0, -1.0, 1.0], [-1.0, 0.0, 1.0, 0.3, -0.7, 0.9, 0.0, -1.0])
+  line = stroke_of(shares.map(share => center + Vector { x, y } * share))
+  expect line.degrees_around(center) == 180
+}
+
 test "a loop doesn't travel around a point outside it" {
   // From twice its radius away, a circle fills 60 degrees.
   expect hand.stroke().degrees_around(Vector { x: 800.0, y: 300.0 }) == 60
