@@ -48,6 +48,63 @@ test "a stroke that stops short isn't given to a worse ring that it does go arou
   expect ring_to_score(stroke, rings) fails Refusal.stopped_short(240)
 }
 
+// The mushrooms' distance is to the nearest of a stroke's points, which are 5 units apart. These
+// strokes are far enough off that this adds less than a tenth of a unit.
+test "a circle about the right center is as far from the mushrooms as from the outline" {
+  ring = sample_ring(0, 500, 500, 200, count: each(5, 6))
+  hand = Hand { ..Hand.on(ring.circle), radius: each(140.0, 260.0) }
+  expect F64(misfit(hand.stroke(), ring)).is_near(100.0 * (60.0 + 60.0), 10.0)
+}
+
+test "a misfit is the sum of its two mean distances" {
+  // The points are 20, 15, 10, 5, 0, 5, 10, 15 and 20 from the outline, which is 11.111 on average.
+  // The mushrooms are 180, 178.213, 170.880, 161.245 and 128.062 from the stroke's right end, which
+  // is 163.680 on average.
+  line = stroke_of([Vector { x: 380.0, y: 500.0 }, Vector { x: 420.0, y: 500.0 }])
+  expect misfit(line, sample_ring(0, 500, 500, 100)) == 17479
+}
+
+// README.md's rule, worked out with none of the code's helpers.
+fn plain_misfit(stroke: Stroke, ring: Ring) -> F64 {
+  (center, radius) = (ring.circle.center, F64(ring.circle.radius))
+  var units = 0.0
+  for point in stroke.points {
+    from_center = (point.x - F64(center.x)).hypot(point.y - F64(center.y))
+    units += (from_center - radius).abs() / F64(stroke.points.size)
+  }
+
+  for spot in ring.mushrooms {
+    gaps = stroke.points.map(point => (point.x - F64(spot.x)).hypot(point.y - F64(spot.y)))
+    units += (gaps.min() else panic("the stroke has no points")) / F64(ring.mushrooms.size)
+  }
+
+  units
+}
+
+test "any scribble's misfit is the plain version's, to a hundredth" (corners: List<(u8, u8)>) {
+  stroke = Stroke.of(corners.map(((x, y)) => Vector { x: F64(x), y: F64(y) } * 4.0)) else return
+  for ring in [sample_ring(0, 300, 600, 110), sample_ring(1, 550, 400, 330, count: 6)] {
+    expect F64(misfit(stroke, ring)).is_near(100.0 * plain_misfit(stroke, ring), 1.0)
+  }
+}
+
+test "a stroke through one ring's mushrooms isn't given to a ring whose outline is nearer" {
+  rings = [sample_ring(0, 500, 500, 200), sample_ring(1, 540, 530, 175)]
+  stroke = Hand { center: Vector { x: 520.0, y: 515.0 }, radius: 175.0 }.stroke()
+  expect ring_to_score(stroke, rings).id == 0
+}
+
+test "a stroke along one ring's outline isn't given to a ring whose mushrooms it crosses" {
+  rings = [sample_ring(0, 500, 500, 300), sample_ring(1, 580, 560, 220)]
+  stroke = Hand { center: Vector { x: 500.0, y: 500.0 }, radius: 318.0 }.stroke()
+  expect ring_to_score(stroke, rings).id == 0
+}
+
+test "of rings that fit equally well, the first is scored" {
+  twins = [sample_ring(7, 500, 500, 200), sample_ring(2, 500, 500, 200)]
+  expect ring_to_score(Hand.on(twins[0].circle).stroke(), twins).id == 7
+}
+
 // The ids of the rings that get a rough stroke through each ring's arc in turn. Each stroke touches
 // the middle of its arc, but is a fifth too small.
 fn rough_matches(number: MeadowNumber, round: Round) -> List<Int> {
