@@ -19,6 +19,16 @@ pub fn Spot.squared_distance_to(self, other: Spot) -> Int {
   (@x - other.x) * (@x - other.x) + (@y - other.y) * (@y - other.y)
 }
 
+pub fn has_repeats(spots: [Spot]) -> Bool {
+  claim result == not spots.all_distinct(spot => spot)
+
+  for i, spot in spots {
+    if spots[..i].has(spot) { return true }
+  }
+
+  false
+}
+
 // Twice the area of a triangle, which is zero if its corners are in a line.
 pub fn doubled_area(a: Spot, b: Spot, c: Spot) -> Int {
   ((b.x - a.x) * (c.y - a.y) - (b.y - a.y) * (c.x - a.x)).abs()

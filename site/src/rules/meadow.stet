@@ -7,13 +7,15 @@ pub const round_count = 7
 // Rounds are counted from 0.
 pub type Round = Int where 0 <= it < round_count
 
-// Each round, every ring is bigger about the same center, and has no more mushrooms to mark it.
+// Each round, every ring is bigger about the same center, is of the same kind, and has no more
+// mushrooms to mark it.
 pub type Meadow { pub readonly seasons: List<Season> }
   claim @seasons.size == round_count
   claim every round in 1..round_count {
     every id in 0..ring_count {
       (earlier, later) = (@seasons[round - 1].rings[id], @seasons[round].rings[id])
       later.circle.center == earlier.circle.center
+        and later.species == earlier.species
         and later.circle.radius > earlier.circle.radius
         and later.mushrooms.size <= earlier.mushrooms.size
     }
@@ -33,6 +35,7 @@ pub fn Meadow.of(take seasons: List<Season>) -> Meadow? {
 
 fn has_aged(earlier: Ring, later: Ring) -> Bool {
   later.circle.center == earlier.circle.center
+    and later.species == earlier.species
     and later.circle.radius > earlier.circle.radius
     and later.mushrooms.size <= earlier.mushrooms.size
 }

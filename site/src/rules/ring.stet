@@ -1,5 +1,5 @@
 // What's left of one fairy ring in one year.
-import ./grid { Circle, Spot, doubled_area }
+import ./grid { Circle, Spot, doubled_area, has_repeats }
 
 // Three points fix a circle, but it takes a few more before an eye sees an arc.
 pub const fewest_mushrooms = 5
@@ -22,8 +22,9 @@ pub type Ring {
   // The player has room to draw all of it.
   claim @circle.is_in_meadow()
   claim every spot in @mushrooms { @circle.passes_through(spot) }
-  // It retains enough mushrooms to determine its circle.
-  claim @mushrooms.size >= fewest_mushrooms
+  // It retains enough mushrooms to determine its circle, and none of them is counted twice.
+  claim @mushrooms.size >= 5
+  claim @mushrooms.all_distinct(spot => spot)
   claim bends_enough(@mushrooms, @circle)
 
 // Three points that are nearly in a line fix a circle only in theory. So the ends and the middle of
@@ -38,6 +39,7 @@ pub fn Ring.of(id: Int, species: Species, circle: Circle, take mushrooms: List<S
   if not circle.is_in_meadow() { return none }
   if not mushrooms.all(spot => circle.passes_through(spot)) { return none }
   if mushrooms.size < fewest_mushrooms or not bends_enough(mushrooms, circle) { return none }
+  if has_repeats(mushrooms) { return none }
   Ring { id, species, circle, mushrooms }
 }
 

@@ -21,6 +21,13 @@ test "five mushrooms in two places don't determine a circle" {
   expect ring_through([(600, 500), (600, 500), (600, 500), (500, 600), (500, 600)]) is none
 }
 
+test "four mushrooms aren't enough with one of them listed twice" {
+  var places: List<(Int, Int)> = [(600, 500), (580, 560), (560, 580), (500, 600)]
+  again = copy places[each(0..4)]
+  places.insert(each(0..=4), again)
+  expect ring_through(places) is none
+}
+
 test "a ring can't have a mushroom that's off its outline" {
   expect ring_through([(600, 500), (599, 528), (580, 560), (560, 580), (500, 600)]) is none
 }

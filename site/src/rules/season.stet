@@ -1,5 +1,5 @@
 // All the mushrooms that come up in one year.
-import ./grid { Circle, Spot }
+import ./grid { Circle, Spot, has_repeats }
 import ./ring { Ring, Species }
 
 pub const ring_count = 9
@@ -19,6 +19,7 @@ pub type Season { pub readonly rings: List<Ring>, pub readonly strays: List<Mush
   claim every stray in @strays {
     every ring in @rings { ring.circle.stays_clear_of(stray.spot) }
   }
+  claim @strays.all_distinct(stray => stray.spot)
 
 // Returns none if these wouldn't keep a season's rules.
 pub fn Season.of(take rings: List<Ring>, take strays: List<Mushroom>) -> Season? {
@@ -32,6 +33,7 @@ pub fn Season.of(take rings: List<Ring>, take strays: List<Mushroom>) -> Season?
     return none
   }
 
+  if has_repeats(strays.map(stray => stray.spot)) { return none }
   Season { rings, strays }
 }
 

@@ -16,6 +16,14 @@ test "a stray may stand inside a ring, but not on the missing part of its outlin
   expect Season.of(sample_rings(100), [inside, on_outline]) is none
 }
 
+test "two strays can't stand in one spot, even if their kinds differ" {
+  stray = Mushroom { spot: Spot { x: 120, y: 200 }, species: :blewit }
+  other = Mushroom { spot: Spot { x: 150, y: 200 }, species: :blewit }
+  expect Season.of(sample_rings(100), [stray, other]) is not none
+  expect Season.of(sample_rings(100), [stray, other, Mushroom { ..stray, species: :roundhead }])
+    is none
+}
+
 test "a season has each ring once" {
   var rings = sample_rings(100)
   rings[8] = copy rings[7]
