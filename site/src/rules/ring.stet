@@ -51,3 +51,13 @@ pub proof fn is_never_straight(ring: Ring) {
     }
   }
 }
+
+// Three of a ring's mushrooms make a triangle of at least a twentieth of its radius squared.
+pub proof fn is_never_nearly_straight(ring: Ring) {
+  spec radius = ring.circle.radius
+  claim any a in ring.mushrooms {
+    any b in ring.mushrooms {
+      any c in ring.mushrooms { 20 * doubled_area(a, b, c) >= 2 * radius * radius }
+    }
+  }
+}

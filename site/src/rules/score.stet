@@ -30,6 +30,16 @@ pub fn Errors.cost_of(self, fault: Fault) -> Int {
   claim result >= 0
   claim if @size_of(fault) == 0 { result == 0 }
 
+  // Each 1% costs 1 point for the center or the radius, ½ for an oval, and 4 for a shake.
+  spec twentieths = match fault {
+    :center => 2 * Int(@center)
+    :radius => 2 * Int(@radius)
+    :oval => Int(@oval)
+    :shake => 8 * Int(@shake)
+  }
+
+  claim twentieths - 10 < 20 * result <= twentieths + 10
+
   (Int(@size_of(fault)) * fault.rate + 50) / 100
 }
 
