@@ -20,14 +20,24 @@ pub type Game {
   // Each round is scored exactly once, and the game isn't over until they all have been.
   claim @attempts.size == @round + (if @phase == :drawing { 0 } else { 1 })
   claim if @phase == :over { @round == round_count - 1 }
+  // Each year's score is for one of that year's rings.
+  claim every round, attempt in @attempts { @meadow.seasons[round].rings.has(attempt.ring) }
   // A ring whose circle has been shown can't be scored again.
   claim every later in 0..@attempts.size {
     every earlier in 0..later { @attempts[earlier].ring.id != @attempts[later].ring.id }
   }
 
-pub fn Game.new(take meadow: Meadow) -> Game { Game { meadow } }
+pub fn Game.new(take meadow: Meadow) -> Game {
+  claim identical(result.meadow, meadow) and result.round == 0 and result.phase == :drawing
 
-pub fn Game.season(self) -> read Season { @meadow.seasons[@round] }
+  Game { meadow }
+}
+
+pub fn Game.season(self) -> read Season {
+  claim identical(result, @meadow.seasons[@round])
+
+  @meadow.seasons[@round]
+}
 
 // A finished ring goes to flower, and has no mushrooms in later rounds. These are the rest.
 pub fn Game.unfinished_rings(self) -> List<Ring> {
@@ -36,7 +46,33 @@ pub fn Game.unfinished_rings(self) -> List<Ring> {
     result.has(ring) == (every attempt in @attempts { attempt.ring.id != ring.id })
   }
 
-  @season().rings.filter(ring => @attempts.all(attempt => attempt.ring.id != ring.id))
+  // There's always a ring left to draw.
+  claim result.size == 9 - @attempts.size and not result.is_empty()
+
+  proof each_attempt_takes_one_ring(@season(), @attempts)
+  @season().rings.filter(ring => is_unfinished(ring, @attempts))
+}
+
+fn is_unfinished(ring: Ring, attempts: [Attempt]) -> Bool {
+  attempts.all(attempt => attempt.ring.id != ring.id)
+}
+
+proof fn each_attempt_takes_one_ring(season: Season, attempts: [Attempt]) {
+  require attempts.all_distinct(attempt => attempt.ring.id)
+  require every attempt in attempts { 0 <= attempt.ring.id < 9 }
+
+  claim season.rings.count(ring => is_unfinished(ring, attempts)) == 9 - attempts.size
+
+  if attempts.last() is some(last) {
+    earlier = attempts[..attempts.size - 1]
+    each_attempt_takes_one_ring(season, earlier)
+    count_differs_at(
+      season.rings,
+      last.ring.id,
+      ring => is_unfinished(ring, attempts),
+      ring => is_unfinished(ring, earlier),
+    )
+  }
 }
 
 // The mushrooms as the player sees them, from back to front, with nothing to say which are strays.
@@ -50,16 +86,24 @@ pub fn Game.standing_mushrooms(self) -> List<Mushroom> {
 }
 
 pub fn Game.under_review(self) -> read Attempt? {
+  claim (result is not none) == (@phase == :reviewing)
+  claim if result is some(attempt) { identical(attempt, @attempts[@attempts.size - 1]) }
+
   if @phase == :reviewing { @attempts[@round] } else { none }
 }
 
-pub fn Game.total(self) -> Int { @attempts.sum(attempt => attempt.errors.score()) }
+pub fn Game.total(self) -> Int {
+  claim result == @attempts.sum(attempt => attempt.errors.score())
+  claim 0 <= result <= 100 * @attempts.size <= 700
+
+  @attempts.sum(attempt => attempt.errors.score())
+}
 
 // Scores a stroke, unless this round already has one.
 pub fn Game.submit(edit self, stroke: Stroke) fails Refusal {
   spec rings = old @unfinished_rings()
 
-  claim if old @phase == :drawing and not rings.is_empty() {
+  claim if old @phase == :drawing {
     (@phase == :reviewing) == (judge.travel(stroke, judge.best_fit(stroke, rings)) >= 270)
   }
 
@@ -72,6 +116,14 @@ pub fn Game.submit(edit self, stroke: Stroke) fails Refusal {
       and every other in rings { judge.misfit(stroke, scored) <= judge.misfit(stroke, other) }
   }
 
+  // One that does count adds its own attempt, and leaves the meadow and the earlier scores alone.
+  claim identical(@meadow, old @meadow) and @round == old @round
+  claim if succeeds and old @phase == :drawing {
+    @phase == :reviewing
+      and identical(@attempts[..@round], old @attempts[..])
+      and identical(@attempts[@round].stroke, stroke)
+  }
+
   if @phase != :drawing { return }
   @attempts.push(Attempt(stroke, @unfinished_rings()))
   @phase = :reviewing
@@ -79,6 +131,15 @@ pub fn Game.submit(edit self, stroke: Stroke) fails Refusal {
 
 // Ages the meadow, or ends the game. This does nothing until the round has been scored.
 pub fn Game.advance(edit self) {
+  claim identical(@meadow, old @meadow) and identical(@attempts, old @attempts)
+  claim if old @phase != :reviewing {
+    identical(self, old self)
+  } else if old @attempts.size == 7 {
+    @phase == :over
+  } else {
+    @phase == :drawing and @round == old @round + 1
+  }
+
   if @phase != :reviewing { return }
   if @round == round_count - 1 {
     @phase = :over

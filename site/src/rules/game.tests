@@ -34,3 +34,26 @@ test "a stroke that stops short can be drawn again" {
   game.submit(hand_on(game, 2).stroke())
   expect game.total() == 100
 }
+
+test "a finished ring that's traced again isn't scored again" {
+  var game = Game(sow(5).meadow)
+  id = each(0..9)
+  game.submit(hand_on(game, id).stroke())
+  game.advance()
+  game.submit(hand_on(game, id).stroke()) catch _ {}
+  expect game.attempts.count(attempt => attempt.ring.id == id) == 1
+}
+
+test "each year's score stands through the later years, and their refused strokes" {
+  meadow = sow(5).meadow
+  var game = Game(meadow)
+  for round in 0..7 {
+    exact = hand_on(game, round)
+    expect game.submit(Hand { ..exact, to: 260.0 }.stroke()) fails Refusal.stopped_short(260)
+    game.submit(Hand { ..exact, radius: exact.radius * (1.0 + 0.01 * F64(round)) }.stroke())
+    game.advance()
+  }
+
+  expect game.attempts.map(attempt => attempt.errors.score()) == [100, 99, 98, 97, 96, 95, 94]
+  expect game.total() == 679 and game.meadow == meadow
+}
