@@ -77,12 +77,51 @@ proof fn each_attempt_takes_one_ring(season: Season, attempts: [Attempt]) {
 
 // The mushrooms as the player sees them, from back to front, with nothing to say which are strays.
 pub fn Game.standing_mushrooms(self) -> List<Mushroom> {
+  claim is_permutation(result, @season().strays + @unfinished_rings().flat_map(crop_of))
+  claim every seen in result {
+    @season().strays.has(seen) or any ring in @unfinished_rings() {
+      ring.mushrooms.has(seen.spot) and seen.species == ring.species
+    }
+  }
+
+  claim every i in 1..result.size { result[i - 1].spot.y <= result[i].spot.y }
+
+  rings = @unfinished_rings()
   var standing = copy @season().strays
-  for ring in @unfinished_rings() {
-    for spot in ring.mushrooms { standing.push(Mushroom { spot, species: ring.species }) }
+  for at, ring in rings {
+    invariant standing == @season().strays + rings[..at].flat_map(crop_of)
+
+    standing.append(ring.mushrooms.map(spot => Mushroom { spot, species: ring.species }))
   }
 
   standing.sorted_by(mushroom => mushroom.spot.y)
+}
+
+spec fn crop_of(ring: Ring) -> [Mushroom] {
+  ring.mushrooms.map(spot => Mushroom { spot, species: ring.species })
+}
+
+// Whatever the player sees near an outline is that ring's own, and of its kind. So nothing marks a
+// finished ring, which would invite a stroke that can't be scored against it.
+pub proof fn nothing_in_sight_misleads(game: Game) {
+  claim every seen in game.standing_mushrooms() {
+    every ring in game.season().rings {
+      if not ring.circle.stays_clear_of(seen.spot) {
+        ring.mushrooms.has(seen.spot)
+          and seen.species == ring.species
+          and every attempt in game.attempts { attempt.ring.id != ring.id }
+      }
+    }
+  }
+}
+
+// No stroke is scored against mushrooms that the player couldn't see.
+pub proof fn nothing_to_draw_is_hidden(game: Game) {
+  claim every ring in game.unfinished_rings() {
+    every spot in ring.mushrooms {
+      game.standing_mushrooms().has(Mushroom { spot, species: ring.species })
+    }
+  }
 }
 
 pub fn Game.under_review(self) -> read Attempt? {

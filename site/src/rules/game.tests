@@ -57,3 +57,19 @@ test "each year's score stands through the later years, and their refused stroke
   expect game.attempts.map(attempt => attempt.errors.score()) == [100, 99, 98, 97, 96, 95, 94]
   expect game.total() == 679 and game.meadow == meadow
 }
+
+test "a finished ring's mushrooms go, and the strays and the other rings' stay" {
+  var game = Game(sow(5).meadow)
+  game.submit(hand_on(game, 2).stroke())
+  game.advance()
+
+  var unclaimed = game.standing_mushrooms()
+  for ring in game.season().rings {
+    kinds =
+      unclaimed.filter(seen => ring.circle.passes_through(seen.spot)).map(seen => seen.species)
+    expect kinds == List.filled(if ring.id == 2 { 0 } else { ring.mushrooms.size }, ring.species)
+    unclaimed.retain(seen => not ring.circle.passes_through(seen.spot))
+  }
+
+  expect unclaimed.size == 12 and game.season().strays.all(stray => unclaimed.has(stray))
+}
