@@ -14,6 +14,9 @@ pub type Attempt {
 }
   // Only a stroke that travels most of the way around has a score.
   claim judge.travel(@stroke, @ring) >= 270
+  // Its errors are those of its own stroke, against its own ring.
+  claim identical(@oval, Oval.under(@stroke))
+  claim @errors == errors_of(@stroke, @oval, @ring)
 
 pub fn Attempt.new(stroke: Stroke, rings: [Ring]) -> Attempt fails judge.Refusal {
   require not rings.is_empty()
@@ -29,6 +32,27 @@ pub fn Attempt.new(stroke: Stroke, rings: [Ring]) -> Attempt fails judge.Refusal
   ring = judge.ring_to_score(stroke, rings)
   oval = Oval.under(stroke)
   Attempt { stroke, ring, oval, errors: errors_of(stroke, oval, ring) }
+}
+
+// The same stroke is just as oval and just as shaky, whichever ring it's scored against.
+pub proof fn hand_errors_ignore_the_ring(one: Attempt, other: Attempt) {
+  require identical(one.stroke, other.stroke)
+
+  claim one.errors.oval == other.errors.oval and one.errors.shake == other.errors.shake
+}
+
+// Nobody scores more or less for a ring's kind, or for which of its mushrooms are left.
+pub proof fn only_the_circle_counts(one: Attempt, other: Attempt) {
+  require identical(one.stroke, other.stroke), one.ring.circle == other.ring.circle
+
+  claim one.errors == other.errors
+}
+
+// A mistaken center is never charged as a mistaken radius too.
+pub proof fn radius_error_ignores_the_center(one: Attempt, other: Attempt) {
+  require identical(one.stroke, other.stroke), one.ring.circle.radius == other.ring.circle.radius
+
+  claim one.errors.radius == other.errors.radius
 }
 
 // The step from the ring's center to the stroke's.

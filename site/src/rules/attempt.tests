@@ -59,6 +59,23 @@ test "mixed errors are told apart" (
   expect errors.shake is 13..=15
 }
 
+test "the eye's errors are shares of the ring that was scored" {
+  stroke = Hand { ..steady, stretch: 0.1 }.stroke()
+  far = sample_ring(0, 100, 100, 60)
+  (x, radius, center_error, radius_error) = each((516, 160, 100, 250), (450, 250, 200, 200))
+  expect Attempt(stroke, [far, sample_ring(1, x, 500, radius)]).errors
+    == Errors { center: u32(center_error), radius: u32(radius_error), oval: 222, shake: 0 }
+}
+
+test "no scribble that's far from the outline scores well" (corners: List<(i8, i8)>, size: u8) {
+  scale = F64(size) / 50.0
+  trace = corners.map(((x, y)) => steady.center + Vector { x: F64(x), y: F64(y) } * scale)
+  stroke = Stroke.of(trace) else return
+  attempt = Attempt(stroke, [sample_ring(0, 500, 500, 200)]) catch _ { return }
+  share_off = stroke.mean(point => (point.distance_to(steady.center) / 200.0 - 1.0).abs())
+  if share_off >= 0.25 { expect attempt.errors.score() < 80 }
+}
+
 test "any scribble that counts has an oval that can be drawn" (corners: List<(i8, i8)>) {
   trace = corners.map(((x, y)) => steady.center + Vector { x: F64(x), y: F64(y) } * 5.0)
   stroke = Stroke.of(trace) else return
