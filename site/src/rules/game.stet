@@ -142,6 +142,7 @@ pub fn Game.total(self) -> Int {
 pub fn Game.submit(edit self, stroke: Stroke) fails Refusal {
   spec rings = old @unfinished_rings()
 
+  claim never panics
   claim if old @phase == :drawing {
     (@phase == :reviewing) == (judge.travel(stroke, judge.best_fit(stroke, rings)) >= 270)
   }
@@ -170,6 +171,7 @@ pub fn Game.submit(edit self, stroke: Stroke) fails Refusal {
 
 // Ages the meadow, or ends the game. This does nothing until the round has been scored.
 pub fn Game.advance(edit self) {
+  claim never panics
   claim identical(@meadow, old @meadow) and identical(@attempts, old @attempts)
   claim if old @phase != :reviewing {
     identical(self, old self)
