@@ -24,6 +24,9 @@ pub live land = sow(@number)
 pub var game = Game(@land.meadow)
 pub var sketch = Sketch.blank
 
+// The rings being played are those of the meadow that the page names, and whose ground it paints.
+tested claim @game.meadow == @land.meadow
+
 // The mushrooms that the latest stroke has lit. Strays light up too, so it gives nothing away.
 pub var touched: List<Mushroom> = []
 live standing = @game.standing_mushrooms()

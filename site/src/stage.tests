@@ -1,8 +1,10 @@
-import test_tabs { css, role, wait }
+import test_tabs { BrowserTab, css, role, wait }
 import ./player {
   canvas, color_at, ring_in, draw, hand_on, hold_stroke, open_meadow, pixels_per_unit, scores,
 }
+import ./rules/grid { Spot }
 import ./rules/hands { Hand }
+import ./rules/ring { Species }
 import ./rules/sowing { sow }
 import ./rules/vector { Vector }
 
@@ -22,6 +24,41 @@ test "each mushroom is painted in its place, and next year the finished ring's a
   for ring in seasons[1].rings {
     expect (color_at(tab, Vector.at(ring.mushrooms[0])).a == 255) == (ring.id != 3)
   }
+}
+
+// Names the kind whose cap is nearest in color to what's painted there.
+fn kind_seen_at(tab: BrowserTab, spot: Spot) -> Species? {
+  // This misses a cap's sheen, and a fly agaric's spots.
+  seen = color_at(tab, Vector.at(spot) + Vector { x: 2.5, y: -1.0 })
+  Species.all.min_by(species => {
+    (r, g, b) = match species {
+      :fly_agaric => (238, 84, 70)
+      :champignon => (244, 230, 200)
+      :blewit => (184, 146, 240)
+      :chanterelle => (250, 184, 62)
+      :roundhead => (104, 212, 226)
+    }
+
+    (Int(seen.r) - r).abs() + (Int(seen.g) - g).abs() + (Int(seen.b) - b).abs()
+  })
+}
+
+test "each mushroom is painted as its own kind" {
+  tab = open_meadow()
+  wait(2s)
+  season = sow(42).meadow.seasons[0]
+  for ring in season.rings { expect kind_seen_at(tab, ring.mushrooms[0]) == ring.species }
+  for stray in season.strays { expect kind_seen_at(tab, stray.spot) == stray.species }
+}
+
+test "a stroke of 269 degrees is refused, and one of 271 is scored" {
+  set_time_limit(2m)
+  tab = open_meadow()
+  draw(tab, Hand { ..hand_on(0, 3), to: 269.0 }, steps: 36)
+  expect tab.texts(role(:alert))
+    == ["That went 74% of the way around. It takes 75% to count, so try again."]
+  draw(tab, Hand { ..hand_on(0, 3), to: 271.0 }, steps: 36)
+  expect scores(tab) == ["100"]
 }
 
 test "a ring that's traced exactly gets full marks, and then the meadow ages" {
