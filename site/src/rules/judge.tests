@@ -18,14 +18,14 @@ test "an arc of 271 degrees counts in the first year of meadow 42" {
   expect ring_to_score(stroke, rings).id == 3 and travel(stroke, rings[3]) == 271
 }
 
-test "270 degrees count and 269.9 don't, on a ring of any size, in either direction" {
+test "270 degrees count and 269.99 don't, on a ring of any size, in either direction" {
   (from, way) = (each(0.0, 100.0, 180.0, -37.5), each(1.0, -1.0))
   for radius in 50..=500 {
     rings = [sample_ring(0, 500, 500, radius)]
     hand = Hand { ..Hand.on(rings[0].circle), from }
     expect ring_to_score(Hand { ..hand, to: from + way * 270.0 }.stroke(), rings) succeeds
     expect ring_to_score(
-      Hand { ..hand, to: from + way * 269.9 }.stroke(),
+      Hand { ..hand, to: from + way * 269.99 }.stroke(),
       rings,
     ) fails Refusal.stopped_short(269)
   }
@@ -34,6 +34,13 @@ test "270 degrees count and 269.9 don't, on a ring of any size, in either direct
 test "a loop drawn about the mushrooms themselves doesn't count" {
   lasso = Hand { center: Vector { x: 590.0, y: 590.0 }, radius: 90.0 }
   expect ring_to_score(lasso.stroke(), sample_rings(100)) fails Refusal.beside_center
+}
+
+test "a stroke beside the center is only called a loop if it nearly closes" {
+  lasso = Hand { center: Vector { x: 590.0, y: 590.0 }, radius: 90.0 }
+  rings = sample_rings(100)
+  expect ring_to_score(Hand { ..lasso, to: 345.0 }.stroke(), rings) fails Refusal.beside_center
+  expect ring_to_score(Hand { ..lasso, to: 330.0 }.stroke(), rings) fails Refusal.stopped_short(_)
 }
 
 test "a straight line past the center doesn't count" {
