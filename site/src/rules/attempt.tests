@@ -30,6 +30,13 @@ test "a smooth oval isn't called shaky, whichever way it leans" {
   expect errors_by(hand) == Errors { ..flawless, oval: 222 }
 }
 
+test "an oval that's seven times as long as it's wide is an oval, and isn't shaky" {
+  // Its axes are 350 and 50.
+  errors = errors_by(Hand { ..steady, stretch: 0.75 })
+  expect errors.center == 0 and errors.radius == 0
+  expect F64(errors.oval).is_near(6000.0, 5.0) and errors.shake <= 1
+}
+
 test "a shaky circle loses points only for its shake" {
   // The root mean square of a ripple of 3% is 3% / √2, or 2.1%. The ripple's outer bends are a
   // little longer than its inner ones, which adds 0.07% to the radius, too little to cost a point.
