@@ -6,6 +6,9 @@ const flawless = Errors { center: 0, radius: 0, oval: 0, shake: 0 }
 
 type Percent = Int where -15 <= it <= 15
 
+// How many times as long as it's wide a shape is.
+type Slimness = Int where 2 <= it <= 20
+
 fn errors_by(hand: Hand) -> Errors {
   Attempt(hand.stroke(), [sample_ring(0, 500, 500, 200)]).errors
 }
@@ -35,6 +38,31 @@ test "an oval that's seven times as long as it's wide is an oval, and isn't shak
   errors = errors_by(Hand { ..steady, stretch: 0.75 })
   expect errors.center == 0 and errors.radius == 0
   expect F64(errors.oval).is_near(6000.0, 5.0) and errors.shake <= 1
+}
+
+test "a smooth oval of any length is measured truly" (slimness: Slimness, tilt: u8, has_gap: Bool) {
+  stretch = F64(slimness - 1) / F64(slimness + 1)
+  hand = Hand { ..steady, stretch, tilt: F64(tilt), to: if has_gap { 320.0 } else { 360.0 } }
+  oval = Oval.under(hand.stroke())
+  expect oval.center.distance_to(steady.center) < 0.5 and oval.radius().is_near(200.0, 0.5)
+  expect (oval.long / oval.short).is_near(F64(slimness), 0.01)
+}
+
+test "a long loop of any shape is called long, and the right way" (
+  slimness: Slimness,
+  tilt: u8,
+  waist: Percent,
+) {
+  // This is a box whose long sides are pushed in or out.
+  (x, y) = (400.0, 400.0 / F64(slimness))
+  middle = y * (1.0 + F64(waist) / 50.0)
+  corners = [(x, y), (0.0, middle), (-x, y), (-x, -y), (0.0, -middle), (x, -y), (x, y)]
+  angle = F64(tilt).to_radians()
+  trace =
+    corners.map(((along, aside)) => steady.center + Vector { x: along, y: aside }.turned(angle))
+  oval = Oval.under(stroke_of(trace))
+  expect (oval.long / oval.short / F64(slimness)).is_near(1.25, 0.75)
+  expect (oval.tilt - angle).sin().abs() < 0.05
 }
 
 test "a shaky circle loses points only for its shake" {
