@@ -3,8 +3,9 @@ import ./least_squares
 import ./stroke { Stroke }
 import ./vector { Vector }
 
-// At this skew an oval is about six times as long as it's wide, and at 1 it no longer closes.
-const most_skew = 0.95
+// A stroke's size is its mean distance from its middle. Even the thinnest oval reaches only twice
+// its own size, so a fit that reaches further than this has run far past the stroke.
+const most_reach = 2.5
 
 // A pointer that jitters can leave every point in one place, and a size of 0 can't be divided by.
 const least_size = 1.0
@@ -20,19 +21,32 @@ pub fn Oval.reach(self, angle: F64) -> F64 {
   @long * @short / (@short * (angle - @tilt).cos()).hypot(@long * (angle - @tilt).sin())
 }
 
-// A scribble that's like no oval gets the circle about its middle.
 pub fn Oval.under(stroke: Stroke) -> Oval {
   middle = stroke.centroid()
   size = max(least_size, stroke.mean(point => point.distance_to(middle)))
 
   // The sums are more accurate for points that are about one unit from the origin.
-  unit = fit(stroke.points.map(point => (point - middle) / size))
-    else Oval { center: Vector {}, long: 1.0, short: 1.0, tilt: 0.0 }
+  unit = fit(stroke.points.map(point => (point - middle) / size)) else return spread_of(stroke)
   Oval {
     ..unit,
     center: middle + unit.center * size,
     long: unit.long * size,
     short: unit.short * size,
+  }
+}
+
+// A scribble that's like no oval gets the one that spreads as far from its middle, each way.
+fn spread_of(stroke: Stroke) -> Oval {
+  center = stroke.centroid()
+  across = stroke.mean(point => (point.x - center.x).powi(2))
+  down = stroke.mean(point => (point.y - center.y).powi(2))
+  slant = stroke.mean(point => (point.x - center.x) * (point.y - center.y))
+  lean = Vector { x: across - down, y: 2.0 * slant }
+  Oval {
+    center,
+    long: max(least_size * least_size, across + down + lean.length()).sqrt(),
+    short: max(least_size * least_size, across + down - lean.length()).sqrt(),
+    tilt: lean.angle() / 2.0,
   }
 }
 
@@ -45,11 +59,14 @@ fn fit(points: [Vector]) -> Oval? {
   })
 
   [p, q, d, e, f] = try least_squares.solve(rows, 5) else return none
+
+  // From a skew of 1, the curve no longer closes.
   skew = p.hypot(q)
-  if skew > most_skew { return none }
+  if skew >= 1.0 { return none }
 
   center = Vector { x: (1.0 + p) * d + q * e, y: q * d + (1.0 - p) * e } / (2.0 - 2.0 * skew * skew)
   level = f + (center.x * d + center.y * e) / 2.0
   (long, short) = ((level / (1.0 - skew)).sqrt(), (level / (1.0 + skew)).sqrt())
+  if long > most_reach { return none }
   Oval { center, long, short, tilt: q.atan2(p) / 2.0 }
 }
