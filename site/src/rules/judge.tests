@@ -55,6 +55,26 @@ test "a stroke that stops short isn't given to a worse ring that it does go arou
   expect ring_to_score(stroke, rings) fails Refusal.stopped_short(240)
 }
 
+// A stroke on a ring's very outline, which leaves its gap in the middle of the ring's mushrooms.
+fn stroke_with_gap_on_arc(ring: Ring, degrees: F64) -> Stroke {
+  hand = Hand.on(ring.circle)
+  ends =
+    Vector.at(ring.mushrooms[0]).toward(Vector.at(ring.mushrooms[ring.mushrooms.size - 1]), 0.5)
+  opposite = (hand.center - ends).angle().to_degrees()
+  Hand { ..hand, from: opposite - degrees / 2.0, to: opposite + degrees / 2.0 }.stroke()
+}
+
+test "a true stroke whose gap is on the mushrooms goes to its own ring" {
+  rings = sow(43).meadow.seasons[6].rings
+  expect ring_to_score(stroke_with_gap_on_arc(rings[1], 272.0), rings).id == 1
+}
+
+test "a short stroke whose gap is on the mushrooms isn't scored against a neighbor" {
+  rings = sow(1).meadow.seasons[6].rings
+  stroke = stroke_with_gap_on_arc(rings[3], 240.0)
+  expect ring_to_score(stroke, rings) fails Refusal.stopped_short(240)
+}
+
 // The mushrooms' distance is to the nearest of a stroke's points, which are 5 units apart. These
 // strokes are far enough off that this adds less than a tenth of a unit.
 test "a circle about the right center is as far from the mushrooms as from the outline" {
