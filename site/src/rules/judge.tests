@@ -75,6 +75,22 @@ test "a short stroke whose gap is on the mushrooms isn't scored against a neighb
   expect ring_to_score(stroke, rings) fails Refusal.stopped_short(240)
 }
 
+type Bearing = Int where 0 <= it < 360
+type Sweep = Int where 120 <= it <= 400
+
+test "any true arc is judged against its own ring, wherever its gap falls" (
+  number: MeadowNumber,
+  round: Round,
+  from: Bearing,
+  sweep: Sweep,
+) {
+  rings = sow(number).meadow.seasons[round].rings
+  for ring in rings {
+    stroke = Hand { ..Hand.on(ring.circle), from: F64(from), to: F64(from + sweep) }.stroke()
+    expect best_fit(stroke, rings).id == ring.id
+  }
+}
+
 // The mushrooms' distance is to the nearest of a stroke's points, which are 5 units apart. These
 // strokes are far enough off that this adds less than a tenth of a unit.
 test "a circle about the right center is as far from the mushrooms as from the outline" {
@@ -146,6 +162,20 @@ fn rough_matches(number: MeadowNumber, round: Round) -> List<Int> {
 
 test "a rough stroke through an arc goes to that arc's ring" (number: MeadowNumber, round: Round) {
   expect rough_matches(number, round) == [0, 1, 2, 3, 4, 5, 6, 7, 8]
+}
+
+test "a rough stroke from one end of an arc round to the other is judged against that ring" (
+  number: MeadowNumber,
+  round: Round,
+) {
+  rings = sow(number).meadow.seasons[round].rings
+  for ring in rings {
+    exact = Hand.on(ring.circle)
+    bearings = ring.mushrooms.map(spot => (Vector.at(spot) - exact.center).angle().to_degrees())
+    from = bearings[bearings.size - 1]
+    hand = Hand { ..exact, tremor: 0.02, from, to: from + (bearings[0] - from).floor_mod(360.0) }
+    expect best_fit(hand.stroke(), rings).id == ring.id
+  }
 }
 
 // These meadows went wrong while large rings were kept no further apart than small ones.
