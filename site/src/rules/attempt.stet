@@ -74,12 +74,7 @@ fn errors_of(stroke: Stroke, oval: Oval, ring: Ring) -> Errors {
 
 // The root mean square of the stroke's distance from its oval.
 fn wobble(stroke: Stroke, oval: Oval) -> F64 {
-  stroke
-    .mean(point => {
-      spoke = point - oval.center
-      (spoke.length() - oval.reach(spoke.angle())).powi(2)
-    })
-    .sqrt()
+  stroke.mean(point => oval.distance_to(point).powi(2)).sqrt()
 }
 
 fn permille(share: F64) -> Permille {

@@ -1,4 +1,5 @@
 // Decides which ring a stroke is scored against, and whether it's scored at all.
+import ./oval { Oval }
 import ./ring { Ring }
 import ./stroke { Stroke }
 import ./vector { Vector }
@@ -19,7 +20,11 @@ pub type Refusal = too_short | stopped_short(degrees: Int) | beside_center
 pub fn misfit(stroke: Stroke, ring: Ring) -> Int {
   center = Vector.at(ring.circle.center)
   off_outline = stroke.mean(point => (point.distance_to(center) - F64(ring.circle.radius)).abs())
-  off_mushrooms = ring.mushrooms.sum(spot => stroke.distance_to(Vector.at(spot)))
+
+  // A stroke may leave its gap on the mushrooms, so its oval counts as part of it.
+  oval = Oval.under(stroke)
+  off_mushrooms =
+    ring.mushrooms.map(Vector.at).sum(cap => min(stroke.distance_to(cap), oval.distance_to(cap)))
   (100.0 * (off_outline + off_mushrooms / F64(ring.mushrooms.size))).to_int_clamped()
 }
 

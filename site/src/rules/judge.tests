@@ -107,7 +107,8 @@ test "a misfit is the sum of its two mean distances" {
   expect misfit(line, sample_ring(0, 500, 500, 100)) == 17479
 }
 
-// README.md's rule, worked out with none of the code's helpers.
+// README.md's rule, worked out from the stroke's points and its oval with none of the code's
+// helpers.
 fn plain_misfit(stroke: Stroke, ring: Ring) -> F64 {
   (center, radius) = (ring.circle.center, F64(ring.circle.radius))
   var units = 0.0
@@ -116,8 +117,16 @@ fn plain_misfit(stroke: Stroke, ring: Ring) -> F64 {
     units += (from_center - radius).abs() / F64(stroke.points.size)
   }
 
+  oval = Oval.under(stroke)
   for spot in ring.mushrooms {
-    gaps = stroke.points.map(point => (point.x - F64(spot.x)).hypot(point.y - F64(spot.y)))
+    var gaps = stroke.points.map(point => (point.x - F64(spot.x)).hypot(point.y - F64(spot.y)))
+
+    // The oval would pass through the mushroom if it were `scale` times as large.
+    (x, y) = (F64(spot.x) - oval.center.x, F64(spot.y) - oval.center.y)
+    along = x * oval.tilt.cos() + y * oval.tilt.sin()
+    aside = y * oval.tilt.cos() - x * oval.tilt.sin()
+    scale = (along / oval.long).hypot(aside / oval.short)
+    gaps.push(if scale == 0.0 { oval.short } else { x.hypot(y) * (1.0 - 1.0 / scale).abs() })
     units += (gaps.min() else panic("the stroke has no points")) / F64(ring.mushrooms.size)
   }
 

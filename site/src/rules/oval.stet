@@ -21,6 +21,12 @@ pub fn Oval.reach(self, angle: F64) -> F64 {
   @long * @short / (@short * (angle - @tilt).cos()).hypot(@long * (angle - @tilt).sin())
 }
 
+// How far a point is from its outline, along the spoke from its center.
+pub fn Oval.distance_to(self, point: Vector) -> F64 {
+  spoke = point - @center
+  (spoke.length() - @reach(spoke.angle())).abs()
+}
+
 pub fn Oval.under(stroke: Stroke) -> Oval {
   middle = stroke.centroid()
   size = max(least_size, stroke.mean(point => point.distance_to(middle)))
