@@ -48,6 +48,17 @@ test "a straight line past the center doesn't count" {
   expect ring_to_score(line, sample_rings(100)) fails Refusal.stopped_short(178)
 }
 
+test "a tiny loop that marks a ring's center doesn't count" {
+  rings = sow(42).meadow.seasons[0].rings
+  expect ring_to_score(Hand { ..Hand.on(rings[3].circle), radius: 10.0 }.stroke(), rings) fails _
+}
+
+test "two spokes from an arc's ends that meet just past its center don't count" {
+  corners = [(700.0, 500.0), (495.0, 495.0), (500.0, 700.0)]
+  spokes = stroke_of(corners.map(((x, y)) => Vector { x, y }))
+  expect ring_to_score(spokes, [sample_ring(0, 500, 500, 200)]) fails _
+}
+
 test "a stroke that stops short isn't given to a worse ring that it does go around" {
   rings = [sample_ring(0, 500, 500, 300), sample_ring(1, 430, 700, 75)]
   stroke = Hand { ..Hand.on(rings[0].circle), to: 240.0 }.stroke()
