@@ -3,6 +3,10 @@ import ./meadow { Round }
 import ./samples { sample_ring, sample_rings }
 import ./sowing { MeadowNumber, sow }
 
+type Bearing = Int where 0 <= it < 360
+type Sweep = Int where 120 <= it <= 400
+type Radius = Int where 100 <= it <= 350
+
 test "a stroke counts from three quarters of the way around" {
   rings = sample_rings(100)
   hand = Hand.on(rings[4].circle)
@@ -59,6 +63,36 @@ test "two spokes from an arc's ends that meet just past its center don't count" 
   expect ring_to_score(spokes, [sample_ring(0, 500, 500, 200)]) fails _
 }
 
+test "no doodle at the center makes up for a part of the ring that wasn't drawn" (
+  radius: Radius,
+  from: Bearing,
+  sweep: u8,
+  doodle: List<(i8, i8)>,
+) {
+  ring = sample_ring(0, 500, 500, radius)
+  hand = Hand { ..Hand.on(ring.circle), from: F64(from), to: F64(from) + F64(sweep) }
+
+  // The stroke goes straight in from its end, and doodles within a fifth of the radius.
+  marks =
+    doodle.map(((x, y)) => hand.center + Vector { x: F64(x), y: F64(y) } * (hand.radius / 910.0))
+  stroke = stroke_of(hand.trace() + [hand.center] + marks)
+  expect ring_to_score(stroke, [ring]) fails _
+}
+
+test "a whole ring counts, even if it's a third too small or begins at the center" (
+  radius: Radius,
+  from: Bearing,
+  side: Bearing,
+  starts_at_center: Bool,
+) {
+  ring = sample_ring(0, 500, 500, radius)
+  exact = Hand.on(ring.circle)
+  center = exact.center + Vector.polar(exact.radius / 3.0, F64(side).to_radians())
+  hand = Hand { center, radius: exact.radius * 2.0 / 3.0, from: F64(from), to: F64(from + 360) }
+  lead: List<Vector> = if starts_at_center { [exact.center] } else { [] }
+  expect ring_to_score(stroke_of(lead + hand.trace()), [ring]) succeeds
+}
+
 test "a stroke that stops short isn't given to a worse ring that it does go around" {
   rings = [sample_ring(0, 500, 500, 300), sample_ring(1, 430, 700, 75)]
   stroke = Hand { ..Hand.on(rings[0].circle), to: 240.0 }.stroke()
@@ -85,9 +119,6 @@ test "a short stroke whose gap is on the mushrooms isn't scored against a neighb
   stroke = stroke_with_gap_on_arc(rings[3], 240.0)
   expect ring_to_score(stroke, rings) fails Refusal.stopped_short(240)
 }
-
-type Bearing = Int where 0 <= it < 360
-type Sweep = Int where 120 <= it <= 400
 
 test "any true arc is judged against its own ring, wherever its gap falls" (
   number: MeadowNumber,
