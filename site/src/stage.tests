@@ -81,6 +81,14 @@ test "a stroke that stops short is explained, and costs nothing" {
   expect scores(tab) == ["100"] and not tab.is_visible(role(:alert))
 }
 
+test "a loop that marks the center is explained, and costs nothing" {
+  tab = open_meadow()
+  draw(tab, Hand { ..hand_on(0, 3), radius: 10.0 }, steps: 8)
+  expect tab.texts(role(:alert))
+    == ["That goes too near the center of the ring it fits best. Follow the arc’s own curve."]
+  expect scores(tab).is_empty()
+}
+
 test "a click is told to hold down and draw" {
   tab = open_meadow()
   tab.right_click(canvas)

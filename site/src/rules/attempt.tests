@@ -13,6 +13,11 @@ fn errors_by(hand: Hand) -> Errors {
   Attempt(hand.stroke(), [sample_ring(0, 500, 500, 200)]).errors
 }
 
+// The errors that a stroke would have, whether or not it goes far enough around to count.
+fn errors_in(stroke: Stroke) -> Errors {
+  errors_of(stroke, Oval.under(stroke), sample_ring(0, 500, 500, 200))
+}
+
 test "a true circle has no errors, even with a gap or an overlap" {
   expect errors_by(Hand { ..steady, to: each(280.0, 360.0, -360.0, 450.0) }) == flawless
 }
@@ -35,7 +40,7 @@ test "a smooth oval isn't called shaky, whichever way it leans" {
 
 test "an oval that's seven times as long as it's wide is an oval, and isn't shaky" {
   // Its axes are 350 and 50.
-  errors = errors_by(Hand { ..steady, stretch: 0.75 })
+  errors = errors_in(Hand { ..steady, stretch: 0.75 }.stroke())
   expect errors.center == 0 and errors.radius == 0
   expect F64(errors.oval).is_near(6000.0, 5.0) and errors.shake <= 1
 }
@@ -106,29 +111,29 @@ test "no scribble that's far from the outline scores well" (corners: List<(i8, i
   scale = F64(size) / 50.0
   trace = corners.map(((x, y)) => steady.center + Vector { x: F64(x), y: F64(y) } * scale)
   stroke = Stroke.of(trace) else return
-  attempt = Attempt(stroke, [sample_ring(0, 500, 500, 200)]) catch _ { return }
   share_off = stroke.mean(point => (point.distance_to(steady.center) / 200.0 - 1.0).abs())
-  if share_off >= 0.25 { expect attempt.errors.score() < 80 }
+  if share_off >= 0.25 { expect errors_in(stroke).score() < 80 }
 }
 
-test "any scribble that counts has an oval that can be drawn" (corners: List<(i8, i8)>) {
+test "any scribble has an oval that can be drawn" (corners: List<(i8, i8)>) {
   trace = corners.map(((x, y)) => steady.center + Vector { x: F64(x), y: F64(y) } * 5.0)
   stroke = Stroke.of(trace) else return
-  attempt = Attempt(stroke, [sample_ring(0, 500, 500, 200)]) catch _ { return }
-  expect attempt.oval.center.length().is_finite() and attempt.oval.long.is_finite()
-  expect 0.0 < attempt.oval.short <= attempt.oval.long
+  oval = Oval.under(stroke)
+  expect oval.center.length().is_finite() and oval.long.is_finite()
+  expect 0.0 < oval.short <= oval.long
 }
 
-test "a sliver around the center counts, and scores nothing" {
+test "a sliver around the center doesn't count, and would score nothing" {
   corners = [(300.0, 498.0), (700.0, 498.0), (700.0, 502.0), (300.0, 502.0), (300.0, 498.0)]
   sliver = stroke_of(corners.map(((x, y)) => Vector { x, y }))
-  expect Attempt(sliver, [sample_ring(0, 500, 500, 200)]).errors.score() == 0
+  expect Attempt(sliver, [sample_ring(0, 500, 500, 200)]) fails judge.Refusal.near_center
+  expect errors_in(sliver).score() == 0
 }
 
 // Each lap is as long as the points' spacing, so they're all in one place and the oval has no size.
-test "a pointer that jitters around the center scores nothing" {
+test "a pointer that jitters around the center doesn't count, and would score nothing" {
   corners = [(499.5, 499.5), (500.75, 499.5), (500.75, 500.75), (499.5, 500.75)]
   jitter = stroke_of(List.filled_by(41, i => Vector { x: corners[i % 4].0, y: corners[i % 4].1 }))
-  attempt = Attempt(jitter, [sample_ring(0, 500, 500, 200)])
-  expect attempt.errors.score() == 0 and attempt.oval.center.length().is_finite()
+  expect Attempt(jitter, [sample_ring(0, 500, 500, 200)]) fails judge.Refusal.near_center
+  expect errors_in(jitter).score() == 0 and Oval.under(jitter).center.length().is_finite()
 }

@@ -7,12 +7,16 @@ import ./vector { Vector }
 // "Most of the way around" is three quarters of a turn.
 pub const least_degrees = 270
 
+// Near the center, the least mark sweeps a wide angle without going around the ring. So travel only
+// counts beyond this share of the radius.
+const hub = 0.25
+
 // A stroke that sweeps this far about its own middle looks like a closed loop.
 const closed_degrees = 340
 
 // Why a stroke wasn't scored. One that's `beside_center` is a loop, but not around the ring's
-// center.
-pub type Refusal = too_short | stopped_short(degrees: Int) | beside_center
+// center. One that's `near_center` does go around that, but too close to it.
+pub type Refusal = too_short | stopped_short(degrees: Int) | beside_center | near_center
 
 // How badly a stroke fits a ring, in hundredths of a unit. It's the mean distance from the stroke
 // to the outline, plus that from the ring's mushrooms to the stroke. Without the second part, a
@@ -29,7 +33,7 @@ pub fn misfit(stroke: Stroke, ring: Ring) -> Int {
 }
 
 pub fn travel(stroke: Stroke, ring: Ring) -> Int {
-  stroke.degrees_around(Vector.at(ring.circle.center))
+  stroke.degrees_around(Vector.at(ring.circle.center), berth: hub * F64(ring.circle.radius))
 }
 
 // Of rings that fit equally well, this takes the first.
@@ -54,6 +58,10 @@ pub fn ring_to_score(stroke: Stroke, rings: [Ring]) -> Ring fails Refusal {
   best = best_fit(stroke, rings)
   degrees = travel(stroke, best)
   if degrees >= least_degrees { return best }
+  if stroke.degrees_around(Vector.at(best.circle.center)) >= least_degrees {
+    fail Refusal.near_center
+  }
+
   if stroke.degrees_around(stroke.centroid()) >= closed_degrees { fail Refusal.beside_center }
   fail Refusal.stopped_short(degrees)
 }

@@ -48,19 +48,41 @@ test "a stroke beside the center is only called a loop if it nearly closes" {
 }
 
 test "a straight line past the center doesn't count" {
-  line = stroke_of([Vector { x: 400.0, y: 501.0 }, Vector { x: 600.0, y: 501.0 }])
-  expect ring_to_score(line, sample_rings(100)) fails Refusal.stopped_short(178)
+  (y, degrees) = each((501.0, 0), (530.0, 146))
+  line = stroke_of([Vector { x: 400.0, y }, Vector { x: 600.0, y }])
+  expect ring_to_score(line, sample_rings(100)) fails Refusal.stopped_short(degrees)
+}
+
+test "travel counts from a quarter of the radius out" (radius: Radius) {
+  rings = [sample_ring(0, 500, 500, radius)]
+  exact = Hand.on(rings[0].circle)
+  expect ring_to_score(Hand { ..exact, radius: 0.251 * exact.radius }.stroke(), rings) succeeds
+  expect ring_to_score(
+    Hand { ..exact, radius: 0.249 * exact.radius }.stroke(),
+    rings,
+  ) fails Refusal.near_center
+}
+
+test "two halves that are joined through the center aren't a whole ring" {
+  rings = [sample_ring(0, 500, 500, 200)]
+  exact = Hand.on(rings[0].circle)
+  halves =
+    Hand { ..exact, to: 200.0 }.trace() + [exact.center] + Hand { ..exact, from: 200.0 }.trace()
+  expect travel(stroke_of(halves), rings[0]) == 200
 }
 
 test "a tiny loop that marks a ring's center doesn't count" {
   rings = sow(42).meadow.seasons[0].rings
-  expect ring_to_score(Hand { ..Hand.on(rings[3].circle), radius: 10.0 }.stroke(), rings) fails _
+  expect ring_to_score(
+    Hand { ..Hand.on(rings[3].circle), radius: 10.0 }.stroke(),
+    rings,
+  ) fails Refusal.near_center
 }
 
 test "two spokes from an arc's ends that meet just past its center don't count" {
   corners = [(700.0, 500.0), (495.0, 495.0), (500.0, 700.0)]
   spokes = stroke_of(corners.map(((x, y)) => Vector { x, y }))
-  expect ring_to_score(spokes, [sample_ring(0, 500, 500, 200)]) fails _
+  expect ring_to_score(spokes, [sample_ring(0, 500, 500, 200)]) fails Refusal.near_center
 }
 
 test "no doodle at the center makes up for a part of the ring that wasn't drawn" (

@@ -9,6 +9,8 @@ pub fn on_refusal(reason: Refusal) -> Text {
     :stopped_short(degrees) => "That went {percent_of_turn(degrees)}% of the way around. It takes {percent_of_turn(least_degrees)}% to count, so try again."
     :beside_center =>
       "That loop misses the center of the ring it fits best. Follow the arc’s own curve."
+    :near_center =>
+      "That goes too near the center of the ring it fits best. Follow the arc’s own curve."
   }
 }
 

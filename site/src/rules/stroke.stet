@@ -53,18 +53,27 @@ pub fn Stroke.centroid(self) -> Vector {
   Vector { x: @mean(point => point.x), y: @mean(point => point.y) }
 }
 
-// How many whole degrees it sweeps about a point. Going back over the same ground adds nothing.
+// How many whole degrees it sweeps about a point, in one stretch that keeps `berth` away from it.
+// Going back over the same ground adds nothing.
 // This follows the trace, since the points stop short of its end and cut its corners.
-pub fn Stroke.degrees_around(self, center: Vector) -> Int {
+pub fn Stroke.degrees_around(self, center: Vector, berth: F64 = 0.0) -> Int {
   pivot = center + nudge
-  var turned = 0.0, least = 0.0, most = 0.0
+  var turned = 0.0, least = 0.0, most = 0.0, widest = 0.0
   for i in 1..@trace.size {
-    turned += turn_between((@trace[i - 1] - pivot).angle(), (@trace[i] - pivot).angle())
+    (from, to) = (@trace[i - 1], @trace[i])
+    if center.distance_to_segment(from, to) < berth {
+      least = turned
+      most = turned
+      continue
+    }
+
+    turned += turn_between((from - pivot).angle(), (to - pivot).angle())
     least = min(least, turned)
     most = max(most, turned)
+    widest = max(widest, most - least)
   }
 
-  ((most - least).to_degrees() + degree_slack).floor().to_int_clamped()
+  (widest.to_degrees() + degree_slack).floor().to_int_clamped()
 }
 
 pub fn Stroke.distance_to(self, target: Vector) -> F64 {
