@@ -69,7 +69,8 @@ fn touch_mushrooms(from: Vector, to: Vector) {
   }
 }
 
-pub fn end_stroke(pointer: Int) {
+pub fn end_stroke(pointer: Int, point: Vector) {
+  extend_stroke(pointer, point)
   :under_way(owner, trace) = copy @sketch else return
   if owner != pointer { return }
 

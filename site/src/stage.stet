@@ -30,8 +30,8 @@ pub view Stage() {
       class.ready={play.game.phase == :drawing}
       on.mount={await keep_painted(element, :meadow)}
       on.pointerdown={if event.button == 0 { play.begin_stroke(event.id, point_of(event)) }}
-      on.pointermove={play.extend_stroke(event.id, point_of(event))}
-      on.pointerup={play.end_stroke(event.id)}
+      on.pointermove={for point in path_of(event) { play.extend_stroke(event.id, point) }}
+      on.pointerup={play.end_stroke(event.id, point_of(event))}
       on.pointercancel={play.lose_pointer(event.id)}
       on.contextmenu={if play.sketch is :under_way(_, _) { event.prevent_default() }}
     ></canvas>
@@ -47,4 +47,20 @@ pub view Stage() {
 
 fn point_of(event: PointerEvent) -> Vector {
   Vector { x: event.x / event.width, y: event.y / event.height } * F64(meadow_size)
+}
+
+// A browser merges a frame's moves into one event, and to keep only the last would cut a curve's
+// corners. Older browsers don't give the rest, and nor does any to a page that isn't served
+// securely.
+fn path_of(event: PointerEvent) -> List<Vector> {
+  whole = browser.event_of(event.handle)?.as<browser.PointerEvent>() else return [point_of(event)]
+  if not whole.supports("getCoalescedEvents") { return [point_of(event)] }
+
+  moves = whole.get_coalesced_events()
+  if moves.is_empty() { return [point_of(event)] }
+  moves.map(move => point_of(PointerEvent {
+    ..event,
+    x: event.x + move.client_x - whole.client_x,
+    y: event.y + move.client_y - whole.client_y,
+  }))
 }
