@@ -79,3 +79,11 @@ test "Enter goes on to the next year, whose review starts with all the errors" {
   draw(tab, hand_on(2, 5), steps: 12)
   expect tab.has_text(role(:tabpanel), "Gold is the true ring")
 }
+
+test "Enter goes on after a look at one kind of error" {
+  tab = open_meadow()
+  draw(tab, hand_on(0, 7), steps: 8)
+  tab.click(css("[role=tab]", showing: "Oval"))
+  tab.press("enter")
+  expect tab.texts(css("h2")) == ["Year 2 of 7"]
+}
