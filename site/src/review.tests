@@ -87,3 +87,21 @@ test "Enter goes on after a look at one kind of error" {
   tab.press("enter")
   expect tab.texts(css("h2")) == ["Year 2 of 7"]
 }
+
+test "Enter goes on after a click anywhere in the review, or beside it" {
+  set_time_limit(2m)
+  tab = open_meadow()
+  draw(tab, hand_on(0, 7), steps: 8)
+  tab.click(css(each("#meadow", "h1", ".years", ".verdict", "[role=tabpanel]")))
+  tab.press("enter")
+  expect tab.texts(css("h2")) == ["Year 2 of 7"]
+}
+
+test "Enter on another button presses that, and leaves the review in place" {
+  tab = open_meadow()
+  draw(tab, hand_on(0, 7), steps: 8)
+  tab.press_in("Mute", "enter")
+  tab.press_in("New meadow", "enter")
+  tab.press_in("Stay", "enter")
+  expect tab.is_visible("Unmute") and tab.is_visible("Let a year pass")
+}
