@@ -17,7 +17,11 @@ task keep_meadow_in_view {
 }
 
 view Page() {
-  <main class="game dark" on.keydown.escape={play.rub_out()}>
+  <main
+    class="game dark"
+    on.keydown.escape={play.rub_out()}
+    on.keydown.enter={if event.target_is_self { play.advance() }}
+  >
     <Masthead/>
     <Stage/>
     <Panel/>

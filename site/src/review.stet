@@ -1,4 +1,5 @@
 // A scored stroke, in words and figures.
+import browser
 import icons { Icon }
 import widgets/tabs
 import ./paint/colors
@@ -13,7 +14,7 @@ const lenses: List<Fault?> = [none, Fault.center, Fault.radius, Fault.oval, Faul
 pub view Review(attempt: Attempt) {
   live score = attempt.errors.score()
 
-  <section class="review">
+  <section class="review" on.mount={advance_on_enter(element)}>
     <Verdict score={@score} title={remarks.on_score(@score)}>
       "A ring of {attempt.ring.mushrooms.size} {attempt.ring.species.title}"
     </Verdict>
@@ -40,6 +41,17 @@ pub view Review(attempt: Attempt) {
       <Icon name={icons.arrow_right}/>
     </button>
   </section>
+}
+
+// The tabs keep Enter to themselves, so this hears it on its way down to them.
+fn advance_on_enter(review: HTMLElement) {
+  review.on_keydown(
+    event => if event.key == "Enter" {
+      event.prevent_default()
+      play.advance()
+    },
+    capture: true,
+  )
 }
 
 pub view Verdict(score: Int, title: Str, children: view()) {
