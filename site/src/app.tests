@@ -25,6 +25,13 @@ test "leaving a game that has begun needs a yes, and a reload finds the new mead
   expect tab.texts(css("hgroup")) == heading
 }
 
+test "a reload keeps the rings that have been finished" {
+  tab = open_meadow()
+  draw(tab, hand_on(0, 3), steps: 8)
+  tab.reload()
+  expect scores(tab) == ["85"]
+}
+
 test "a stroke that was begun in one meadow isn't scored in the next" {
   tab = open_meadow()
   hold_stroke(tab, hand_on(0, 3), steps: 8)

@@ -24,6 +24,9 @@ test "a whole game is totaled, tabled, copied and remembered" {
   tab = open_meadow()
   tab.store(:local, "fairy-ring-best", "500")
   play_to_last_review(tab)
+
+  // The player may leave without a look at the ending.
+  expect tab.stored(:local, "fairy-ring-best") == "553"
   tab.double_click("See your meadow")
   expect tab.texts(css(".verdict")) == ["553 Keeper of the rings Out of 700. Your best is 553."]
   expect tab.texts(css("tr")) == [
