@@ -4,6 +4,8 @@ import storage
 import ./chimes
 import ./rules/game { Game }
 import ./rules/judge { Refusal }
+import ./rules/meadow { round_count }
+import ./rules/record { Record }
 import ./rules/score { Fault }
 import ./rules/season { Mushroom }
 import ./rules/sowing { MeadowNumber, last_meadow, sow }
@@ -19,9 +21,13 @@ pub type Sketch =
   | under_way(pointer: Int, trace: List<Vector>)
   | refused(reason: Refusal, trace: List<Vector>)
 
-pub var number = linked_number() else random_number()
+// Each tab has its own, so that games in two tabs can't overwrite each other.
+live saved_game =
+  storage.slot<Record?>("fairy-ring-game", none, area: :session, shows_notice: false)
+
+pub var number = linked_number() else @saved_game.value?.number else random_number()
 pub live land = sow(@number)
-pub var game = Game(@land.meadow)
+pub var game = first_game()
 pub var sketch = Sketch.blank
 
 // The rings being played are those of the meadow that the page names, and whose ground it paints.
@@ -42,6 +48,22 @@ pub live best = max(@saved_best.value, @game.total())
 fn linked_number() -> MeadowNumber? { MeadowNumber.of(try router.query("meadow")?.to_int()) }
 
 fn random_number() -> MeadowNumber { 1 + Random.below(last_meadow) }
+
+fn first_game() -> Game {
+  match @saved_game.value {
+    some(record) if record.number == @number => record.resume(@land.meadow)
+    else => Game(@land.meadow)
+  }
+}
+
+// This follows every change to the game, since the page can be closed or reloaded at any moment.
+fn save() {
+  @saved_game.set(Record.of(@number, @game))
+  if @game.attempts.size == round_count {
+    total = @game.total()
+    @saved_best.change(it => it = max(it, total))
+  }
+}
 
 // Only the pointer that began a stroke can go on with it, so a second finger does no harm.
 pub fn begin_stroke(pointer: Int, point: Vector) {
@@ -79,7 +101,10 @@ pub fn end_stroke(pointer: Int, point: Vector) {
   if @game.under_review() is some(attempt) { chimes.ring_for_score(attempt.errors.score()) }
 }
 
-fn submit(trace: [Vector]) { @game.submit(Stroke.of(trace) else fail Refusal.too_short) }
+fn submit(trace: [Vector]) {
+  @game.submit(Stroke.of(trace) else fail Refusal.too_short)
+  save()
+}
 
 pub fn lose_pointer(pointer: Int) {
   if @sketch is :under_way(owner, _) and owner == pointer { rub_out() }
@@ -98,18 +123,17 @@ task rub_out_on_leaving {
 pub fn look_at(fault: Fault?) { @lens = fault }
 
 pub fn advance() {
+  if @game.phase != :reviewing { return }
   @game.advance()
   @lens = none
-  if @game.phase == :over {
-    total = @game.total()
-    @saved_best.change(it => it = max(it, total))
-  }
+  save()
 }
 
 pub fn start_over() {
   @game = Game(@land.meadow)
   @sketch = :blank
   @lens = none
+  save()
 }
 
 // Starts a game in any meadow but this one.

@@ -1,5 +1,5 @@
-import test_tabs { BrowserTab }
-import ./player { draw, hand_on, open_meadow }
+import test_tabs { BrowserTab, open_blank_tab, open_tab }
+import ./player { draw, hand_on, open_meadow, scores }
 
 with test_tabs
 
@@ -22,4 +22,36 @@ test "a reload changes nothing on the page, after any move of a whole game" {
 
   tab.click("Replay")
   expect survives_reload(tab) and tab.is_visible("Year 1 of 7")
+}
+
+test "a game is found again without its link, and after a look at another meadow" {
+  set_time_limit(2m)
+  tab = open_meadow()
+  draw(tab, hand_on(0, 3), steps: 8)
+  tab.visit("/?meadow=43")
+  tab.press("enter")
+  expect tab.is_visible("Meadow 43") and scores(tab).is_empty()
+  tab.visit("/")
+  expect tab.is_visible("Meadow 42") and scores(tab) == ["85"]
+}
+
+test "two tabs each keep their own game" {
+  set_time_limit(2m)
+  (first, second) = (open_meadow(), open_meadow())
+  draw(first, hand_on(0, 3), steps: 8)
+  draw(second, hand_on(0, 4), steps: 12)
+  first.reload()
+  second.reload()
+  expect scores(first) == ["85"] and scores(second) == ["94"]
+}
+
+test "a game can be played though what's saved is unreadable, and nothing more can be" {
+  tab = open_blank_tab()
+  tab.store(:session, "fairy-ring-game", "moss")
+  tab.set_storage_full(true)
+  tab.visit("/?meadow=42")
+  tab.set_frame_rate(4)
+  draw(tab, hand_on(0, 3), steps: 8)
+  tab.press("enter")
+  expect scores(tab) == ["85"] and tab.is_visible("Year 2 of 7")
 }

@@ -16,7 +16,7 @@ const nudge = Vector { x: 0.000001, y: 0.0000016180339887 }
 
 // `trace` is where the pointer was seen. The points are evenly spaced along it, so a part that was
 // drawn slowly counts no more than the rest.
-pub type Stroke { trace: List<Vector>, pub readonly points: List<Vector> }
+pub type Stroke { pub readonly trace: List<Vector>, pub readonly points: List<Vector> }
   claim @points.size > 0
 
 // Returns none if the pointer hardly moved.

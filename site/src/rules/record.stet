@@ -1,0 +1,41 @@
+// What's saved of a game. It's only the strokes, which are judged again when it's resumed, so no
+// saved text can break a game's rules.
+import json { Json }
+import ./game { Game }
+import ./meadow { Meadow }
+import ./sowing { MeadowNumber }
+import ./stroke { Stroke }
+import ./vector { Vector }
+
+// A drag can leave the meadow, but no screen is a thousand meadows wide.
+type Reach = F64 where -1000000.0 <= it <= 1000000.0
+
+data Position { x: Reach, y: Reach }
+Position is Json
+
+pub type Record {
+  pub readonly number: MeadowNumber,
+  traces: List<List<Position>>,
+  is_reviewing: Bool,
+}
+
+pub Record is Json
+
+pub fn Record.of(number: MeadowNumber, game: Game) -> Record {
+  traces =
+    game.attempts.map(attempt => attempt.stroke.trace.map(it => Position { x: it.x, y: it.y }))
+  Record { number, traces, is_reviewing: game.phase == :reviewing }
+}
+
+// Plays the strokes again. If the rules have changed since, it stops at one that no longer counts.
+pub fn Record.resume(self, take meadow: Meadow) -> Game {
+  var game = Game(meadow)
+  for trace in @traces {
+    game.advance()
+    stroke = Stroke.of(trace.map(it => Vector { x: it.x, y: it.y })) else return game
+    game.submit(stroke) catch _ { return game }
+  }
+
+  if not @is_reviewing { game.advance() }
+  game
+}

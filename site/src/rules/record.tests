@@ -1,0 +1,36 @@
+import ./hands { Hand }
+import ./sowing { sow }
+
+fn after_saving(number: MeadowNumber, game: Game) -> Game {
+  json.decode<Record>(json.encode(Record.of(number, game))).resume(game.meadow)
+}
+
+test "a game is resumed exactly, after any move" (number: MeadowNumber, pick: u8) {
+  var game = Game(sow(number).meadow)
+  expect after_saving(number, game) == game
+  for _ in 0..7 {
+    rings = game.unfinished_rings()
+    game.submit(Hand { ..Hand.on(rings[Int(pick) % rings.size].circle), tremor: 0.02 }.stroke())
+    expect after_saving(number, game) == game
+    game.advance()
+    expect after_saving(number, game) == game
+  }
+
+  expect game.phase == :over
+}
+
+test "a saved stroke that doesn't count leaves its year to be drawn again" {
+  meadow = sow(5).meadow
+  hands = List.filled_by(3, round => Hand.on(meadow.seasons[round].rings[round].circle))
+  spoiled = each(Hand { ..hands[1], to: 200.0 }, Hand { ..hands[1], radius: 0.0 })
+  traces =
+    [hands[0], spoiled, hands[2]].map(hand => hand.trace().map(it => Position { x: it.x, y: it.y }))
+  game = Record { number: 5, traces, is_reviewing: true }.resume(meadow)
+  expect game.round == 1 and game.phase == :drawing and game.total() == 100
+}
+
+test "a position that no pointer could reach isn't read" {
+  (x, is_read) = each(("-2500.5", true), ("1e308", false))
+  text = `{"number":5,"traces":[[{"x":` + x + `,"y":0}]],"is_reviewing":true}`
+  expect (json.try_decode<Record>(text) is not none) == is_read
+}
