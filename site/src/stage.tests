@@ -97,6 +97,15 @@ test "a click is told to hold down and draw" {
   expect tab.texts(role(:alert)) == ["Hold down and draw a whole ring, without letting go."]
 }
 
+test "on a phone, a refusal doesn't go on hiding the meadow" {
+  tab = open_meadow()
+  tab.resize(360, 640)
+  tab.tap(canvas)
+  expect tab.is_visible(css(".refusal"))
+  wait(6s)
+  expect not tab.is_visible(css(".refusal"))
+}
+
 test "a stroke shows as it's drawn, and lights the mushrooms that it touches" {
   tab = open_meadow()
   hold_stroke(tab, hand_on(0, 3), steps: 16)
