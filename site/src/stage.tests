@@ -106,6 +106,23 @@ test "on a phone, a refusal doesn't go on hiding the meadow" {
   expect not tab.is_visible(css(".refusal"))
 }
 
+test "every refusal is explained for five seconds, even right after another, and its line stays" {
+  set_time_limit(2m)
+  tab = open_meadow()
+  exact = hand_on(0, 3)
+  short = Hand { ..exact, to: 200.0 }
+  for hand in [Hand { ..exact, radius: 1.0 }, Hand { ..exact, radius: 10.0 }, short, short] {
+    draw(tab, hand, steps: 8)
+    wait(4s)
+    expect tab.is_visible(role(:alert))
+  }
+
+  wait(1.5s)
+  expect not tab.is_visible(role(:alert))
+  start = short.trace()[0] * pixels_per_unit(tab)
+  expect tab.color_at(css("#air"), start.x, start.y).a > 0
+}
+
 test "a stroke shows as it's drawn, and lights the mushrooms that it touches" {
   tab = open_meadow()
   hold_stroke(tab, hand_on(0, 3), steps: 16)
