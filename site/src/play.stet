@@ -97,7 +97,11 @@ pub fn end_stroke(pointer: Int, point: Vector) {
   if owner != pointer { return }
 
   @sketch = :blank
-  submit(trace) catch reason { @sketch = :refused(reason, trace) }
+  submit(trace) catch reason {
+    @sketch = :refused(reason, trace)
+    explain_refusal()
+  }
+
   if @game.under_review() is some(attempt) { chimes.ring_for_score(attempt.errors.score()) }
 }
 
@@ -105,6 +109,15 @@ fn submit(trace: [Vector]) {
   @game.submit(Stroke.of(trace) else fail Refusal.too_short)
   save()
 }
+
+// The reason is shown over the meadow, where it may hide mushrooms, so it doesn't stay long.
+action explain_refusal() {
+  restart if running
+
+  await sleep(5s)
+}
+
+pub live is_explaining = explain_refusal.running
 
 pub fn lose_pointer(pointer: Int) {
   if @sketch is :under_way(owner, _) and owner == pointer { rub_out() }

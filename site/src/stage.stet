@@ -39,7 +39,7 @@ pub view Stage() {
     if play.game.phase == :drawing and play.game.round > 0 {
       <div class="winter" aria-hidden="true">"Year {play.game.round + 1}"</div>
     }
-    if play.sketch is :refused(reason, _) {
+    if play.is_explaining and play.sketch is :refused(reason, _) {
       <p class="refusal" role="alert">{remarks.on_refusal(reason)}</p>
     }
   </div>
