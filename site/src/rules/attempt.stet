@@ -77,6 +77,11 @@ fn wobble(stroke: Stroke, oval: Oval) -> F64 {
   stroke.mean(point => oval.distance_to(point).powi(2)).sqrt()
 }
 
+// An error that couldn't be measured is the largest, so that a slip in the fit never earns points.
 fn permille(share: F64) -> Permille {
-  u32((1000.0 * share).round().to_int_clamped(0, Int(u32.max_value())))
+  rounded = (1000.0 * share).round().to_int() else return u32.max_value()
+  u32.of(rounded) else u32.max_value()
 }
+
+expect permille(0.1234) == 123 and permille(0.0) == 0
+expect permille(each(F64.nan(), F64.infinity(), 1e7)) == u32.max_value()
