@@ -54,8 +54,8 @@ pub fn Stroke.centroid(self) -> Vector {
 }
 
 // How many whole degrees it sweeps about a point, in one stretch that keeps `berth` away from it.
-// Going back over the same ground adds nothing.
-// This follows the trace, since the points stop short of its end and cut its corners.
+// Going back over the same ground adds nothing. This follows the trace, since the points stop short
+// of its end and cut its corners.
 pub fn Stroke.degrees_around(self, center: Vector, berth: F64 = 0.0) -> Int {
   pivot = center + nudge
   var turned = 0.0, least = 0.0, most = 0.0, widest = 0.0
