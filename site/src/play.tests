@@ -1,5 +1,6 @@
 import test_tabs { BrowserTab, open_blank_tab, open_tab }
 import ./player { draw, hand_on, open_meadow, scores }
+import ./rules/hands { stroke_of }
 
 with test_tabs
 
@@ -24,13 +25,26 @@ test "a reload changes nothing on the page, after any move of a whole game" {
   expect survives_reload(tab) and tab.is_visible("Year 1 of 7")
 }
 
+fn next_meadow_that_scores(trace: [Vector]) -> MeadowNumber {
+  for candidate in 43..=last_meadow {
+    var other = Game(sow(candidate).meadow)
+    other.submit(stroke_of(trace)) catch _ { continue }
+    return candidate
+  }
+
+  panic("no other meadow scores the stroke")
+}
+
 test "a game is found again without its link, and after a look at another meadow" {
   set_time_limit(2m)
   tab = open_meadow()
   draw(tab, hand_on(0, 3), steps: 8)
-  tab.visit("/?meadow=43")
+
+  // The stroke would count here too, if it were resumed in the wrong meadow.
+  other = next_meadow_that_scores(hand_on(0, 3).trace(steps: 8))
+  tab.visit("/?meadow={other}")
   tab.press("enter")
-  expect tab.is_visible("Meadow 43") and scores(tab).is_empty()
+  expect tab.is_visible("Meadow {other}") and scores(tab).is_empty()
   tab.visit("/")
   expect tab.is_visible("Meadow 42") and scores(tab) == ["85"]
 }
