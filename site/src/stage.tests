@@ -89,6 +89,28 @@ test "a loop that marks the center is explained, and costs nothing" {
   expect scores(tab).is_empty()
 }
 
+test "a finished ring's flowers can't be drawn again, even after a reload" {
+  set_time_limit(2m)
+  tab = open_meadow()
+  first = Hand { center: Vector { x: 658.0, y: 354.0 }, radius: 111.0 }
+  draw(tab, first)
+  tab.click("Let a year pass")
+  tab.reload()
+  tab.set_frame_rate(4)
+  draw(tab, first)
+  expect tab.texts(role(:alert))
+    == ["That ring has already gone to flower. Pick an arc of mushrooms."]
+  wait(6s)
+  expect not tab.is_visible(role(:alert))
+
+  flower = first.trace()[0] * pixels_per_unit(tab)
+  tab.finger_down(canvas, flower.x, flower.y)
+  tab.finger_up()
+  expect tab.texts(role(:alert)) == ["Hold down and draw a whole ring, without letting go."]
+  draw(tab, Hand { center: Vector { x: 506.0, y: 585.0 }, radius: 140.0 })
+  expect scores(tab) == ["100", "100"]
+}
+
 test "a click is told to hold down and draw" {
   tab = open_meadow()
   tab.right_click(canvas)

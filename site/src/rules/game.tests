@@ -1,5 +1,6 @@
 import ./hands { Hand }
 import ./sowing { MeadowNumber, sow }
+import ./vector { Vector }
 
 fn hand_on(game: Game, id: Int) -> Hand { Hand.on(game.season().rings[id].circle) }
 
@@ -72,4 +73,27 @@ test "a finished ring's mushrooms go, and the strays and the other rings' stay" 
   }
 
   expect unclaimed.size == 12 and game.season().strays.all(stray => unclaimed.has(stray))
+}
+
+fn circle_at(x: Int, y: Int, radius: Int) -> Stroke {
+  Hand { center: Vector { x: F64(x), y: F64(y) }, radius: F64(radius) }.stroke()
+}
+
+test "tracing the fifth ring's flowers in meadow 7 doesn't use up the sixth year" {
+  var game = Game(sow(7).meadow)
+  for (x, y, radius) in [
+    (316, 540, 143),
+    (649, 393, 177),
+    (511, 518, 219),
+    (559, 709, 167),
+    (381, 392, 227),
+  ] {
+    game.submit(circle_at(x, y, radius))
+    game.advance()
+  }
+
+  expect game.submit(circle_at(381, 392, 227)) fails _
+  expect game.round == 5 and game.phase == :drawing and game.total() == 500
+  game.submit(circle_at(679, 548, 249))
+  expect game.total() == 600
 }
