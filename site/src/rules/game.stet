@@ -141,11 +141,20 @@ pub fn Game.total(self) -> Int {
 // Scores a stroke, unless this round already has one.
 pub fn Game.submit(edit self, stroke: Stroke) fails Refusal {
   spec rings = old @unfinished_rings()
+  spec fits_flowers_best = any finished in old @attempts {
+    every ring in rings {
+      judge.misfit_to_flowers(stroke, finished.stroke) < judge.misfit(stroke, ring)
+    }
+  }
 
   claim never panics
   claim if old @phase == :drawing {
-    (@phase == :reviewing) == (judge.travel(stroke, judge.best_fit(stroke, rings)) >= 270)
+    (@phase == :reviewing)
+      == (not fits_flowers_best and judge.travel(stroke, judge.best_fit(stroke, rings)) >= 270)
   }
+
+  // Tracing flowers never uses up a year.
+  claim if fits_flowers_best { identical(self, old self) }
 
   // A stroke that doesn't count costs nothing.
   claim if fails or old @phase != :drawing { identical(self, old self) }

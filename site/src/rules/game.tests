@@ -1,4 +1,4 @@
-import ./hands { Hand }
+import ./hands { Hand, stroke_of }
 import ./sowing { MeadowNumber, sow }
 import ./vector { Vector }
 
@@ -73,6 +73,39 @@ test "a finished ring's mushrooms go, and the strays and the other rings' stay" 
   }
 
   expect unclaimed.size == 12 and game.season().strays.all(stray => unclaimed.has(stray))
+}
+
+type Years = Int where 1 <= it <= 6
+type Slip = Int where -3 <= it <= 3
+
+// Each stroke is a little too large and a little oval, so its flowers aren't on its ring's outline.
+fn game_after(years: Years, number: MeadowNumber, pick: u8) -> Game {
+  var game = Game(sow(number).meadow)
+  for _ in 0..years {
+    rings = game.unfinished_rings()
+    exact = Hand.on(rings[Int(pick) % rings.size].circle)
+    game.submit(Hand { ..exact, radius: 1.05 * exact.radius, stretch: 0.03 }.stroke())
+    game.advance()
+  }
+
+  game
+}
+
+test "tracing any earlier year's flowers costs nothing, even a few units off" (
+  years: Years,
+  number: MeadowNumber,
+  pick: u8,
+  across: Slip,
+  down: Slip,
+) {
+  before = game_after(years, number, pick)
+  slip = Vector { x: F64(across), y: F64(down) }
+  for finished in before.attempts {
+    var game = copy before
+    again = stroke_of(finished.stroke.trace.reversed().map(point => point + slip))
+    expect game.submit(again) fails _
+    expect game == before
+  }
 }
 
 fn circle_at(x: Int, y: Int, radius: Int) -> Stroke {

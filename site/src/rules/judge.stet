@@ -32,6 +32,13 @@ pub fn misfit(stroke: Stroke, ring: Ring) -> Int {
   (100.0 * (off_outline + off_mushrooms / F64(ring.mushrooms.size))).to_int_clamped()
 }
 
+// How badly a stroke fits the flowers that lie along an earlier one, on the same scale.
+pub fn misfit_to_flowers(stroke: Stroke, flowers: Stroke) -> Int {
+  off_flowers = stroke.mean(point => flowers.distance_to(point))
+  off_stroke = flowers.mean(point => stroke.distance_to(point))
+  (100.0 * (off_flowers + off_stroke)).to_int_clamped()
+}
+
 pub fn travel(stroke: Stroke, ring: Ring) -> Int {
   stroke.degrees_around(Vector.at(ring.circle.center), berth: hub * F64(ring.circle.radius))
 }

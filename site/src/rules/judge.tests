@@ -204,6 +204,15 @@ test "any scribble's misfit is the plain version's, to a hundredth" (corners: Li
   }
 }
 
+test "a misfit to flowers is the sum of the mean distances each way" {
+  // The short line's 9 points are on the long one. The long one's other 8 are 5, 10, … 40 from the
+  // short one's end, which is 180 / 17 on average over all of its points.
+  line = stroke_of([Vector {}, Vector { x: 40.0 }])
+  longer = stroke_of([Vector {}, Vector { x: 80.0 }])
+  expect misfit_to_flowers(line, longer) == 1058 and misfit_to_flowers(longer, line) == 1058
+  expect misfit_to_flowers(line, stroke_of([Vector { y: 7.0 }, Vector { x: 40.0, y: 7.0 }])) == 1400
+}
+
 test "a stroke through one ring's mushrooms isn't given to a ring whose outline is nearer" {
   rings = [sample_ring(0, 500, 500, 200), sample_ring(1, 540, 530, 175)]
   stroke = Hand { center: Vector { x: 520.0, y: 515.0 }, radius: 175.0 }.stroke()
