@@ -153,8 +153,9 @@ pub fn Game.submit(edit self, stroke: Stroke) fails Refusal {
       == (not fits_flowers_best and judge.travel(stroke, judge.best_fit(stroke, rings)) >= 270)
   }
 
-  // Tracing flowers never uses up a year.
+  // Tracing flowers never uses up a year, and no other reason is given in place of that one.
   claim if fits_flowers_best { identical(self, old self) }
+  claim if old @phase == :drawing { (fails :gone_to_flower) == fits_flowers_best }
 
   // A stroke that doesn't count costs nothing.
   claim if fails or old @phase != :drawing { identical(self, old self) }
@@ -174,6 +175,10 @@ pub fn Game.submit(edit self, stroke: Stroke) fails Refusal {
   }
 
   if @phase != :drawing { return }
+  if judge.fits_flowers_best(stroke, @attempts.map(it => it.stroke), @unfinished_rings()) {
+    fail Refusal.gone_to_flower
+  }
+
   @attempts.push(Attempt(stroke, @unfinished_rings()))
   @phase = :reviewing
 }

@@ -103,8 +103,29 @@ test "tracing any earlier year's flowers costs nothing, even a few units off" (
   for finished in before.attempts {
     var game = copy before
     again = stroke_of(finished.stroke.trace.reversed().map(point => point + slip))
-    expect game.submit(again) fails _
+    expect game.submit(again) fails Refusal.gone_to_flower
     expect game == before
+  }
+}
+
+test "a stroke along flowers is told so, however far around it goes" {
+  var game = Game(sow(42).meadow)
+  game.submit(hand_on(game, 3).stroke())
+  again = Hand { ..hand_on(game, 3), to: each(200.0, 269.0, 720.0) }
+  game.advance()
+  expect game.submit(again.stroke()) fails Refusal.gone_to_flower
+}
+
+test "flowers don't keep a true stroke from any unfinished ring" (
+  years: Years,
+  number: MeadowNumber,
+  pick: u8,
+) {
+  before = game_after(years, number, pick)
+  for ring in before.unfinished_rings() {
+    var game = copy before
+    game.submit(Hand { ..Hand.on(ring.circle), to: 275.0 }.stroke())
+    expect game.under_review()?.ring == ring and game.total() == before.total() + 100
   }
 }
 
@@ -125,7 +146,7 @@ test "tracing the fifth ring's flowers in meadow 7 doesn't use up the sixth year
     game.advance()
   }
 
-  expect game.submit(circle_at(381, 392, 227)) fails _
+  expect game.submit(circle_at(381, 392, 227)) fails Refusal.gone_to_flower
   expect game.round == 5 and game.phase == :drawing and game.total() == 500
   game.submit(circle_at(679, 548, 249))
   expect game.total() == 600

@@ -16,7 +16,12 @@ const closed_degrees = 340
 
 // Why a stroke wasn't scored. One that's `beside_center` is a loop, but not around the ring's
 // center. One that's `near_center` does go around that, but too close to it.
-pub type Refusal = too_short | stopped_short(degrees: Int) | beside_center | near_center
+pub type Refusal =
+  | too_short
+  | gone_to_flower
+  | stopped_short(degrees: Int)
+  | beside_center
+  | near_center
 
 // How badly a stroke fits a ring, in hundredths of a unit. It's the mean distance from the stroke
 // to the outline, plus that from the ring's mushrooms to the stroke. Without the second part, a
@@ -51,6 +56,14 @@ pub fn best_fit(stroke: Stroke, rings: [Ring]) -> Ring {
   claim every other in rings { misfit(stroke, result) <= misfit(stroke, other) }
 
   rings.min_by(ring => misfit(stroke, ring)) else panic("there are no rings")
+}
+
+// Whether a stroke fits some earlier stroke's flowers better than every ring. A ring wins a tie.
+pub fn fits_flowers_best(stroke: Stroke, earlier: [Stroke], rings: [Ring]) -> Bool {
+  require not rings.is_empty()
+
+  to_beat = misfit(stroke, best_fit(stroke, rings))
+  earlier.any(flowers => misfit_to_flowers(stroke, flowers) < to_beat)
 }
 
 pub fn ring_to_score(stroke: Stroke, rings: [Ring]) -> Ring fails Refusal {

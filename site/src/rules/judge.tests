@@ -213,6 +213,16 @@ test "a misfit to flowers is the sum of the mean distances each way" {
   expect misfit_to_flowers(line, stroke_of([Vector { y: 7.0 }, Vector { x: 40.0, y: 7.0 }])) == 1400
 }
 
+test "a ring wins a tie with flowers, and loses by a hundredth" {
+  // The line's misfit to this ring is 174.79, and to a copy of itself it's twice their distance.
+  rings = [sample_ring(0, 500, 500, 100)]
+  line = stroke_of([Vector { x: 380.0, y: 500.0 }, Vector { x: 420.0, y: 500.0 }])
+  (distance, hundredths, are_flowers_best) = each((87.397, 17479, false), (87.392, 17478, true))
+  flowers = stroke_of(line.trace.map(point => point + Vector { y: distance }))
+  expect misfit_to_flowers(line, flowers) == hundredths
+  expect fits_flowers_best(line, [flowers], rings) == are_flowers_best
+}
+
 test "a stroke through one ring's mushrooms isn't given to a ring whose outline is nearer" {
   rings = [sample_ring(0, 500, 500, 200), sample_ring(1, 540, 530, 175)]
   stroke = Hand { center: Vector { x: 520.0, y: 515.0 }, radius: 175.0 }.stroke()

@@ -6,6 +6,7 @@ import ./score { Fault }
 pub fn on_refusal(reason: Refusal) -> Text {
   match reason {
     :too_short => "Hold down and draw a whole ring, without letting go."
+    :gone_to_flower => "That ring has already gone to flower. Pick an arc of mushrooms."
     :stopped_short(degrees) => "That went {percent_of_turn(degrees)}% of the way around. It takes {percent_of_turn(least_degrees)}% to count, so try again."
     :beside_center =>
       "That loop misses the center of the ring it fits best. Follow the arc’s own curve."
