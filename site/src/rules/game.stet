@@ -179,6 +179,14 @@ pub fn Game.submit(edit self, stroke: Stroke) fails Refusal {
     fail Refusal.gone_to_flower
   }
 
+  @restore(stroke)
+}
+
+// Gives a saved stroke its score again. This doesn't look at the flowers, since a game may have
+// been saved before they could refuse a stroke, and a reload mustn't take back that year and the
+// rest.
+pub fn Game.restore(edit self, stroke: Stroke) fails Refusal {
+  if @phase != :drawing { return }
   @attempts.push(Attempt(stroke, @unfinished_rings()))
   @phase = :reviewing
 }

@@ -1,5 +1,5 @@
-// What's saved of a game. It's only the strokes, which are judged again when it's resumed, so no
-// saved text can break a game's rules.
+// What's saved of a game. It's only the strokes, which are scored again when it's resumed, so no
+// saved text can break the claims on a Game.
 import json { Json }
 import ./game { Game }
 import ./meadow { Meadow }
@@ -27,13 +27,13 @@ pub fn Record.of(number: MeadowNumber, game: Game) -> Record {
   Record { number, traces, is_reviewing: game.phase == :reviewing }
 }
 
-// Plays the strokes again. If the rules have changed since, it stops at one that no longer counts.
+// Plays the strokes again, and stops at one that doesn't go far enough around its ring.
 pub fn Record.resume(self, take meadow: Meadow) -> Game {
   var game = Game(meadow)
   for trace in @traces {
     game.advance()
     stroke = Stroke.of(trace.map(it => Vector { x: it.x, y: it.y })) else return game
-    game.submit(stroke) catch _ { return game }
+    game.restore(stroke) catch _ { return game }
   }
 
   if not @is_reviewing { game.advance() }

@@ -1,4 +1,5 @@
 import ./hands { Hand }
+import ./judge { Refusal }
 import ./sowing { sow }
 
 fn after_saving(number: MeadowNumber, game: Game) -> Game {
@@ -27,6 +28,28 @@ test "a saved stroke that doesn't count leaves its year to be drawn again" {
     [hands[0], spoiled, hands[2]].map(hand => hand.trace().map(it => Position { x: it.x, y: it.y }))
   game = Record { number: 5, traces, is_reviewing: true }.resume(meadow)
   expect game.round == 1 and game.phase == :drawing and game.total() == 100
+}
+
+test "a game that was saved while flowers could be traced keeps all of its years" {
+  // The sixth stroke is the fifth again, and was scored 10.
+  circles = [
+    (316, 540, 143),
+    (649, 393, 177),
+    (511, 518, 219),
+    (559, 709, 167),
+    (381, 392, 227),
+    (381, 392, 227),
+  ]
+  traces = circles.map(((x, y, radius)) => {
+    hand = Hand { center: Vector { x: F64(x), y: F64(y) }, radius: F64(radius) }
+    hand.trace().map(it => Position { x: it.x, y: it.y })
+  })
+
+  var game = Record { number: 7, traces, is_reviewing: false }.resume(sow(7).meadow)
+  expect game.round == 6 and game.total() == 510
+  expect game.submit(game.attempts[4].stroke) fails Refusal.gone_to_flower
+  game.submit(Hand.on(game.unfinished_rings()[0].circle).stroke())
+  expect after_saving(7, game) == game and game.total() == 610
 }
 
 test "a position that no pointer could reach isn't read" {
