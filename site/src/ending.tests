@@ -1,5 +1,5 @@
 import test_tabs { BrowserTab, css, wait }
-import ./player { color_at, draw, hand_on, open_meadow, scores }
+import ./player { color_at, draw, hand_on, load_review, long_oval, open_meadow, scores }
 import ./rules/hands { Hand }
 import ./rules/vector { Vector }
 
@@ -73,4 +73,24 @@ test "a game fits a phone, and a worse one leaves the best total alone" {
 
   tab.click("Play another")
   expect tab.is_visible("Year 1 of 7") and not tab.is_visible("Meadow 42")
+}
+
+test "one long oval and six perfect rings lose just 100 points, wherever they're shown" {
+  set_time_limit(2m)
+  tab = open_meadow()
+  load_review(tab, [long_oval])
+  expect tab.texts(css(".verdict strong")) == ["0"]
+  expect tab.texts(css("[role=tab]")) == [
+    "All errors Your eye lost 8, and your hand 92 −100",
+    "Center Dead center 0",
+    "Radius 12.6% too large −8",
+    "Oval 300.0% wider than tall −92",
+    "Shake Perfectly steady 0",
+  ]
+
+  load_review(tab, [long_oval] + List.filled_by(6, i => hand_on(1 + i, (4 + i) % 9)))
+  tab.click("See your meadow")
+  expect tab.texts(css(".verdict strong")) == ["600"]
+  expect tab.texts(css("tbody tr"))[..2] == ["1 0 −8 −92 0 0", "2 0 0 0 0 100"]
+  expect tab.has_text(css(".omen"), "Ovals cost you most: 92 points.")
 }

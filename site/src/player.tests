@@ -1,6 +1,9 @@
 // Plays the page as a person would, with positions given in the meadow's units.
+import json
 import test_tabs { BrowserTab, TestColor, css, open_blank_tab }
+import ./rules/game { Game }
 import ./rules/hands { Hand }
+import ./rules/record { Record }
 import ./rules/ring { Ring }
 import ./rules/sowing { sow }
 import ./rules/vector { Vector }
@@ -19,6 +22,9 @@ pub fn ring_in(round: Int, id: Int) -> Ring { sow(42).meadow.seasons[round].ring
 
 pub fn hand_on(round: Int, id: Int) -> Hand { Hand.on(ring_in(round, id).circle) }
 
+// This is 400 wide and 100 tall, about the center of the first year's ring 3.
+pub const long_oval = Hand { center: Vector { x: 658.0, y: 354.0 }, radius: 125.0, stretch: 0.6 }
+
 pub fn pixels_per_unit(tab: BrowserTab) -> F64 { tab.bounding_box(canvas).width / 1000.0 }
 
 // Drags the pointer along a hand's stroke, and keeps the button down.
@@ -33,6 +39,19 @@ pub fn hold_stroke(tab: BrowserTab, hand: Hand, steps: Size = 48) {
 pub fn draw(tab: BrowserTab, hand: Hand, steps: Size = 48) {
   hold_stroke(tab, hand, steps: steps)
   tab.pointer_up()
+}
+
+// Opens the review of the last of these strokes. That's much quicker than drawing them smoothly.
+pub fn load_review(tab: BrowserTab, hands: [Hand]) {
+  var game = Game(sow(42).meadow)
+  for hand in hands {
+    game.advance()
+    game.submit(hand.stroke())
+  }
+
+  tab.store(:session, "fairy-ring-game", json.encode(Record.of(42, game)))
+  tab.reload()
+  tab.set_frame_rate(4)
 }
 
 pub fn scores(tab: BrowserTab) -> List<Text> { tab.texts(css(".years b")) }

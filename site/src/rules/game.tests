@@ -151,3 +151,9 @@ test "tracing the fifth ring's flowers in meadow 7 doesn't use up the sixth year
   game.submit(circle_at(679, 548, 249))
   expect game.total() == 600
 }
+
+test "a circle around the whole of meadow 42 costs 100 points in all" {
+  var game = Game(sow(42).meadow)
+  game.submit(circle_at(500, 500, 450))
+  expect score.Fault.all.map(fault => game.attempts[0].errors.cost_of(fault)) == [49, 51, 0, 0]
+}

@@ -22,3 +22,11 @@ test "rings run small or large by the points lost, and not by their number" {
   expect advice_for([196.0, 196.0, 220.0].map(radius => Hand { ..steady, radius }))
     == "Mistaken radii cost you most: 14 points. Your rings run large."
 }
+
+test "one wild year doesn't outweigh a habit that cost more" {
+  // The oval is four times as long as it's wide, and the others are each 18% off center.
+  wild = Hand { ..steady, stretch: 0.6 }
+  misplaced = Hand { ..steady, center: Vector { x: 536.0, y: 500.0 } }
+  expect advice_for([wild] + List.filled(6, misplaced))
+    .starts_with("Mistaken centers cost you most: 108 points.")
+}
