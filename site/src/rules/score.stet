@@ -46,7 +46,9 @@ pub fn Errors.cost_of(self, fault: Fault) -> Int {
 pub fn Errors.score(self) -> Int {
   spec lost = @cost_of(:center) + @cost_of(:radius) + @cost_of(:oval) + @cost_of(:shake)
   claim 0 <= result <= 100
-  claim if lost <= 100 { result + lost == 100 } else { result == 0 }
+
+  // Nobody is told that they lost more than they did, or less.
+  claim result + lost == 100
 
   max(0, full_marks - Fault.all.sum(fault => @cost_of(fault)))
 }
