@@ -87,6 +87,7 @@ test "one long oval and six perfect rings lose just 100 points, wherever they're
     "Oval 300.0% wider than tall −92",
     "Shake Perfectly steady 0",
   ]
+  expect tab.texts(css(".sharing")) == ["A ring can’t lose more than 100 points."]
 
   load_review(tab, [long_oval] + List.filled_by(6, i => hand_on(1 + i, (4 + i) % 9)))
   tab.click("See your meadow")

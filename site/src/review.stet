@@ -7,7 +7,7 @@ import ./play
 import ./rules/attempt { Attempt }
 import ./rules/meadow { round_count }
 import ./rules/remarks
-import ./rules/score { Fault }
+import ./rules/score { Fault, full_marks }
 
 const lenses: List<Fault?> = [none, Fault.center, Fault.radius, Fault.oval, Fault.shake]
 
@@ -35,6 +35,9 @@ pub view Review(attempt: Attempt) {
         }
       }
     </tabs.Tabs>
+    if attempt.errors.are_costs_shared() {
+      <p class="aside sharing">"A ring can’t lose more than {full_marks} points."</p>
+    }
     <tabs.Panel id="faults" class="caption">{caption(play.lens)}</tabs.Panel>
     <button class="primary onward" autofocus on.click={play.advance()}>
       if play.game.round == round_count - 1 { "See your meadow" } else { "Let a year pass" }

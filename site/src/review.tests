@@ -1,5 +1,5 @@
 import test_tabs { BrowserTab, css, role, wait }
-import ./player { color_at, draw, hand_on, open_meadow, ring_in }
+import ./player { color_at, draw, hand_on, load_review, open_meadow, ring_in }
 import ./rules/attempt { Attempt }
 import ./rules/camera { Camera }
 import ./rules/hands { Hand }
@@ -27,6 +27,16 @@ test "each kind of error is listed with its size and its cost" {
     "Oval 10.5% wider than tall −5",
     "Shake Perfectly steady 0",
   ]
+}
+
+test "a score of 0 has no line about sharing if its errors come to just 100" {
+  // This is 10% off center and 15% too large, and two and a half times as wide as it's tall.
+  exact = hand_on(0, 3)
+  center = exact.center + Vector { x: 0.1 * exact.radius }
+  tab = open_meadow()
+  load_review(tab, [Hand { center, radius: 1.15 * exact.radius, stretch: 3.0 / 7.0 }])
+  expect tab.texts(css(".cost")) == ["−100", "−10", "−15", "−75", "0"]
+  expect tab.texts(css(".verdict strong")) == ["0"] and tab.count(css(".sharing")) == 0
 }
 
 fn close_up() -> Camera {
