@@ -1,5 +1,5 @@
-import test_tabs { BrowserTab, css, role, wait }
-import ./player { color_at, draw, hand_on, load_review, open_meadow, ring_in }
+import test_tabs { BoundingBox, BrowserTab, css, role, wait }
+import ./player { color_at, draw, hand_on, load_review, long_oval, open_meadow, ring_in }
 import ./rules/attempt { Attempt }
 import ./rules/camera { Camera }
 import ./rules/hands { Hand }
@@ -114,4 +114,55 @@ test "Enter on another button presses that, and leaves the review in place" {
   tab.press_in("New meadow", "enter")
   tab.press_in("Stay", "enter")
   expect tab.is_visible("Unmute") and tab.is_visible("Let a year pass")
+}
+
+// What every review has to show at once, and how many there are of each.
+const essentials = [
+  ("#meadow", 1),
+  (".verdict strong", 1),
+  (".finding > div", 5),
+  (".cost", 5),
+  (".onward", 1),
+]
+
+// Names those that are missing, off the screen or covered.
+fn out_of_sight(tab: BrowserTab, width: Int, height: Int) -> List<Text> {
+  var boxes = List<(Text, BoundingBox)>(), hidden = List<Text>()
+  for (selector, count) in essentials {
+    found = tab.bounding_boxes(css(selector)).filter(box => box.width > 0.0 and box.height > 0.0)
+    if found.size != count { hidden.push("{selector} is missing") }
+    for i, box in found { boxes.push(("{selector} {i + 1}", box)) }
+  }
+
+  for (name, box) in boxes {
+    (right, bottom) = (box.x + box.width, box.y + box.height)
+    if min(box.x, box.y).round() < 0.0 or right > F64(width) or bottom > F64(height) {
+      hidden.push("{name} is off the screen")
+    }
+
+    if boxes.any(((other_name, other)) => other_name != name and other.overlaps(box)) {
+      hidden.push("{name} overlaps another")
+    }
+  }
+
+  hidden
+}
+
+test "on a small phone, a review shows every kind's cost, and the next meadow is as large as ever" {
+  set_time_limit(2m)
+  (width, height, side) = each((320, 568, 304.0), (800, 390, 336.0))
+  tab = open_meadow()
+  tab.resize(width, height)
+  expect tab.bounding_box(css("#meadow")).width == side
+
+  load_review(tab, [Hand { center: Vector { x: 669.1, y: 354.0 }, radius: 122.1 }])
+  expect tab.texts(css(".verdict strong, .cost")) == ["80", "−20", "−10", "−10", "0", "0"]
+  expect out_of_sight(tab, width, height) == []
+
+  load_review(tab, [long_oval])
+  expect tab.texts(css(".verdict strong, .cost")) == ["0", "−100", "0", "−8", "−92", "0"]
+  expect out_of_sight(tab, width, height) == []
+
+  tab.click("Let a year pass")
+  expect tab.bounding_box(css("#meadow")).width == side
 }
