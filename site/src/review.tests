@@ -166,3 +166,36 @@ test "on a small phone, a review shows every kind's cost, and the next meadow is
   tab.click("Let a year pass")
   expect tab.bounding_box(css("#meadow")).width == side
 }
+
+test "the wordiest review fits any screen from a small phone's up, held either way" {
+  set_time_limit(4m)
+  tab = open_meadow()
+  center = Vector { x: 670.0, y: 366.0 }
+  load_review(tab, [Hand { center, radius: 130.0, stretch: 0.5, tilt: 45.0, tremor: 0.1 }])
+  expect tab.is_visible("15.3% of a radius down and right") and tab.is_visible(css(".sharing"))
+
+  var cramped = List<Text>()
+  for width in [320, 360, 414, 640, 752, 753, 1024] {
+    for height in [360, 390, 480, 568, 640, 641, 720, 721, 900] {
+      if width < 640 and height < 568 { continue }
+      tab.resize(width, height)
+      fits = out_of_sight(tab, width, height).is_empty()
+        and tab.bounding_box(css("#meadow")).width >= 160.0
+        and not tab.overflows_horizontally(css("html"))
+      if not fits { cramped.push("{width} by {height}") }
+    }
+  }
+
+  expect cramped == []
+}
+
+test "a review comes into sight, though the page was scrolled for the stroke" {
+  set_time_limit(2m)
+  (width, height) = each((320, 568), (800, 390))
+  tab = open_meadow()
+  tab.resize(width, height)
+  tab.scroll_by(css("#meadow"), 0.0, 100.0)
+  expect tab.bounding_box(css("#meadow")).y < -20.0
+  draw(tab, hand_on(0, 7), steps: 8)
+  expect out_of_sight(tab, width, height) == []
+}
