@@ -25,13 +25,17 @@ html, body { background: var(--night); }
   --accent: #27424e;
   --border: var(--line);
   --side: max(18rem, min(100dvh - 2.5rem, 100vw - 29rem));
+  --top: max(1.25rem, (100dvh - var(--side)) / 2);
   display: grid;
   grid-template: "stage masthead" auto "stage panel" 1fr / var(--side) 24rem;
   gap: 1rem 2rem;
   justify-content: center;
-  padding: max(1.25rem, (100dvh - var(--side)) / 2) 1rem 1.25rem;
+  padding: var(--top) 1rem 1.25rem;
   color: var(--moon);
 }
+
+/* The page moves up if a review needs the room. */
+.game:has(.review) { padding-top: clamp(1.25rem, 100dvh - 44rem, var(--top)); }
 
 .masthead { grid-area: masthead; display: flex; align-items: start; gap: 0.25rem; }
 .masthead hgroup { flex: 1; }
@@ -171,9 +175,7 @@ html, body { background: var(--night); }
 .finding small { font-size: 0.85rem; font-weight: 400; color: var(--mist); }
 .cost { font-size: 1.15rem; font-variant-numeric: tabular-nums; }
 .caption { min-height: 3lh; margin: 0; padding: 0; color: var(--mist); }
-
-/* This stays in reach on a screen that's too short for the whole review. */
-.onward { position: sticky; bottom: 0.75rem; min-height: 2.8rem; font-size: 1rem; box-shadow: 0 0.5rem 0 0.5rem var(--night); }
+.onward { min-height: 2.8rem; font-size: 1rem; }
 
 .ending [tabindex="-1"] { outline: none; }
 .ledger { width: auto; max-width: 100%; margin-inline: 0; padding-inline: 0; }
@@ -184,8 +186,12 @@ html, body { background: var(--night); }
 .choices button { flex: auto; min-height: 2.8rem; }
 .choices button:not(.primary):hover { background: var(--accent); }
 
+@media (max-height: 45rem) {
+  .caption { order: 1; }
+}
+
 @media (max-aspect-ratio: 1 / 1), (max-width: 47rem) {
-  .game {
+  .game, .game:has(.review) {
     grid-template: "masthead" "stage" "panel" / minmax(0, max(20rem, 66svh));
     gap: 0.75rem;
     padding: 0.75rem 0.5rem 1.5rem;
@@ -193,18 +199,52 @@ html, body { background: var(--night); }
 
   .masthead h1 { font-size: 1.4rem; }
   .panel, .panel section { gap: 0.65rem; }
-
-  /* On a phone, the review is packed up under the diagram that it explains. */
-  .panel .review { order: -1; }
   .verdict strong { font-size: 3rem; }
   .panel .verdict h2 { font-size: 1.3rem; }
-  .faults { grid-template-columns: 1fr 1fr; }
-  .faults [role="tab"] { gap: 0.45rem; min-height: 0; padding: 0.25rem 0.5rem; }
-  .faults [role="tab"]:first-child { grid-column: span 2; }
-  .swatch { width: 0.8rem; height: 0.8rem; border-width: 3px; }
-  .finding small { display: block; font-size: 0.75rem; line-height: 1.2; }
-  .cost { font-size: 1rem; }
-  .caption { order: 1; }
   .brief .task { order: -1; padding: 0.6rem; }
   .task svg { width: 5rem; }
+}
+
+/* On a small screen, the review is packed up next to the diagram that it explains. */
+@media (max-aspect-ratio: 1 / 1), (max-width: 47rem), (max-height: 40rem) {
+  .panel .review { order: -1; gap: 0.35rem; }
+  .review .verdict strong { font-size: 2.6rem; }
+  .review .verdict h2 { font-size: 1.2rem; }
+  .review .verdict p, .sharing { font-size: 0.8rem; line-height: 1.25; }
+  .faults { grid-template-columns: 1fr 1fr; }
+
+  .faults [role="tab"] {
+    display: grid;
+    grid-template-columns: auto 1fr auto;
+    gap: 0 0.45rem;
+    align-content: start;
+    min-height: 0;
+    padding: 0.15rem 0.5rem 0.25rem;
+  }
+
+  .faults [role="tab"]:first-child { grid-column: span 2; }
+  .swatch { width: 0.8rem; height: 0.8rem; border-width: 3px; }
+  .finding { display: contents; }
+  .finding small { grid-area: 2 / 1 / auto / -1; font-size: 0.75rem; line-height: 1.2; }
+  .cost { font-size: 1rem; line-height: 1.25; }
+  .caption { order: 1; }
+  .onward { min-height: 2.5rem; margin-block: 0.2rem; }
+}
+
+/* Above a review, the close-up takes the height that the rest can spare. */
+@media (max-aspect-ratio: 1 / 1) {
+  .game:has(.review) .stage { justify-self: center; width: clamp(10rem, 100svh - 24rem, 100%); }
+}
+
+/* On a phone that's held sideways, the review is beside the close-up, under a title of one line. */
+@media (orientation: landscape) and (max-width: 47rem), (orientation: landscape) and (max-height: 40rem) {
+  .game:has(.review) {
+    grid-template: "stage masthead" auto "stage panel" 1fr / minmax(0, var(--side)) min(24rem, 62vw);
+    row-gap: 0.15rem;
+    padding-top: clamp(0.25rem, 100dvh - 20rem, var(--top));
+  }
+
+  .game:has(.review) .masthead { align-items: center; }
+  .game:has(.review) hgroup { display: flex; gap: 0.5rem; align-items: baseline; }
+  .game:has(.review) h1 { font-size: 1.2rem; }
 }

@@ -7,11 +7,9 @@ import ./panel { Panel }
 import ./play
 import ./stage { Stage }
 
-live is_over = play.game.phase == :over
-
-// On a phone, the button that leads on may be a long way below the meadow.
+// On a phone, the page may have been scrolled a long way, to read the brief or a review's caption.
 task keep_meadow_in_view {
-  restart on play.number, play.game.round, @is_over
+  restart on play.number, play.game.round, play.game.phase
 
   Window.scroll_into_view("meadow")
 }

@@ -43,7 +43,7 @@ test "a stroke that was begun in one meadow isn't scored in the next" {
 
 test "on a short screen, a new year scrolls back to the meadow" {
   tab = open_meadow()
-  tab.resize(360, 560)
+  tab.resize(360, 400)
   draw(tab, hand_on(0, 3), steps: 8)
   tab.scroll_by(css(".verdict"), 0.0, 600.0)
   expect tab.bounding_box(css("#meadow")).y < -100.0

@@ -175,9 +175,9 @@ test "the wordiest review fits any screen from a small phone's up, held either w
   expect tab.is_visible("15.3% of a radius down and right") and tab.is_visible(css(".sharing"))
 
   var cramped = List<Text>()
-  for width in [320, 360, 414, 640, 752, 753, 1024] {
-    for height in [360, 390, 480, 568, 640, 641, 720, 721, 900] {
-      if width < 640 and height < 568 { continue }
+  for width in [320, 360, 414, 568, 640, 752, 753, 1024] {
+    for height in [320, 360, 390, 480, 568, 640, 641, 720, 721, 900] {
+      if width < 568 and height < 568 { continue }
       tab.resize(width, height)
       fits = out_of_sight(tab, width, height).is_empty()
         and tab.bounding_box(css("#meadow")).width >= 160.0
