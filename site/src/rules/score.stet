@@ -103,6 +103,13 @@ pub fn Errors.score(self) -> Int {
   // Nobody is told that they lost more than they did, or less.
   claim result + lost == 100
 
+  // Rounding four shares down leaves at most three points over.
+  if @are_costs_shared() {
+    spec left_over = 100 - Fault.all.sum(fault => @share_of(fault).points)
+    prove Fault.all.sum(fault => @share_of(fault).remainder) == left_over * @total_price()
+    prove 0 <= left_over <= 3
+  }
+
   max(0, full_marks - @total_price())
 }
 
