@@ -5,15 +5,15 @@ import ./rules/game { Game }
 import ./rules/hands { Hand }
 import ./rules/record { Record }
 import ./rules/ring { Ring }
-import ./rules/sowing { sow }
+import ./rules/sowing { MeadowNumber, sow }
 import ./rules/vector { Vector }
 
 pub const canvas = css("#meadow")
 
-// Opens meadow 42, with few frames so that waiting is quick.
-pub fn open_meadow() -> BrowserTab {
+// Opens a meadow, with few frames so that waiting is quick.
+pub fn open_meadow(number: MeadowNumber = 42) -> BrowserTab {
   tab = open_blank_tab()
-  tab.visit("/?meadow=42")
+  tab.visit("/?meadow={number}")
   tab.set_frame_rate(4)
   tab
 }
@@ -41,15 +41,21 @@ pub fn draw(tab: BrowserTab, hand: Hand, steps: Size = 48) {
   tab.pointer_up()
 }
 
-// Opens the review of the last of these strokes. That's much quicker than drawing them smoothly.
-pub fn load_review(tab: BrowserTab, hands: [Hand]) {
-  var game = Game(sow(42).meadow)
+// The game in which these strokes were drawn, with the last of them under review.
+pub fn game_after(hands: [Hand], number: MeadowNumber = 42) -> Game {
+  var game = Game(sow(number).meadow)
   for hand in hands {
     game.advance()
     game.submit(hand.stroke())
   }
 
-  tab.store(:session, "fairy-ring-game", json.encode(Record.of(42, game)))
+  game
+}
+
+// Opens the review of the last of these strokes. That's much quicker than drawing them smoothly.
+pub fn load_review(tab: BrowserTab, hands: [Hand], number: MeadowNumber = 42) {
+  record = Record.of(number, game_after(hands, number: number))
+  tab.store(:session, "fairy-ring-game", json.encode(record))
   tab.reload()
   tab.set_frame_rate(4)
 }

@@ -1,0 +1,119 @@
+// What a review's close-up shows, and what's in front of what.
+import test_tabs { BrowserTab, TestColor, css, wait }
+import ./player { canvas, draw, game_after, load_review, open_meadow }
+import ./rules/attempt { Attempt }
+import ./rules/hands { Hand }
+import ./rules/sowing { MeadowNumber }
+import ./rules/vector { Vector }
+
+with test_tabs
+
+const gold = TestColor { r: 255, g: 210, b: 94, a: 255 }
+
+fn circle(radius: F64, x: F64, y: F64) -> Hand { Hand { center: Vector { x, y }, radius } }
+
+// In the first year of meadow 1, this is 10% too small, and 10% to the right of the champignons.
+const through_champignons = circle(103.5, 547.5, 654.0)
+
+fn last_attempt(hands: [Hand], number: MeadowNumber) -> Attempt {
+  game_after(hands, number: number).under_review() else panic("there were no strokes")
+}
+
+fn choose(tab: BrowserTab, lens: Str) {
+  tab.click(css("[role=tab]", showing: lens))
+  wait(250ms)
+}
+
+// What a canvas shows at these places in the meadow. The ground tells where the view has got to.
+fn colors_at(tab: BrowserTab, layer: Str, places: [Vector]) -> List<TestColor> {
+  (ground, frame) = (tab.bounding_box(css("#ground")), tab.bounding_box(layer))
+  corner = Vector { x: ground.x - frame.x, y: ground.y - frame.y }
+  places.map(place => {
+    pixel = corner + place * (ground.width / 1000.0)
+    tab.color_at(layer, pixel.x, pixel.y)
+  })
+}
+
+fn is_clear_of_stroke(attempt: Attempt, place: Vector) -> Bool {
+  attempt.stroke.distance_to(place) > 4.0
+}
+
+// Looks at places all round the circle, and returns those that are neither gold nor by the stroke.
+fn gaps_in_gold(tab: BrowserTab, attempt: Attempt, ring: Hand, steps: Size = 24) -> List<Vector> {
+  places = ring.trace(steps: steps)[1..].filter(place => is_clear_of_stroke(attempt, place))
+  expect places.size >= steps / 2
+  var gaps = List<Vector>()
+  for i, color in colors_at(tab, canvas, places) {
+    if color != gold { gaps.push(places[i]) }
+  }
+
+  gaps
+}
+
+// Looks at a review that has just opened, and at the same one after a reload.
+fn expect_lasting_ring(tab: BrowserTab, attempt: Attempt, ring: Hand) {
+  for is_reloaded in [false, true] {
+    if is_reloaded {
+      tab.reload()
+      tab.set_frame_rate(4)
+    }
+
+    wait(5s)
+    expect gaps_in_gold(tab, attempt, ring) == []
+    choose(tab, "Center")
+    expect gaps_in_gold(tab, attempt, ring) == []
+  }
+}
+
+test "the true ring stays whole after a stroke through meadow 1's champignons, on a phone too" {
+  set_time_limit(4m)
+  tab = open_meadow(number: 1)
+  if each(false, true) { tab.resize(320, 568, pixel_ratio: 2.0) }
+  draw(tab, through_champignons)
+  expect tab.texts(css(".verdict strong, .cost")) == ["80", "−20", "−10", "−10", "0", "0"]
+  expect_lasting_ring(tab, last_attempt([through_champignons], 1), circle(115.0, 536.0, 654.0))
+}
+
+test "the true ring stays whole around a stroke that's a tenth too small, early and late in a game" {
+  set_time_limit(6m)
+  three: List<Hand> = [
+    circle(120.0, 506.0, 585.0), circle(172.0, 503.0, 416.0), circle(155.0, 336.0, 648.0),
+  ]
+  five = three + [circle(166.0, 658.0, 354.0), circle(230.0, 672.0, 547.0)]
+  sixth = circle(180.0, 732.0, 726.0)
+  (number, earlier, drawn, radius) = each(
+    (100, List<Hand>(), circle(118.8, 517.0, 398.0), 132.0),
+    (42, List<Hand>(), circle(108.0, 506.0, 585.0), 120.0),
+    (42, three, circle(153.0, 338.0, 512.0), 170.0),
+    (42, five, sixth, 200.0),
+    (42, five + [sixth], circle(222.3, 524.0, 720.0), 247.0),
+  )
+
+  tab = open_meadow(number: number)
+  load_review(tab, earlier + [drawn], number: number)
+  expect tab.texts(css(".verdict strong, .cost")) == ["90", "−10", "0", "−10", "0", "0"]
+  expect_lasting_ring(tab, last_attempt(earlier + [drawn], number), Hand { ..drawn, radius })
+}
+
+test "the true ring spreads both ways from the middle of the arc" {
+  set_time_limit(2m)
+  hand = circle(108.0, 506.0, 585.0)
+  tab = open_meadow()
+  tab.resize(1024, 720, pixel_ratio: 2.0)
+  load_review(tab, [hand])
+  mushrooms = last_attempt([hand], 42).ring.mushrooms
+  middle = (Vector.at(mushrooms[mushrooms.size / 2]) - hand.center).angle()
+  places = [-150.0, -90.0, -30.0, 0.0, 30.0, 90.0, 150.0, 180.0].map(degrees => {
+    hand.center + Vector.polar(120.0, middle + degrees.to_radians())
+  })
+
+  var stages = List<Text>()
+  for _ in 0..5 {
+    wait(250ms)
+    stages.push(
+      colors_at(tab, canvas, places).map(color => if color == gold { "#" } else { "." }).join("")
+    )
+  }
+
+  expect stages == ["...#....", ".#####..", "#######.", "########", "########"]
+}
