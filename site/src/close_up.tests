@@ -3,7 +3,8 @@ import test_tabs { BrowserTab, TestColor, css, wait }
 import ./player { canvas, draw, game_after, load_review, open_meadow }
 import ./rules/attempt { Attempt }
 import ./rules/hands { Hand }
-import ./rules/sowing { MeadowNumber }
+import ./rules/season { Season, ring_count }
+import ./rules/sowing { MeadowNumber, sow }
 import ./rules/vector { Vector }
 
 with test_tabs
@@ -116,4 +117,43 @@ test "the true ring spreads both ways from the middle of the arc" {
   }
 
   expect stages == ["...#....", ".#####..", "#######.", "########", "########"]
+}
+
+// The strokes of a game that ends at this ring, with one that's a little small and off center.
+fn game_up_to(seasons: [Season], round: Int, id: Int) -> List<Hand> {
+  earlier = List.filled_by(round, year => {
+    Hand.on(seasons[year].rings[(id + 1 + year) % ring_count].circle)
+  })
+
+  exact = Hand.on(seasons[round].rings[id].circle)
+  center = exact.center + Vector.polar(0.03 * exact.radius, F64(id + round))
+  earlier + [Hand { center, radius: 0.92 * exact.radius }]
+}
+
+test "every ring of every year in a meadow is whole in its review" {
+  set_time_limit(10m)
+  number = 1
+  seasons = sow(number).meadow.seasons
+  tab = open_meadow(number: number)
+
+  // This screen is quick to paint, and even the largest ring has pixels that are all its own.
+  tab.resize(568, 320, pixel_ratio: 3.0)
+  tab.set_reduced_motion(true)
+  var broken = List<Text>()
+  for round, season in seasons {
+    for ring in season.rings {
+      hands = game_up_to(seasons, round, ring.id)
+      attempt = last_attempt(hands, number)
+      expect attempt.ring == ring
+      load_review(tab, hands, number: number)
+      for lens in ["All errors", "Center"] {
+        choose(tab, lens)
+        if not gaps_in_gold(tab, attempt, Hand.on(ring.circle), steps: 12).is_empty() {
+          broken.push("year {round + 1}, ring {ring.id}, {lens}")
+        }
+      }
+    }
+  }
+
+  expect broken == []
 }
