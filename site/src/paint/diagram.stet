@@ -1,6 +1,6 @@
 // The true ring, the player's stroke, and the errors that lie between them.
 import browser
-import math { pi, tau }
+import math { pi }
 import ../rules/attempt { Attempt }
 import ../rules/bands { Band }
 import ../rules/ring { Ring }
@@ -61,9 +61,11 @@ fn paint_band(pen: Pen, band: Band, share: F64, edge_width: F64, color: Str) {
 fn paint_ring(pen: Pen, ring: Ring, share: F64) {
   center = Vector.at(ring.circle.center)
   middle = (Vector.at(ring.mushrooms[ring.mushrooms.size / 2]) - center).angle()
-  start = middle - pi * share
+
+  // Each way has its own arc. With rounded angles, Chromium may take one whole turn for none.
   pen.begin_path()
-  pen.arc(center.x, center.y, ring.circle.radius, start, start + tau * share)
+  pen.arc(center.x, center.y, ring.circle.radius, middle - pi * share, middle)
+  pen.arc(center.x, center.y, ring.circle.radius, middle, middle + pi * share)
   brush.ink(pen, 8.0, "{colors.true_ring}26")
   brush.ink(pen, 3.0, colors.true_ring)
 }
