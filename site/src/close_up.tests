@@ -17,7 +17,7 @@ fn circle(radius: F64, x: F64, y: F64) -> Hand { Hand { center: Vector { x, y },
 const through_champignons = circle(103.5, 547.5, 654.0)
 
 fn last_attempt(hands: [Hand], number: MeadowNumber) -> Attempt {
-  game_after(hands, number: number).under_review() else panic("there were no strokes")
+  game_after(hands, number: number).attempts[hands.size - 1]
 }
 
 fn choose(tab: BrowserTab, lens: Str) {
@@ -156,4 +156,20 @@ test "every ring of every year in a meadow is whole in its review" {
   }
 
   expect broken == []
+}
+
+// How many places on a circle have a light over them. A firefly's glow can't slip between them.
+fn count_lit(tab: BrowserTab, ring: Hand) -> Int {
+  places = ring.trace(steps: (ring.radius / 2.0).to_int_clamped(1, 500))
+  colors_at(tab, css("#air"), places).count(color => color.a > 0)
+}
+
+test "a firefly goes behind the true ring of meadow 1's champignons" {
+  set_time_limit(2m)
+  tab = open_meadow(number: 1)
+  load_review(tab, [through_champignons], number: 1)
+  choose(tab, "Center")
+  wait(30s)
+  expect count_lit(tab, circle(121.0, 536.0, 654.0)) > 0
+  expect count_lit(tab, circle(115.0, 536.0, 654.0)) == 0
 }
