@@ -173,3 +173,27 @@ test "a firefly goes behind the true ring of meadow 1's champignons" {
   expect count_lit(tab, circle(121.0, 536.0, 654.0)) > 0
   expect count_lit(tab, circle(115.0, 536.0, 654.0)) == 0
 }
+
+test "without fairies, nothing in the air is ever over the true ring" {
+  set_time_limit(6m)
+  (round, id, lens) = each((6, 0, "All errors"), (6, 2, "Center"), (1, 0, "All errors"))
+  seasons = sow(42).meadow.seasons
+  ring = Hand.on(seasons[round].rings[id].circle)
+
+  // This stroke is too shaky to earn a fairy.
+  hands = game_up_to(seasons, round, id)[..round] + [Hand { ..ring, tremor: 0.45 }]
+  attempt = last_attempt(hands, 42)
+  expect attempt.ring.id == id and attempt.errors.score() == 0
+
+  tab = open_meadow()
+  load_review(tab, hands)
+  choose(tab, lens)
+  var over = 0, beside = 0
+  for _ in 0..6 {
+    wait(3s)
+    over += count_lit(tab, ring)
+    beside += count_lit(tab, Hand { ..ring, radius: ring.radius + 6.0 })
+  }
+
+  expect over == 0 and beside > 0
+}
