@@ -16,6 +16,13 @@ fn circle(radius: F64, x: F64, y: F64) -> Hand { Hand { center: Vector { x, y },
 // In the first year of meadow 1, this is 10% too small, and 10% to the right of the champignons.
 const through_champignons = circle(103.5, 547.5, 654.0)
 
+// On this phone the meadow is over 1,000 pixels wide, so any ring has pixels that are all its own.
+fn open_on_sharp_screen(number: MeadowNumber) -> BrowserTab {
+  tab = open_meadow(number: number)
+  tab.resize(360, 744, pixel_ratio: 3.0)
+  tab
+}
+
 fn last_attempt(hands: [Hand], number: MeadowNumber) -> Attempt {
   game_after(hands, number: number).attempts[hands.size - 1]
 }
@@ -99,8 +106,7 @@ test "the true ring stays whole around a stroke that's a tenth too small, early 
 test "the true ring spreads both ways from the middle of the arc" {
   set_time_limit(2m)
   hand = circle(108.0, 506.0, 585.0)
-  tab = open_meadow()
-  tab.resize(1024, 720, pixel_ratio: 2.0)
+  tab = open_on_sharp_screen(42)
   load_review(tab, [hand])
   mushrooms = last_attempt([hand], 42).ring.mushrooms
   middle = (Vector.at(mushrooms[mushrooms.size / 2]) - hand.center).angle()
@@ -134,10 +140,7 @@ test "every ring of every year in a meadow is whole in its review" {
   set_time_limit(10m)
   number = 1
   seasons = sow(number).meadow.seasons
-  tab = open_meadow(number: number)
-
-  // This screen is quick to paint, and even the largest ring has pixels that are all its own.
-  tab.resize(568, 320, pixel_ratio: 3.0)
+  tab = open_on_sharp_screen(number)
   tab.set_reduced_motion(true)
   var broken = List<Text>()
   for round, season in seasons {
@@ -185,7 +188,7 @@ test "without fairies, nothing in the air is ever over the true ring" {
   attempt = last_attempt(hands, 42)
   expect attempt.ring.id == id and attempt.errors.score() == 0
 
-  tab = open_meadow()
+  tab = open_on_sharp_screen(42)
   load_review(tab, hands)
   choose(tab, lens)
   var over = 0, beside = 0

@@ -19,7 +19,7 @@ pub fn paint_all(pen: Pen, attempt: Attempt, seconds: F64) {
     }
   }
 
-  paint_ring(pen, attempt.ring, ease(seconds, 0.1, 0.7))
+  paint_ring(pen, attempt.ring, ring_share(none, seconds))
   brush.line(pen, attempt.stroke.points, 2.4, colors.stroke)
   if seconds > 0.8 { paint_centers(pen, attempt, ease(seconds, 1.1, 0.5)) }
 }
@@ -57,8 +57,27 @@ fn paint_band(pen: Pen, band: Band, share: F64, edge_width: F64, color: Str) {
   brush.line(pen, edge, edge_width, color)
 }
 
+// Rubs out what a canvas above the diagram's has over the true ring, which so goes behind it.
+pub fn uncover_ring(pen: Pen, ring: Ring, lens: Fault?, seconds: F64) {
+  pen.save()
+  pen.global_composite_operation = :destination_out
+  paint_ring(pen, ring, ring_share(lens, seconds))
+  pen.restore()
+}
+
+// How much of the true ring shows.
+fn ring_share(lens: Fault?, seconds: F64) -> F64 {
+  match lens {
+    none => ease(seconds, 0.1, 0.7)
+    some(:center) => 1.0
+    some(_) => 0.0
+  }
+}
+
 // The outline spreads both ways from the middle of the surviving arc.
 fn paint_ring(pen: Pen, ring: Ring, share: F64) {
+  if share == 0.0 { return }
+
   center = Vector.at(ring.circle.center)
   middle = (Vector.at(ring.mushrooms[ring.mushrooms.size / 2]) - center).angle()
 

@@ -30,8 +30,10 @@ pub fn paint_lights(pen: Pen, game: Game, lens: Fault?, seconds: F64, clock: F64
   presence = ease(seconds, 2.8, 1.0)
   if game.phase == :over {
     for attempt in game.attempts { lights.paint_fairies(pen, attempt, clock, presence) }
-  } else if game.under_review() is some(attempt) and lens is none {
-    lights.paint_fairies(pen, attempt, clock, presence)
+  } else if game.under_review() is some(attempt) {
+    // The fairies may pass over the true ring, but the fireflies may not.
+    diagram.uncover_ring(pen, attempt.ring, lens, seconds)
+    if lens is none { lights.paint_fairies(pen, attempt, clock, presence) }
   }
 }
 
