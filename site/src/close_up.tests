@@ -3,6 +3,7 @@ import test_tabs { BrowserTab, TestColor, css, wait }
 import ./player { canvas, draw, game_after, load_review, open_meadow }
 import ./rules/attempt { Attempt }
 import ./rules/hands { Hand }
+import ./rules/ring { Ring }
 import ./rules/season { Season, ring_count }
 import ./rules/sowing { MeadowNumber, sow }
 import ./rules/vector { Vector }
@@ -199,4 +200,66 @@ test "without fairies, nothing in the air is ever over the true ring" {
   }
 
   expect over == 0 and beside > 0
+}
+
+data Patch { place: Vector, color: TestColor }
+
+fn is_like(one: TestColor, other: TestColor) -> Bool {
+  [one.r - other.r, one.g - other.g, one.b - other.b, one.a - other.a].all(gap => gap.abs() <= 2)
+}
+
+// Finds bright, even patches of a ring's mushrooms, in a review that has nothing else near them.
+fn bare_patches(tab: BrowserTab, number: MeadowNumber, ring: Ring) -> List<Patch> {
+  exact = Hand.on(ring.circle)
+  load_review(tab, [Hand { ..exact, radius: 0.78 * exact.radius }], number: number)
+  choose(tab, "Shake")
+  var patches = List<Patch>()
+  for spot in ring.mushrooms {
+    for (x, y) in [(-5.5, 1.5), (5.5, 1.5), (2.5, -3.5), (2.0, 0.0), (0.0, 8.0)] {
+      place = Vector.at(spot) + Vector { x, y }
+      around = List.filled_by(4, i => place + Vector.polar(0.8, F64(90 * i).to_radians()))
+      colors = colors_at(tab, canvas, around)
+      color = colors[0]
+      if color.a == 255 and max(color.r, color.b) > 180 and colors.all(it => is_like(it, color)) {
+        patches.push(Patch { place, color })
+      }
+    }
+  }
+
+  patches
+}
+
+// Returns those that have changed color, though neither the stroke nor the gold ring is by them.
+fn washed_out(tab: BrowserTab, attempt: Attempt, lens: Str, patches: [Patch]) -> List<Vector> {
+  choose(tab, lens)
+  ring = Hand.on(attempt.ring.circle)
+  clear = patches.filter(patch => {
+    is_by_gold = patch.place.distance_to(ring.center).is_near(ring.radius, 4.6)
+    is_clear_of_stroke(attempt, patch.place)
+      and not (is_by_gold and lens is "All errors" | "Center")
+  })
+
+  expect clear.size >= 5
+  var changed = List<Vector>()
+  for i, color in colors_at(tab, canvas, clear.map(patch => patch.place)) {
+    if not is_like(color, clear[i].color) { changed.push(clear[i].place) }
+  }
+
+  changed
+}
+
+test "meadow 1's champignons keep their colors where a band crosses them" {
+  set_time_limit(2m)
+  tab = open_on_sharp_screen(1)
+  tab.set_reduced_motion(true)
+  attempt = last_attempt([through_champignons], 1)
+  patches = bare_patches(tab, 1, attempt.ring)
+  expect attempt.ring.mushrooms.count(spot => {
+    patches.any(patch => patch.place.distance_to(Vector.at(spot)) < 9.0)
+  }) == 15
+
+  load_review(tab, [through_champignons], number: 1)
+  for lens in ["All errors", "Center", "Radius"] {
+    expect washed_out(tab, attempt, lens, patches) == []
+  }
 }
