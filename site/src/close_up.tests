@@ -3,7 +3,7 @@ import test_tabs { BrowserTab, TestColor, css, wait }
 import ./player { canvas, draw, game_after, load_review, open_meadow }
 import ./rules/attempt { Attempt }
 import ./rules/hands { Hand }
-import ./rules/ring { Ring }
+import ./rules/ring { Ring, Species }
 import ./rules/season { Season, ring_count }
 import ./rules/sowing { MeadowNumber, sow }
 import ./rules/vector { Vector }
@@ -261,5 +261,59 @@ test "meadow 1's champignons keep their colors where a band crosses them" {
   load_review(tab, [through_champignons], number: 1)
   for lens in ["All errors", "Center", "Radius"] {
     expect washed_out(tab, attempt, lens, patches) == []
+  }
+}
+
+const one_kind_lenses = ["Center", "Radius", "Oval", "Shake"]
+
+test "mushrooms of every kind stand in front of every kind of error" {
+  set_time_limit(6m)
+  species = each(Species.all)
+  ring = sow(42).meadow.seasons[0].rings.first_where(it => it.species == species)
+    else panic("the meadow has no such ring")
+  tab = open_on_sharp_screen(42)
+  tab.set_reduced_motion(true)
+  patches = bare_patches(tab, 42, ring)
+
+  // This has all four errors, and its bands weave in and out of the arc.
+  exact = Hand.on(ring.circle)
+  center = exact.center + Vector.polar(0.05 * exact.radius, F64(ring.id))
+  hand = Hand { center, radius: 1.06 * exact.radius, stretch: 0.07, tremor: 0.06 }
+  attempt = last_attempt([hand], 42)
+  expect attempt.ring == ring
+  load_review(tab, [hand])
+  for lens in ["All errors"][..] + one_kind_lenses {
+    expect washed_out(tab, attempt, lens, patches) == []
+  }
+}
+
+test "the gold ring and the stroke go over the mushrooms" {
+  set_time_limit(2m)
+  ring = sow(42).meadow.seasons[0].rings[7]
+  exact = Hand.on(ring.circle)
+  tab = open_on_sharp_screen(42)
+  tab.set_reduced_motion(true)
+  Patch { place, color } = bare_patches(tab, 42, ring)
+      .max_by(patch => patch.place.distance_to(exact.center))
+    else panic("no mushroom shows")
+  load_review(tab, [Hand { ..exact, radius: place.distance_to(exact.center) }])
+
+  caps = ring.mushrooms.map(spot => {
+    exact.center + Vector.polar(exact.radius, (Vector.at(spot) - exact.center).angle())
+  })
+
+  for lens in ["All errors", "Center"] {
+    choose(tab, lens)
+    expect colors_at(tab, canvas, caps).all(it => it == gold)
+  }
+
+  choose(tab, "All errors")
+  expect colors_at(tab, canvas, [place]) == [TestColor { r: 255, g: 253, b: 244, a: 255 }]
+
+  // Beside one kind of error, the stroke is only a quarter as strong.
+  (r, g, b) = ((3 * color.r + 255) / 4, (3 * color.g + 253) / 4, (3 * color.b + 244) / 4)
+  for lens in one_kind_lenses {
+    choose(tab, lens)
+    expect is_like(colors_at(tab, canvas, [place])[0], TestColor { r, g, b, a: 255 })
   }
 }
