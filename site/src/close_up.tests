@@ -213,9 +213,13 @@ fn bare_patches(tab: BrowserTab, number: MeadowNumber, ring: Ring) -> List<Patch
   exact = Hand.on(ring.circle)
   load_review(tab, [Hand { ..exact, radius: 0.78 * exact.radius }], number: number)
   choose(tab, "Shake")
+  offsets = [
+    (-6.5, 1.5), (-5.0, 1.5), (5.0, 1.5), (6.5, 1.5), (2.5, -3.5), (2.0, 0.0), (0.0, 6.5),
+    (0.0, 9.0),
+  ]
   var patches = List<Patch>()
   for spot in ring.mushrooms {
-    for (x, y) in [(-5.5, 1.5), (5.5, 1.5), (2.5, -3.5), (2.0, 0.0), (0.0, 8.0)] {
+    for (x, y) in offsets {
       place = Vector.at(spot) + Vector { x, y }
       around = List.filled_by(4, i => place + Vector.polar(0.8, F64(90 * i).to_radians()))
       colors = colors_at(tab, canvas, around)

@@ -10,24 +10,48 @@ import ./brush { Pen }
 import ./colors
 import ./timing { ease }
 
-// The ring draws itself, and then turns into the stroke one error at a time.
-pub fn paint_all(pen: Pen, attempt: Attempt, seconds: F64) {
+// The part of the diagram that lies behind the ring's mushrooms.
+pub fn paint_errors(pen: Pen, attempt: Attempt, lens: Fault?, seconds: F64) {
+  match lens {
+    some(fault) => paint_one(pen, attempt, fault)
+    none => paint_all(pen, attempt, seconds)
+  }
+}
+
+// The part that goes over them.
+pub fn paint_outlines(pen: Pen, attempt: Attempt, lens: Fault?, seconds: F64) {
+  if lens is some(fault) {
+    brush.line(pen, attempt.stroke.points, 1.3, "rgb(255 253 244 / 0.25)")
+    paint_ring(pen, attempt.ring, lens, seconds)
+    if fault == :center { paint_centers(pen, attempt, 1.0) }
+  } else {
+    paint_ring(pen, attempt.ring, lens, seconds)
+    brush.line(pen, attempt.stroke.points, 2.4, colors.stroke)
+    if seconds > 0.8 { paint_centers(pen, attempt, ease(seconds, 1.1, 0.5)) }
+  }
+}
+
+// Rubs the true ring's shape out of a canvas above the diagram's, so what's there seems behind it.
+pub fn uncover_ring(pen: Pen, ring: Ring, lens: Fault?, seconds: F64) {
+  pen.save()
+  pen.global_composite_operation = :destination_out
+  paint_ring(pen, ring, lens, seconds)
+  pen.restore()
+}
+
+// Once the ring has drawn itself, it turns into the stroke one error at a time.
+fn paint_all(pen: Pen, attempt: Attempt, seconds: F64) {
   for i, fault in Fault.all {
     share = ease(seconds, 1.1 + 0.55 * F64(i), 0.5)
     if share > 0.0 {
       paint_band(pen, Band(attempt, fault), share, 1.1, colors.of_fault(fault))
     }
   }
-
-  paint_ring(pen, attempt.ring, ring_share(none, seconds))
-  brush.line(pen, attempt.stroke.points, 2.4, colors.stroke)
-  if seconds > 0.8 { paint_centers(pen, attempt, ease(seconds, 1.1, 0.5)) }
 }
 
-pub fn paint_one(pen: Pen, attempt: Attempt, fault: Fault) {
+fn paint_one(pen: Pen, attempt: Attempt, fault: Fault) {
   band = Band(attempt, fault)
   color = colors.of_fault(fault)
-  brush.line(pen, attempt.stroke.points, 1.3, "rgb(255 253 244 / 0.25)")
   paint_band(pen, band, 1.0, 2.2, color)
   if fault != :center {
     brush.dashes(pen, band.before, 1.3, "rgb(255 253 244 / 0.85)")
@@ -35,10 +59,6 @@ pub fn paint_one(pen: Pen, attempt: Attempt, fault: Fault) {
 
   oval = attempt.oval
   match fault {
-    :center => {
-      paint_ring(pen, attempt.ring, 1.0)
-      paint_centers(pen, attempt, 1.0)
-    }
     :radius => {
       brush.disc(pen, oval.center, 5.0, color)
       brush.arrow(pen, oval.center, oval.center + Vector.polar(oval.radius(), -pi / 4.0), color)
@@ -47,7 +67,7 @@ pub fn paint_one(pen: Pen, attempt: Attempt, fault: Fault) {
       angle = oval.tilt + F64(quarter) * pi / 2.0
       brush.arrow(pen, oval.center, oval.center + Vector.polar(oval.reach(angle), angle), color)
     }
-    :shake => {}
+    :center | :shake => {}
   }
 }
 
@@ -57,26 +77,14 @@ fn paint_band(pen: Pen, band: Band, share: F64, edge_width: F64, color: Str) {
   brush.line(pen, edge, edge_width, color)
 }
 
-// Rubs out what a canvas above the diagram's has over the true ring, which so goes behind it.
-pub fn uncover_ring(pen: Pen, ring: Ring, lens: Fault?, seconds: F64) {
-  pen.save()
-  pen.global_composite_operation = :destination_out
-  paint_ring(pen, ring, ring_share(lens, seconds))
-  pen.restore()
-}
-
-// How much of the true ring shows.
-fn ring_share(lens: Fault?, seconds: F64) -> F64 {
-  match lens {
+// The outline spreads both ways from the middle of the surviving arc. Of the four kinds of error,
+// only the center's is shown with it.
+fn paint_ring(pen: Pen, ring: Ring, lens: Fault?, seconds: F64) {
+  share = match lens {
     none => ease(seconds, 0.1, 0.7)
     some(:center) => 1.0
-    some(_) => 0.0
+    some(_) => return
   }
-}
-
-// The outline spreads both ways from the middle of the surviving arc.
-fn paint_ring(pen: Pen, ring: Ring, share: F64) {
-  if share == 0.0 { return }
 
   center = Vector.at(ring.circle.center)
   middle = (Vector.at(ring.mushrooms[ring.mushrooms.size / 2]) - center).angle()

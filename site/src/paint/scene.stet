@@ -55,14 +55,12 @@ fn paint_growth(pen: Pen, game: Game, seconds: F64) {
 fn paint_review(pen: Pen, attempt: Attempt, lens: Fault?, seconds: F64) {
   shown = ease(seconds, 0.0, 0.5)
   dim(pen, 0.76 * shown)
+  diagram.paint_errors(pen, attempt, lens, seconds)
   for spot in attempt.ring.mushrooms {
     mushrooms.paint(pen, spot, attempt.ring.species, growth: 1.0 - 0.25 * shown, light: 0.2 * shown)
   }
 
-  match lens {
-    some(fault) => diagram.paint_one(pen, attempt, fault)
-    none => diagram.paint_all(pen, attempt, seconds)
-  }
+  diagram.paint_outlines(pen, attempt, lens, seconds)
 }
 
 fn dim(pen: Pen, share: F64) {
