@@ -35,7 +35,7 @@ pub view Ending() {
         "Out of {best_total}. Your best is {play.best}."
       </Verdict>
     </div>
-    <p class="omen">{habits.advice(play.game.attempts)}</p>
+    <p class="omen">{habits.advice(play.sight.outcomes)}</p>
     <Ledger/>
     // These appear where "See your meadow" was, so the second half of a double click is ignored.
     <div class="choices">

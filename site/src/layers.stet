@@ -36,9 +36,9 @@ var seconds_in_phase = 0.0
 
 // The view closes in on a stroke that's under review, since its errors may be only a few units
 // wide.
-pub live camera = match play.game.under_review() {
-  some(attempt) =>
-    Camera {}.toward(Camera.close_on(attempt), timing.ease(@seconds_in_phase, 0.2, 0.9))
+pub live camera = match play.sight.under_review() {
+  some(outcome) =>
+    Camera {}.toward(Camera.close_on(outcome), timing.ease(@seconds_in_phase, 0.2, 0.9))
   none => Camera {}
 }
 
@@ -68,7 +68,7 @@ pub fn keep_painted(canvas: HTMLCanvasElement, layer: Layer) {
     if layer != :ground { look_through_camera(pen) }
     match layer {
       :ground => ground.paint(pen, play.land.terrain, play.game.round, play.number)
-      :meadow => scene.paint(pen, play.game, picture.lens, picture.seconds)
+      :meadow => scene.paint(pen, play.sight, picture.lens, picture.seconds)
       :air => paint_air(pen, if prefers_stillness() { 0.0 } else { picture.seconds })
     }
 
@@ -91,7 +91,7 @@ fn picture_of(layer: Layer, pixels: Int, clock: F64) -> Picture {
 }
 
 fn paint_air(pen: Pen, clock: F64) {
-  scene.paint_lights(pen, play.game, play.lens, @seconds_in_phase, clock)
+  scene.paint_lights(pen, play.sight, play.lens, @seconds_in_phase, clock)
   match play.sketch {
     :blank => {}
     :under_way(_, trace) => {

@@ -8,8 +8,8 @@ import ./rules/meadow { round_count }
 pub view Panel() {
   <div class="panel">
     <Years/>
-    if play.game.under_review() is some(attempt) {
-      <Review attempt={attempt}/>
+    if play.sight.under_review() is some(outcome) {
+      <Review outcome={outcome}/>
     } else if play.game.phase == :drawing {
       <Brief/>
     } else {

@@ -8,6 +8,7 @@ import ./rules/meadow { round_count }
 import ./rules/record { Record }
 import ./rules/score { Fault }
 import ./rules/season { Mushroom }
+import ./rules/sight { Sight }
 import ./rules/sowing { MeadowNumber, last_meadow, sow }
 import ./rules/stroke { Stroke }
 import ./rules/vector { Vector }
@@ -28,6 +29,7 @@ live saved_game =
 pub var number = linked_number() else @saved_game.value?.number else random_number()
 pub live land = sow(@number)
 pub var game = first_game()
+pub live sight = Sight.of(@number, @land.terrain, @game)
 pub var sketch = Sketch.blank
 
 // The rings being played are those of the meadow that the page names, and whose ground it paints.
@@ -35,7 +37,6 @@ tested claim @game.meadow == @land.meadow
 
 // The mushrooms that the latest stroke has lit. Strays light up too, so it gives nothing away.
 pub var touched: List<Mushroom> = []
-live standing = @game.standing_mushrooms()
 
 // The one kind of error that the review shows, or none for all of them.
 pub var lens: Fault? = none
@@ -82,7 +83,7 @@ pub fn extend_stroke(pointer: Int, point: Vector) {
 }
 
 fn touch_mushrooms(from: Vector, to: Vector) {
-  for mushroom in @standing {
+  for mushroom in @sight.standing {
     is_near = Vector.at(mushroom.spot).distance_to_segment(from, to) <= touching
     if is_near and not @touched.has(mushroom) {
       chimes.ring_for_mushroom(@touched.size)

@@ -4,19 +4,19 @@ import icons { Icon }
 import widgets/tabs
 import ./paint/colors
 import ./play
-import ./rules/attempt { Attempt }
 import ./rules/meadow { round_count }
+import ./rules/outcome { Outcome }
 import ./rules/remarks
 import ./rules/score { Fault, full_marks }
 
 const lenses: List<Fault?> = [none, Fault.center, Fault.radius, Fault.oval, Fault.shake]
 
-pub view Review(attempt: Attempt) {
-  live score = attempt.errors.score()
+pub view Review(outcome: Outcome) {
+  live score = outcome.errors.score()
 
   <section class="review" on.mount={advance_on_enter(element)}>
     <Verdict score={@score} title={remarks.on_score(@score)}>
-      "A ring of {attempt.ring.mushrooms.size} {attempt.ring.species.title}"
+      "A ring of {outcome.ring.mushrooms.size} {outcome.ring.species.title}"
     </Verdict>
     <tabs.Tabs
       id="faults"
@@ -29,13 +29,13 @@ pub view Review(attempt: Attempt) {
     >
       view label(lens) {
         if lens is some(fault) {
-          <OneFault attempt={attempt} fault={fault}/>
+          <OneFault outcome={outcome} fault={fault}/>
         } else {
-          <AllFaults attempt={attempt}/>
+          <AllFaults outcome={outcome}/>
         }
       }
     </tabs.Tabs>
-    if attempt.errors.are_costs_shared() {
+    if outcome.errors.are_costs_shared() {
       <p class="aside sharing">"A ring can’t lose more than {full_marks} points."</p>
     }
     <tabs.Panel id="faults" class="caption">{caption(play.lens)}</tabs.Panel>
@@ -64,9 +64,9 @@ pub view Verdict(score: Int, title: Str, children: view()) {
   </div>
 }
 
-view AllFaults(attempt: Attempt) {
-  live eye = attempt.errors.cost_of(:center) + attempt.errors.cost_of(:radius)
-  live hand = attempt.errors.cost_of(:oval) + attempt.errors.cost_of(:shake)
+view AllFaults(outcome: Outcome) {
+  live eye = outcome.errors.cost_of(:center) + outcome.errors.cost_of(:radius)
+  live hand = outcome.errors.cost_of(:oval) + outcome.errors.cost_of(:shake)
 
   <i class="swatch all"></i>
   <Finding
@@ -76,12 +76,12 @@ view AllFaults(attempt: Attempt) {
   />
 }
 
-view OneFault(attempt: Attempt, fault: Fault) {
+view OneFault(outcome: Outcome, fault: Fault) {
   <i class="swatch" style.color={colors.of_fault(fault)}></i>
   <Finding
     title={fault.title}
-    detail={remarks.on_fault(attempt, fault)}
-    cost={attempt.errors.cost_of(fault)}
+    detail={remarks.on_fault(outcome, fault)}
+    cost={outcome.errors.cost_of(fault)}
   />
 }
 

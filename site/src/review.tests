@@ -40,7 +40,7 @@ test "a score of 0 has no line about sharing if its errors come to just 100" {
 }
 
 fn close_up() -> Camera {
-  Camera.close_on(Attempt(faulty_hand().stroke(), [ring_in(0, 7)]))
+  Camera.close_on(Attempt(faulty_hand().stroke(), [ring_in(0, 7)]).outcome())
 }
 
 // Names the color that's a number of radii below the true center. This ring has no mushrooms there.

@@ -1,8 +1,8 @@
 // The true ring, the player's stroke, and the errors that lie between them.
 import browser
 import math { pi }
-import ../rules/attempt { Attempt }
 import ../rules/bands { Band }
+import ../rules/outcome { Outcome }
 import ../rules/ring { Ring }
 import ../rules/score { Fault }
 import ../rules/vector { Vector }
@@ -11,23 +11,23 @@ import ./colors
 import ./timing { ease }
 
 // The part of the diagram that lies behind the ring's mushrooms.
-pub fn paint_errors(pen: Pen, attempt: Attempt, lens: Fault?, seconds: F64) {
+pub fn paint_errors(pen: Pen, outcome: Outcome, lens: Fault?, seconds: F64) {
   match lens {
-    some(fault) => paint_one(pen, attempt, fault)
-    none => paint_all(pen, attempt, seconds)
+    some(fault) => paint_one(pen, outcome, fault)
+    none => paint_all(pen, outcome, seconds)
   }
 }
 
 // The part that goes over them.
-pub fn paint_outlines(pen: Pen, attempt: Attempt, lens: Fault?, seconds: F64) {
+pub fn paint_outlines(pen: Pen, outcome: Outcome, lens: Fault?, seconds: F64) {
   if lens is some(fault) {
-    brush.line(pen, attempt.stroke.points, 1.3, "rgb(255 253 244 / 0.25)")
-    paint_ring(pen, attempt.ring, lens, seconds)
-    if fault == :center { paint_centers(pen, attempt, 1.0) }
+    brush.line(pen, outcome.points, 1.3, "rgb(255 253 244 / 0.25)")
+    paint_ring(pen, outcome.ring, lens, seconds)
+    if fault == :center { paint_centers(pen, outcome, 1.0) }
   } else {
-    paint_ring(pen, attempt.ring, lens, seconds)
-    brush.line(pen, attempt.stroke.points, 2.4, colors.stroke)
-    if seconds > 0.8 { paint_centers(pen, attempt, ease(seconds, 1.1, 0.5)) }
+    paint_ring(pen, outcome.ring, lens, seconds)
+    brush.line(pen, outcome.points, 2.4, colors.stroke)
+    if seconds > 0.8 { paint_centers(pen, outcome, ease(seconds, 1.1, 0.5)) }
   }
 }
 
@@ -40,24 +40,24 @@ pub fn uncover_ring(pen: Pen, ring: Ring, lens: Fault?, seconds: F64) {
 }
 
 // Once the ring has drawn itself, it turns into the stroke one error at a time.
-fn paint_all(pen: Pen, attempt: Attempt, seconds: F64) {
+fn paint_all(pen: Pen, outcome: Outcome, seconds: F64) {
   for i, fault in Fault.all {
     share = ease(seconds, 1.1 + 0.55 * F64(i), 0.5)
     if share > 0.0 {
-      paint_band(pen, Band(attempt, fault), share, 1.1, colors.of_fault(fault))
+      paint_band(pen, Band(outcome, fault), share, 1.1, colors.of_fault(fault))
     }
   }
 }
 
-fn paint_one(pen: Pen, attempt: Attempt, fault: Fault) {
-  band = Band(attempt, fault)
+fn paint_one(pen: Pen, outcome: Outcome, fault: Fault) {
+  band = Band(outcome, fault)
   color = colors.of_fault(fault)
   paint_band(pen, band, 1.0, 2.2, color)
   if fault != :center {
     brush.dashes(pen, band.before, 1.3, "rgb(255 253 244 / 0.85)")
   }
 
-  oval = attempt.oval
+  oval = outcome.oval
   match fault {
     :radius => {
       brush.disc(pen, oval.center, 5.0, color)
@@ -97,9 +97,9 @@ fn paint_ring(pen: Pen, ring: Ring, lens: Fault?, seconds: F64) {
   brush.ink(pen, 3.0, colors.true_ring)
 }
 
-fn paint_centers(pen: Pen, attempt: Attempt, share: F64) {
-  center = Vector.at(attempt.ring.circle.center)
-  mistaken = center + attempt.drift() * share
+fn paint_centers(pen: Pen, outcome: Outcome, share: F64) {
+  center = Vector.at(outcome.ring.circle.center)
+  mistaken = center + outcome.drift() * share
   brush.line(pen, [center, mistaken], 3.0, colors.of_fault(:center))
   brush.disc(pen, center, 5.0, colors.true_ring)
   brush.disc(pen, mistaken, 3.6, colors.stroke)

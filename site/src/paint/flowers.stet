@@ -2,24 +2,24 @@
 import browser
 import math { tau }
 import random
-import ../rules/attempt { Attempt }
 import ../rules/chance
+import ../rules/outcome { Outcome }
 import ../rules/vector { Vector }
 import ./brush { Pen }
 import ./mushrooms
 import ./timing { ease }
 
 // The flowers open along the stroke, over the first two seconds. Better rings have more of them.
-pub fn paint_garland(pen: Pen, attempt: Attempt, size: F64, seconds: F64) {
-  var rng = random.new(attempt.ring.id)
-  points = attempt.stroke.points
-  color = "rgb({mushrooms.color_of(attempt.ring.species)})"
+pub fn paint_garland(pen: Pen, outcome: Outcome, size: F64, seconds: F64) {
+  var rng = random.new(outcome.ring.id)
+  points = outcome.points
+  color = "rgb({mushrooms.color_of(outcome.ring.species)})"
   for i in 0..points.size by 2 {
     opened = size * ease(seconds, 1.5 * F64(i) / F64(points.size), 0.5)
     angle = chance.angle(edit rng)
     aside = Vector.polar(0.6 * size, angle)
     brush.blob(pen, points[i] - aside, opened, 0.38 * opened, "#3a7d54", tilt: angle)
-    if rng.below(150) < 15 + attempt.errors.score() {
+    if rng.below(150) < 15 + outcome.errors.score() {
       paint_flower(
         pen,
         points[i] + aside,

@@ -2,8 +2,8 @@
 import browser
 import math { tau }
 import random
-import ../rules/attempt { Attempt }
 import ../rules/chance
+import ../rules/outcome { Outcome }
 import ../rules/vector { Vector }
 import ./brush { Pen }
 
@@ -20,9 +20,9 @@ pub fn paint_fireflies(pen: Pen, clock: F64) {
 }
 
 // One fairy comes to dance the true circle for every ten points.
-pub fn paint_fairies(pen: Pen, attempt: Attempt, clock: F64, presence: F64) {
-  circle = attempt.ring.circle
-  count = attempt.errors.score() / 10
+pub fn paint_fairies(pen: Pen, outcome: Outcome, clock: F64, presence: F64) {
+  circle = outcome.ring.circle
+  count = outcome.errors.score() / 10
   pen.global_alpha = presence
   for i in 0..count {
     angle = tau * F64(i) / F64(count) + 38.0 * clock / F64(circle.radius)

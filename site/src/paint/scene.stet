@@ -1,9 +1,9 @@
 // What's in the meadow in each phase of the game. `seconds` is the time since the phase began.
 import browser
-import ../rules/attempt { Attempt }
-import ../rules/game { Game }
 import ../rules/grid { meadow_size }
+import ../rules/outcome { Outcome }
 import ../rules/score { Fault }
+import ../rules/sight { Sight }
 import ./brush { Pen }
 import ./diagram
 import ./flowers
@@ -11,39 +11,39 @@ import ./lights
 import ./mushrooms
 import ./timing { ease, settled }
 
-pub fn paint(pen: Pen, game: Game, lens: Fault?, seconds: F64) {
-  if game.phase == :over {
+pub fn paint(pen: Pen, sight: Sight, lens: Fault?, seconds: F64) {
+  if sight.phase == :over {
     dim(pen, 0.45)
-    for i, attempt in game.attempts {
-      flowers.paint_garland(pen, attempt, 8.5, seconds - 0.3 * F64(i))
+    for i, outcome in sight.outcomes {
+      flowers.paint_garland(pen, outcome, 8.5, seconds - 0.3 * F64(i))
     }
-  } else if game.under_review() is some(attempt) {
-    paint_growth(pen, game, settled)
-    paint_review(pen, attempt, lens, seconds)
+  } else if sight.under_review() is some(outcome) {
+    paint_growth(pen, sight, settled)
+    paint_review(pen, outcome, lens, seconds)
   } else {
-    paint_growth(pen, game, seconds)
+    paint_growth(pen, sight, seconds)
   }
 }
 
-pub fn paint_lights(pen: Pen, game: Game, lens: Fault?, seconds: F64, clock: F64) {
+pub fn paint_lights(pen: Pen, sight: Sight, lens: Fault?, seconds: F64, clock: F64) {
   lights.paint_fireflies(pen, clock)
   presence = ease(seconds, 2.8, 1.0)
-  if game.phase == :over {
-    for attempt in game.attempts { lights.paint_fairies(pen, attempt, clock, presence) }
-  } else if game.under_review() is some(attempt) {
+  if sight.phase == :over {
+    for outcome in sight.outcomes { lights.paint_fairies(pen, outcome, clock, presence) }
+  } else if sight.under_review() is some(outcome) {
     // The fairies may pass over the true ring, but the fireflies may not.
-    diagram.uncover_ring(pen, attempt.ring, lens, seconds)
-    if lens is none { lights.paint_fairies(pen, attempt, clock, presence) }
+    diagram.uncover_ring(pen, outcome.ring, lens, seconds)
+    if lens is none { lights.paint_fairies(pen, outcome, clock, presence) }
   }
 }
 
-fn paint_growth(pen: Pen, game: Game, seconds: F64) {
+fn paint_growth(pen: Pen, sight: Sight, seconds: F64) {
   // Until the game is over the flowers are faint, so that they don't hide the arcs.
   pen.global_alpha = 0.3
-  for attempt in game.attempts[..game.round] { flowers.paint_garland(pen, attempt, 4.2, seconds) }
+  for outcome in sight.outcomes[..sight.round] { flowers.paint_garland(pen, outcome, 4.2, seconds) }
   pen.global_alpha = 1
 
-  for mushroom in game.standing_mushrooms() {
+  for mushroom in sight.standing {
     growth = ease(seconds, 0.3 + 0.7 * mushrooms.quirk(mushroom.spot), 0.45)
     if growth > 0.0 {
       mushrooms.paint(pen, mushroom.spot, mushroom.species, growth: growth)
@@ -52,15 +52,15 @@ fn paint_growth(pen: Pen, game: Game, seconds: F64) {
 }
 
 // The rest of the meadow dims, which shows just which mushrooms were this ring's.
-fn paint_review(pen: Pen, attempt: Attempt, lens: Fault?, seconds: F64) {
+fn paint_review(pen: Pen, outcome: Outcome, lens: Fault?, seconds: F64) {
   shown = ease(seconds, 0.0, 0.5)
   dim(pen, 0.76 * shown)
-  diagram.paint_errors(pen, attempt, lens, seconds)
-  for spot in attempt.ring.mushrooms {
-    mushrooms.paint(pen, spot, attempt.ring.species, growth: 1.0 - 0.25 * shown, light: 0.2 * shown)
+  diagram.paint_errors(pen, outcome, lens, seconds)
+  for spot in outcome.ring.mushrooms {
+    mushrooms.paint(pen, spot, outcome.ring.species, growth: 1.0 - 0.25 * shown, light: 0.2 * shown)
   }
 
-  diagram.paint_outlines(pen, attempt, lens, seconds)
+  diagram.paint_outlines(pen, outcome, lens, seconds)
 }
 
 fn dim(pen: Pen, share: F64) {

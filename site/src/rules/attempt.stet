@@ -1,5 +1,6 @@
 // A stroke that counted, with its errors sorted by kind.
 import ./judge
+import ./outcome { Outcome }
 import ./oval { Oval }
 import ./ring { Ring }
 import ./score { Errors, Permille }
@@ -55,10 +56,9 @@ pub proof fn radius_error_ignores_the_center(one: Attempt, other: Attempt) {
   claim one.errors.radius == other.errors.radius
 }
 
-// The step from the ring's center to the stroke's.
-pub fn Attempt.drift(self) -> Vector { @oval.center - Vector.at(@ring.circle.center) }
-
-pub fn Attempt.is_too_small(self) -> Bool { @oval.radius() < F64(@ring.circle.radius) }
+pub fn Attempt.outcome(self) -> Outcome {
+  Outcome { points: @stroke.points, ring: @ring, oval: @oval, errors: @errors }
+}
 
 // The first two errors compare the oval with the ring, and are the eye's. The other two don't
 // depend on the ring at all, and are the hand's.

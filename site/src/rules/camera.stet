@@ -1,6 +1,6 @@
 // The square of the meadow that's in view.
-import ./attempt { Attempt }
 import ./grid { meadow_size }
+import ./outcome { Outcome }
 import ./vector { Vector }
 
 const whole_side = F64(meadow_size)
@@ -12,11 +12,11 @@ const roominess = 1.4
 pub data Camera { corner: Vector = Vector {}, side: F64 = whole_side }
 
 // Frames a stroke and its ring, without looking past the meadow's edge.
-pub fn Camera.close_on(attempt: Attempt) -> Camera {
-  center = Vector.at(attempt.ring.circle.center)
-  reach = Vector { x: 1.0, y: 1.0 } * F64(attempt.ring.circle.radius)
+pub fn Camera.close_on(outcome: Outcome) -> Camera {
+  center = Vector.at(outcome.ring.circle.center)
+  reach = Vector { x: 1.0, y: 1.0 } * F64(outcome.ring.circle.radius)
   var low = center - reach, high = center + reach
-  for point in attempt.stroke.points {
+  for point in outcome.points {
     low = Vector { x: min(low.x, point.x), y: min(low.y, point.y) }
     high = Vector { x: max(high.x, point.x), y: max(high.y, point.y) }
   }

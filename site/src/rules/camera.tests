@@ -1,11 +1,13 @@
+import ./attempt { Attempt }
 import ./hands { Hand, stroke_of }
 import ./samples { sample_ring }
 
 // The view's left, top and side, for a ring of radius 100 and a stroke about the same center.
 fn close_up(x: Int, y: Int, drawn_radius: F64) -> (F64, F64, F64) {
   ring = sample_ring(0, x, y, 100)
-  camera =
-    Camera.close_on(Attempt(Hand { ..Hand.on(ring.circle), radius: drawn_radius }.stroke(), [ring]))
+  camera = Camera.close_on(
+    Attempt(Hand { ..Hand.on(ring.circle), radius: drawn_radius }.stroke(), [ring]).outcome()
+  )
   (camera.corner.x.round(), camera.corner.y.round(), camera.side.round())
 }
 
@@ -33,7 +35,7 @@ test "the whole ring is in its close-up, wherever the stroke strays" (
   ring = sample_ring(0, x, y, 100)
   around = Hand { ..Hand.on(ring.circle), radius: F64(reach) }.trace()
   trace = around + [Vector { x: F64(stray.0), y: F64(stray.1) }]
-  camera = Camera.close_on(Attempt(stroke_of(trace), [ring]))
+  camera = Camera.close_on(Attempt(stroke_of(trace), [ring]).outcome())
 
   // The gold line and its glow reach 4 units past the circle.
   for middle in [F64(x) - camera.corner.x, F64(y) - camera.corner.y] {

@@ -1,3 +1,4 @@
+import ./attempt { Attempt }
 import ./hands { Hand }
 import ./samples { sample_ring }
 import ./vector { Vector }
@@ -5,7 +6,7 @@ import ./vector { Vector }
 const steady = Hand { center: Vector { x: 500.0, y: 500.0 }, radius: 200.0 }
 
 fn advice_for(hands: [Hand]) -> Text {
-  advice(hands.map(hand => Attempt(hand.stroke(), [sample_ring(0, 500, 500, 200)])))
+  advice(hands.map(hand => Attempt(hand.stroke(), [sample_ring(0, 500, 500, 200)]).outcome()))
 }
 
 test "the advice is about the error that cost most over the whole game" {

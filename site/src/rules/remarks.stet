@@ -1,6 +1,6 @@
 // What the page says about a stroke.
-import ./attempt { Attempt }
 import ./judge { Refusal, least_degrees }
+import ./outcome { Outcome }
 import ./score { Fault }
 
 pub fn on_refusal(reason: Refusal) -> Text {
@@ -29,15 +29,15 @@ pub table on_score(score: Int) -> Str {
 }
 
 // How large one kind of error was, and which way it went.
-pub fn on_fault(attempt: Attempt, fault: Fault) -> Text {
-  size = attempt.errors.size_of(fault)
+pub fn on_fault(outcome: Outcome, fault: Fault) -> Text {
+  size = outcome.errors.size_of(fault)
   if size == 0 { return flawless(fault) }
 
   percent = "{size / 10}.{size % 10}%"
   match fault {
-    :center => "{percent} of a radius {direction(attempt.drift().angle())}"
-    :radius => "{percent} too {if attempt.is_too_small() { "small" } else { "large" }}"
-    :oval => "{percent} {stretch(attempt.oval.tilt)}"
+    :center => "{percent} of a radius {direction(outcome.drift().angle())}"
+    :radius => "{percent} too {if outcome.is_too_small() { "small" } else { "large" }}"
+    :oval => "{percent} {stretch(outcome.oval.tilt)}"
     :shake => "{percent} wobble"
   }
 }

@@ -1,3 +1,4 @@
+import ./attempt { Attempt }
 import ./hands { Hand }
 import ./samples { sample_ring }
 import ./vector { Vector }
@@ -5,7 +6,7 @@ import ./vector { Vector }
 const steady = Hand { center: Vector { x: 500.0, y: 500.0 }, radius: 200.0 }
 
 fn remark(hand: Hand, fault: Fault) -> Text {
-  on_fault(Attempt(hand.stroke(), [sample_ring(0, 500, 500, 200)]), fault)
+  on_fault(Attempt(hand.stroke(), [sample_ring(0, 500, 500, 200)]).outcome(), fault)
 }
 
 test "a mistaken center is given its direction on the screen" {
