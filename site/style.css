@@ -55,8 +55,8 @@ html, body { background: var(--night); }
 }
 
 .stage canvas { position: absolute; inset: 0; width: 100%; height: 100%; }
-.stage #ground { transform-origin: 0 0; }
-.stage #air { pointer-events: none; }
+.stage .ground { transform-origin: 0 0; }
+.stage .air { pointer-events: none; }
 .stage .ready { cursor: crosshair; touch-action: none; }
 
 /* Each new year dawns through this. */

@@ -8,6 +8,7 @@ import ./play
 import ./review { Verdict }
 import ./rules/game { best_total }
 import ./rules/habits
+import ./rules/outcome { Outcome }
 import ./rules/remarks
 import ./rules/score { Errors, Fault }
 
@@ -36,7 +37,7 @@ pub view Ending() {
       </Verdict>
     </div>
     <p class="omen">{habits.advice(play.sight.outcomes)}</p>
-    <Ledger/>
+    <Ledger outcomes={play.sight.outcomes}/>
     // These appear where "See your meadow" was, so the second half of a double click is ignored.
     <div class="choices">
       <button class="primary" on.click={if event.click_count < 2 { play.start_elsewhere() }}>
@@ -52,8 +53,8 @@ pub view Ending() {
   </section>
 }
 
-view Ledger() {
-  live years = List.filled_by(play.game.attempts.size, i => Year(i, play.game.attempts[i].errors))
+pub view Ledger(outcomes: [Outcome]) {
+  live years = List.filled_by(outcomes.size, i => Year(i, outcomes[i].errors))
   live columns = [data_table.column("year", "Year", sortable: false)]
     + Fault.all.map(fault => figures(fault.name, fault.title))
     + [figures("score", "Score")]
@@ -62,9 +63,9 @@ view Ledger() {
   <data_table.Table table={@table} label="Points lost each year" cards={false} class="ledger">
     view cell(row, field) {
       if Fault.from_name(field) is some(fault) {
-        attempt = play.game.attempts.get(row.year - 1) else return
+        outcome = outcomes.get(row.year - 1) else return
         <span style.color={colors.of_fault(fault)}>
-          {remarks.on_cost(attempt.errors.cost_of(fault))}
+          {remarks.on_cost(outcome.errors.cost_of(fault))}
         </span>
       } else {
         "{@table.cell_text(row, field)}"

@@ -1,4 +1,4 @@
-// Keeps the meadow's three canvases painted. Each is only painted again when its picture changes,
+// Keeps a meadow's three canvases painted. Each is only painted again when its picture changes,
 // so a stroke follows the pointer promptly even on a slow device.
 import browser
 import ./paint/brush { Pen }
@@ -12,11 +12,13 @@ import ./rules/camera { Camera }
 import ./rules/game { Phase }
 import ./rules/grid { meadow_size }
 import ./rules/score { Fault }
+import ./rules/season { ring_count }
+import ./rules/sight { Sight }
 
 // More pixels than this across cost frames, and can hardly be seen.
 const most_pixels = 1800
 
-pub type Layer = ground | meadow | air
+type Layer = ground | meadow | air
 
 // All that a layer's picture depends on.
 data Picture {
@@ -32,66 +34,100 @@ data Picture {
 // How often the browser has emptied a canvas, as a phone may while the page is in the background.
 var losses = 0
 
-var seconds_in_phase = 0.0
+// Only the meadow that `is_played` shows the stroke under way. Other attributes go to the canvas
+// that takes the pointer, and the children lie over it.
+pub view Layers(sight: Sight, lens: Fault?, is_played: Bool = false, children: view(), ...canvas) {
+  var seconds_in_phase = 0.0
 
-// The view closes in on a stroke that's under review, since its errors may be only a few units
-// wide.
-pub live camera = match play.sight.under_review() {
-  some(outcome) =>
-    Camera {}.toward(Camera.close_on(outcome), timing.ease(@seconds_in_phase, 0.2, 0.9))
-  none => Camera {}
-}
-
-task time_phase {
-  restart on play.number, play.game.round, play.game.phase
-
-  @seconds_in_phase = if prefers_stillness() { timing.settled } else { 0.0 }
-  start = await Window.next_frame()
-  while @seconds_in_phase < timing.settled {
-    now = await Window.next_frame()
-    @seconds_in_phase = (now - start) / 1000.0
+  // The view closes in on a stroke that's under review, since its errors may be only a few units
+  // wide.
+  live camera = match sight.under_review() {
+    some(outcome) =>
+      Camera {}.toward(Camera.close_on(outcome), timing.ease(@seconds_in_phase, 0.2, 0.9))
+    none => Camera {}
   }
+  live shift = @camera.corner * (-100.0 / @camera.side)
+  live description = match sight.phase {
+    :drawing => "A meadow with {ring_count - sight.outcomes.size} broken rings of mushrooms"
+    :reviewing => "Your stroke, beside the true ring"
+    :over => "The rings that you drew, in flower"
+  }
+
+  task time_phase {
+    restart on sight.number, sight.round, sight.phase
+
+    @seconds_in_phase = if prefers_stillness() { timing.settled } else { 0.0 }
+    start = await Window.next_frame()
+    while @seconds_in_phase < timing.settled {
+      now = await Window.next_frame()
+      @seconds_in_phase = (now - start) / 1000.0
+    }
+  }
+
+  fn keep_painted(canvas: HTMLCanvasElement, layer: Layer) {
+    pen = canvas.get_context("2d") else return
+    canvas.on_contextrestored(_ => @losses += 1)
+    var painted: Picture? = none
+    loop {
+      now = await Window.next_frame()
+      picture = picture_of(layer, pixels_across(canvas), now / 1000.0)
+      if painted == picture { continue }
+
+      wipe(canvas, pen, picture.pixels)
+      if layer != :ground { look_through(pen, @camera) }
+      match layer {
+        :ground => ground.paint(pen, sight.terrain, sight.round, sight.number)
+        :meadow => scene.paint(pen, sight, picture.lens, picture.seconds)
+        :air => {
+          clock = if prefers_stillness() { 0.0 } else { picture.seconds }
+          scene.paint_lights(pen, sight, lens, @seconds_in_phase, clock)
+          if is_played { paint_sketch(pen) }
+        }
+      }
+
+      painted = picture
+    }
+  }
+
+  fn picture_of(layer: Layer, pixels: Int, clock: F64) -> Picture {
+    place = Picture { pixels, losses: @losses, number: sight.number, round: sight.round }
+    match layer {
+      :ground => place
+      :meadow => Picture { ..place, phase: sight.phase, lens, seconds: @seconds_in_phase }
+      :air => Picture { ..place, seconds: clock }
+    }
+  }
+
+  <div class="stage">
+    // The ground is slow to paint, so the browser enlarges it for a close-up.
+    <canvas
+      id={if is_played { "ground" } else { "old-ground" }}
+      class="ground"
+      aria-hidden="true"
+      style.scale={@camera.zoom()}
+      style.translate="{@shift.x}% {@shift.y}%"
+      on.mount={await keep_painted(element, :ground)}
+    ></canvas>
+    <canvas
+      id={if is_played { "meadow" } else { "old-meadow" }}
+      role="img"
+      aria-label={@description}
+      on.mount={await keep_painted(element, :meadow)}
+      ...
+    ></canvas>
+    <canvas
+      id={if is_played { "air" } else { "old-air" }}
+      class="air"
+      aria-hidden="true"
+      on.mount={await keep_painted(element, :air)}
+    ></canvas>
+    children()
+  </div>
 }
 
 fn prefers_stillness() -> Bool { Window.matches_media("(prefers-reduced-motion: reduce)") }
 
-pub fn keep_painted(canvas: HTMLCanvasElement, layer: Layer) {
-  pen = canvas.get_context("2d") else return
-  canvas.on_contextrestored(_ => @losses += 1)
-  var painted: Picture? = none
-  loop {
-    now = await Window.next_frame()
-    picture = picture_of(layer, pixels_across(canvas), now / 1000.0)
-    if painted == picture { continue }
-
-    wipe(canvas, pen, picture.pixels)
-    if layer != :ground { look_through_camera(pen) }
-    match layer {
-      :ground => ground.paint(pen, play.land.terrain, play.game.round, play.number)
-      :meadow => scene.paint(pen, play.sight, picture.lens, picture.seconds)
-      :air => paint_air(pen, if prefers_stillness() { 0.0 } else { picture.seconds })
-    }
-
-    painted = picture
-  }
-}
-
-fn picture_of(layer: Layer, pixels: Int, clock: F64) -> Picture {
-  place = Picture { pixels, losses: @losses, number: play.number, round: play.game.round }
-  match layer {
-    :ground => place
-    :meadow => Picture {
-      ..place,
-      phase: play.game.phase,
-      lens: play.lens,
-      seconds: @seconds_in_phase,
-    }
-    :air => Picture { ..place, seconds: clock }
-  }
-}
-
-fn paint_air(pen: Pen, clock: F64) {
-  scene.paint_lights(pen, play.sight, play.lens, @seconds_in_phase, clock)
+fn paint_sketch(pen: Pen) {
   match play.sketch {
     :blank => {}
     :under_way(_, trace) => {
@@ -118,7 +154,7 @@ fn wipe(canvas: HTMLCanvasElement, pen: Pen, pixels: Int) {
   pen.clear_rect(0, 0, meadow_size, meadow_size)
 }
 
-fn look_through_camera(pen: Pen) {
-  pen.scale(@camera.zoom(), @camera.zoom())
-  pen.translate(-@camera.corner.x, -@camera.corner.y)
+fn look_through(pen: Pen, camera: Camera) {
+  pen.scale(camera.zoom(), camera.zoom())
+  pen.translate(-camera.corner.x, -camera.corner.y)
 }

@@ -1,34 +1,38 @@
 // A scored stroke, in words and figures.
-import browser
-import icons { Icon }
 import widgets/tabs
 import ./paint/colors
-import ./play
-import ./rules/meadow { round_count }
 import ./rules/outcome { Outcome }
 import ./rules/remarks
 import ./rules/score { Fault, full_marks }
 
 const lenses: List<Fault?> = [none, Fault.center, Fault.radius, Fault.oval, Fault.shake]
 
-pub view Review(outcome: Outcome) {
+// The children are the buttons that lead on from it.
+pub view Review(
+  tabs_id: HtmlName,
+  outcome: Outcome,
+  lens: Fault?,
+  on.look: Fault?,
+  children: view(),
+  ...section,
+) {
   live score = outcome.errors.score()
 
-  <section class="review" on.mount={advance_on_enter(element)}>
+  <section class="review" ...>
     <Verdict score={@score} title={remarks.on_score(@score)}>
       "A ring of {outcome.ring.mushrooms.size} {outcome.ring.species.title}"
     </Verdict>
     <tabs.Tabs
-      id="faults"
+      id={tabs_id}
       class="faults"
       aria-label="Errors by kind"
       is_vertical={true}
       items={lenses}
-      selected={play.lens}
-      on.select={play.look_at(value)}
+      selected={lens}
+      on.select={on.look(value)}
     >
-      view label(lens) {
-        if lens is some(fault) {
+      view label(choice) {
+        if choice is some(fault) {
           <OneFault outcome={outcome} fault={fault}/>
         } else {
           <AllFaults outcome={outcome}/>
@@ -38,23 +42,9 @@ pub view Review(outcome: Outcome) {
     if outcome.errors.are_costs_shared() {
       <p class="aside sharing">"A ring can’t lose more than {full_marks} points."</p>
     }
-    <tabs.Panel id="faults" class="caption">{caption(play.lens)}</tabs.Panel>
-    <button class="primary onward" autofocus on.click={play.advance()}>
-      if play.game.round == round_count - 1 { "See your meadow" } else { "Let a year pass" }
-      <Icon name={icons.arrow_right}/>
-    </button>
+    <tabs.Panel id={tabs_id} class="caption">{caption(lens)}</tabs.Panel>
+    children()
   </section>
-}
-
-// The tabs keep Enter to themselves, so this hears it on its way down to them.
-fn advance_on_enter(review: HTMLElement) {
-  review.on_keydown(
-    event => if event.key == "Enter" {
-      event.prevent_default()
-      play.advance()
-    },
-    capture: true,
-  )
 }
 
 pub view Verdict(score: Int, title: Str, children: view()) {

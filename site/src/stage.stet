@@ -1,48 +1,30 @@
 // The meadow on the page, and the pointer that draws on it.
 import browser
-import ./layers { keep_painted }
+import ./layers { Layers }
 import ./play
 import ./rules/grid { meadow_size }
 import ./rules/remarks
 import ./rules/vector { Vector }
 
 pub view Stage() {
-  live shift = layers.camera.corner * (-100.0 / layers.camera.side)
-  live description = match play.game.phase {
-    :drawing => "A meadow with {play.game.unfinished_rings().size} broken rings of mushrooms"
-    :reviewing => "Your stroke, beside the true ring"
-    :over => "The rings that you drew, in flower"
-  }
-
-  <div class="stage">
-    // The ground is slow to paint, so the browser enlarges it for a close-up.
-    <canvas
-      id="ground"
-      aria-hidden="true"
-      style.scale={layers.camera.zoom()}
-      style.translate="{@shift.x}% {@shift.y}%"
-      on.mount={await keep_painted(element, :ground)}
-    ></canvas>
-    <canvas
-      id="meadow"
-      role="img"
-      aria-label={@description}
-      class.ready={play.game.phase == :drawing}
-      on.mount={await keep_painted(element, :meadow)}
-      on.pointerdown={if event.button == 0 { play.begin_stroke(event.id, point_of(event)) }}
-      on.pointermove={for point in path_of(event) { play.extend_stroke(event.id, point) }}
-      on.pointerup={play.end_stroke(event.id, point_of(event))}
-      on.pointercancel={play.lose_pointer(event.id)}
-      on.contextmenu={if play.sketch is :under_way(_, _) { event.prevent_default() }}
-    ></canvas>
-    <canvas id="air" aria-hidden="true" on.mount={await keep_painted(element, :air)}></canvas>
+  <Layers
+    sight={play.sight}
+    lens={play.lens}
+    is_played={true}
+    class.ready={play.game.phase == :drawing}
+    on.pointerdown={if event.button == 0 { play.begin_stroke(event.id, point_of(event)) }}
+    on.pointermove={for point in path_of(event) { play.extend_stroke(event.id, point) }}
+    on.pointerup={play.end_stroke(event.id, point_of(event))}
+    on.pointercancel={play.lose_pointer(event.id)}
+    on.contextmenu={if play.sketch is :under_way(_, _) { event.prevent_default() }}
+  >
     if play.game.phase == :drawing and play.game.round > 0 {
       <div class="winter" aria-hidden="true">"Year {play.game.round + 1}"</div>
     }
     if play.is_explaining and play.sketch is :refused(reason, _) {
       <p class="refusal" role="alert">{remarks.on_refusal(reason)}</p>
     }
-  </div>
+  </Layers>
 }
 
 fn point_of(event: PointerEvent) -> Vector {
