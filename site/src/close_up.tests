@@ -1,7 +1,8 @@
 // What a review's close-up shows, and what's in front of what.
 import test_tabs { BrowserTab, TestColor, css, wait }
-import ./player { canvas, draw, game_after, load_review, open_meadow }
+import ./player { canvas, draw, load_review, open_meadow }
 import ./rules/attempt { Attempt }
+import ./rules/games { game_after }
 import ./rules/hands { Hand }
 import ./rules/ring { Ring, Species }
 import ./rules/season { Season, ring_count }

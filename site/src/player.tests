@@ -1,7 +1,7 @@
 // Plays the page as a person would, with positions given in the meadow's units.
 import json
 import test_tabs { BrowserTab, TestColor, css, open_blank_tab }
-import ./rules/game { Game }
+import ./rules/games { game_after }
 import ./rules/hands { Hand }
 import ./rules/record { Record }
 import ./rules/ring { Ring }
@@ -39,17 +39,6 @@ pub fn hold_stroke(tab: BrowserTab, hand: Hand, steps: Size = 48) {
 pub fn draw(tab: BrowserTab, hand: Hand, steps: Size = 48) {
   hold_stroke(tab, hand, steps: steps)
   tab.pointer_up()
-}
-
-// The game in which these strokes were drawn, with the last of them under review.
-pub fn game_after(hands: [Hand], number: MeadowNumber = 42) -> Game {
-  var game = Game(sow(number).meadow)
-  for hand in hands {
-    game.advance()
-    game.submit(hand.stroke())
-  }
-
-  game
 }
 
 // Opens the review of the last of these strokes. That's much quicker than drawing them smoothly.

@@ -86,10 +86,13 @@ pub fn Game.standing_mushrooms(self) -> List<Mushroom> {
 
   claim every i in 1..result.size { result[i - 1].spot.y <= result[i].spot.y }
 
-  rings = @unfinished_rings()
-  var standing = copy @season().strays
+  standing_in(@season(), @unfinished_rings())
+}
+
+pub fn standing_in(season: Season, rings: [Ring]) -> List<Mushroom> {
+  var standing = copy season.strays
   for at, ring in rings {
-    invariant standing == @season().strays + rings[..at].flat_map(crop_of)
+    invariant standing == season.strays + rings[..at].flat_map(crop_of)
 
     standing.append(ring.mushrooms.map(spot => Mushroom { spot, species: ring.species }))
   }

@@ -1,4 +1,5 @@
 // The smooth oval that lies under a freehand stroke.
+import json { Json }
 import ./least_squares
 import ./stroke { Stroke }
 import ./vector { Vector }
@@ -12,6 +13,7 @@ const least_size = 1.0
 
 // `long` and `short` are half of each axis, and `tilt` is the angle of the long one.
 pub data Oval { center: Vector, long: F64, short: F64, tilt: F64 }
+pub Oval is Json
 
 // The radius of the circle that it was meant to be.
 pub fn Oval.radius(self) -> F64 { (@long + @short) / 2.0 }

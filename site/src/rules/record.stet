@@ -8,7 +8,7 @@ import ./stroke { Stroke }
 import ./vector { Vector }
 
 // A drag can leave the meadow, but no screen is a thousand meadows wide.
-type Reach = F64 where -1000000.0 <= it <= 1000000.0
+pub type Reach = F64 where -1000000.0 <= it <= 1000000.0
 
 data Position { x: Reach, y: Reach }
 Position is Json

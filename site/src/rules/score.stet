@@ -1,4 +1,5 @@
 // Turns the four kinds of error into points.
+import json { Json }
 
 pub const full_marks = 100
 
@@ -15,6 +16,7 @@ pub table Fault | title: Str | rate: Int {
 pub type Permille = u32
 
 pub data Errors { center: Permille, radius: Permille, oval: Permille, shake: Permille }
+pub Errors is Json
 
 pub fn Errors.size_of(self, fault: Fault) -> Permille {
   match fault {

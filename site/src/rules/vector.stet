@@ -1,9 +1,11 @@
+import json { Json }
 import math { pi, tau }
 import ./grid { Spot }
 
 // A point or a step in the meadow, which needn't be on the grid.
 pub data Vector { x: F64 = 0.0, y: F64 = 0.0 }
 pub Vector is vector
+pub Vector is Json
 
 pub fn Vector.at(spot: Spot) -> Vector { Vector { x: F64(spot.x), y: F64(spot.y) } }
 

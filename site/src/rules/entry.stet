@@ -1,0 +1,96 @@
+// A finished game, as the journal keeps it. Its figures are kept as they were shown, and are never
+// worked out again from its lighter strokes.
+import json { Json }
+import time { Date }
+import ./attempt { Attempt }
+import ./game { Game, standing_in }
+import ./line { Line }
+import ./meadow { Round, round_count }
+import ./outcome { Outcome }
+import ./oval { Oval }
+import ./score { Errors, Fault }
+import ./season { ring_count }
+import ./sight { Sight }
+import ./sowing { Land, MeadowNumber }
+
+type RingId = Int where 0 <= it < ring_count
+
+pub data Year { ring: RingId, oval: Oval, errors: Errors, is_too_small: Bool, line: Line }
+pub Year is Json
+
+// A later game has a higher `serial`, even if the clock has been put back.
+pub type Entry {
+  pub readonly key id: Text,
+  pub readonly serial: Size,
+  pub readonly number: MeadowNumber,
+  pub readonly date: Date,
+  pub readonly is_replay: Bool,
+  pub readonly years: List<Year>,
+}
+  claim @years.size == round_count
+
+pub Entry is Json { is_saved = true }
+
+pub fn Entry.of(
+  game: Game,
+  id: Str,
+  serial: Size,
+  number: MeadowNumber,
+  date: Date,
+  is_replay: Bool,
+) -> Entry {
+  require game.attempts.size == round_count
+
+  // It has the figures that the player saw.
+  claim every round, attempt in game.attempts {
+    year = result.years[round]
+    year.errors == attempt.errors and year.ring == attempt.ring.id
+  }
+
+  claim result.total() == game.total()
+
+  Entry { id, serial, number, date, is_replay, years: game.attempts.map(year_of) }
+}
+
+fn year_of(attempt: Attempt) -> Year {
+  Year {
+    ring: attempt.ring.id,
+    oval: attempt.oval,
+    errors: attempt.errors,
+    is_too_small: attempt.outcome().is_too_small(),
+    line: Line.of(attempt.stroke),
+  }
+}
+
+pub fn Entry.total(self) -> Int { @years.sum(year => year.errors.score()) }
+
+pub fn Entry.cost_of(self, fault: Fault) -> Int { @years.sum(year => year.errors.cost_of(fault)) }
+
+// This holds for whatever can be read as an entry, and not just for those that were written here.
+pub proof fn adds_up_to_700(entry: Entry) {
+  spec eye = entry.cost_of(:center) + entry.cost_of(:radius)
+  spec hand = entry.cost_of(:oval) + entry.cost_of(:shake)
+  claim entry.total() + eye + hand == 700
+}
+
+// One year's review as it first was, or for none, the game's ending.
+pub fn Entry.sight(self, land: Land, reviewed: Round?) -> Sight {
+  round = reviewed else round_count - 1
+  outcomes = List.filled_by(round + 1, i => Outcome {
+    points: @years[i].line.points(),
+    ring: land.meadow.seasons[i].rings[@years[i].ring],
+    oval: @years[i].oval,
+    errors: @years[i].errors,
+  })
+
+  season = land.meadow.seasons[round]
+  unfinished = season.rings.filter(ring => outcomes.all(outcome => outcome.ring.id != ring.id))
+  Sight {
+    number: @number,
+    terrain: land.terrain,
+    round,
+    phase: if reviewed is none { :over } else { :reviewing },
+    outcomes,
+    standing: standing_in(season, unfinished),
+  }
+}

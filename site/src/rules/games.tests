@@ -1,0 +1,39 @@
+// Finished games for tests.
+import time { Date }
+import ./entry { Entry }
+import ./game { Game }
+import ./hands { Hand, stroke_of }
+import ./sowing { MeadowNumber, sow }
+
+// This is the day on which a page's tests begin.
+pub const today = Date.parse("2027-03-01") else panic("that isn't a date")
+
+// A meadow's first ring in its first year, its second in its second, and so on, each drawn too
+// large by this many percent.
+pub fn the_seven(number: MeadowNumber, percent: F64 = 0.0) -> List<Hand> {
+  seasons = sow(number).meadow.seasons
+  List.filled_by(7, round => {
+    exact = Hand.on(seasons[round].rings[round].circle)
+    Hand { ..exact, radius: exact.radius * (1.0 + percent / 100.0) }
+  })
+}
+
+// The game in which these strokes were drawn, with the last of them under review.
+pub fn game_after(hands: [Hand], number: MeadowNumber = 42, steps: Size = 180) -> Game {
+  var game = Game(sow(number).meadow)
+  for hand in hands {
+    game.advance()
+    game.submit(stroke_of(hand.trace(steps: steps)))
+  }
+
+  game
+}
+
+pub fn entry_of(
+  number: MeadowNumber,
+  hands: [Hand],
+  serial: Size = 0,
+  is_replay: Bool = false,
+) -> Entry {
+  Entry.of(game_after(hands, number: number), "game-{serial}", serial, number, today, is_replay)
+}
