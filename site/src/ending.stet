@@ -36,6 +36,11 @@ pub view Ending() {
         "Out of {best_total}. Your best is {play.best}."
       </Verdict>
     </div>
+    if play.is_left_out {
+      <p class="alert warning left-out" role="alert">
+        "This game wasn’t entered in your journal, since the browser wouldn’t save it."
+      </p>
+    }
     <p class="omen">{habits.advice(play.sight.outcomes)}</p>
     <Ledger outcomes={play.sight.outcomes}/>
     // These appear where "See your meadow" was, so the second half of a double click is ignored.

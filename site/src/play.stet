@@ -12,6 +12,7 @@ import ./rules/sight { Sight }
 import ./rules/sowing { MeadowNumber, last_meadow, sow }
 import ./rules/stroke { Stroke }
 import ./rules/vector { Vector }
+import ./shelf
 
 // A stroke touches a mushroom if it passes this close to the middle of its cap.
 const touching = 13.0
@@ -31,6 +32,11 @@ pub live land = sow(@number)
 pub var game = first_game()
 pub live sight = Sight.of(@number, @land.terrain, @game)
 pub var sketch = Sketch.blank
+
+// Whether this game was finished, and the browser wouldn't save it in the journal.
+pub var is_left_out = @saved_game.value is some(record)
+  and record.number == @number
+  and record.is_left_out
 
 // The rings being played are those of the meadow that the page names, and whose ground it paints.
 tested claim @game.meadow == @land.meadow
@@ -59,7 +65,7 @@ fn first_game() -> Game {
 
 // This follows every change to the game, since the page can be closed or reloaded at any moment.
 fn save() {
-  @saved_game.set(Record.of(@number, @game))
+  @saved_game.set(Record.of(@number, @game, is_left_out: @is_left_out))
   if @game.attempts.size == round_count {
     total = @game.total()
     @saved_best.change(it => it = max(it, total))
@@ -109,6 +115,12 @@ pub fn end_stroke(pointer: Int, point: Vector) {
 fn submit(trace: [Vector]) {
   @game.submit(Stroke.of(trace) else fail Refusal.too_short)
   save()
+
+  // Only the stroke that finishes a game enters it, so a game that's resumed never is.
+  if @game.attempts.size == round_count and not shelf.enter(@number, @game) {
+    @is_left_out = true
+    save()
+  }
 }
 
 // The reason is shown over the meadow, where it may hide mushrooms, so it doesn't stay long.
@@ -145,6 +157,7 @@ pub fn advance() {
 
 pub fn start_over() {
   @game = Game(@land.meadow)
+  @is_left_out = false
   @sketch = :blank
   @lens = none
   save()

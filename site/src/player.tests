@@ -1,6 +1,7 @@
 // Plays the page as a person would, with positions given in the meadow's units.
 import json
 import test_tabs { BrowserTab, TestColor, css, open_blank_tab }
+import ./rules/entry { Entry }
 import ./rules/games { game_after }
 import ./rules/hands { Hand }
 import ./rules/record { Record }
@@ -55,4 +56,25 @@ pub fn scores(tab: BrowserTab) -> List<Text> { tab.texts(css(".years b")) }
 pub fn color_at(tab: BrowserTab, point: Vector) -> TestColor {
   scale = pixels_per_unit(tab)
   tab.color_at(canvas, point.x * scale, point.y * scale)
+}
+
+// Opens a meadow in its seventh year, after the first six of these strokes.
+pub fn load_last_year(tab: BrowserTab, number: MeadowNumber, hands: [Hand]) {
+  var game = game_after(hands[..6], number: number)
+  game.advance()
+  tab.store(:session, "fairy-ring-game", json.encode(Record.of(number, game)))
+  tab.visit("/?meadow={number}")
+  tab.set_frame_rate(4)
+}
+
+// Only the last stroke is drawn on the page. In 60 steps, it scores as a smooth one does.
+pub fn finish_game(tab: BrowserTab, number: MeadowNumber, hands: [Hand], steps: Size = 60) {
+  load_last_year(tab, number, hands)
+  draw(tab, hands[6], steps: steps)
+}
+
+// Every entry that's in the browser's storage, newest first.
+pub fn stored_games(tab: BrowserTab) -> List<Entry> {
+  keys = tab.stored_keys(:local).filter(key => key.starts_with("fairy-ring-journal/"))
+  keys.map(key => json.decode<Entry>(tab.stored(:local, key) else "")).sorted_by(it => -it.serial)
 }

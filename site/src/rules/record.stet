@@ -13,18 +13,20 @@ pub type Reach = F64 where -1000000.0 <= it <= 1000000.0
 data Position { x: Reach, y: Reach }
 Position is Json
 
+// A game `is_left_out` if it was finished, and the browser wouldn't save it in the journal.
 pub type Record {
   pub readonly number: MeadowNumber,
   traces: List<List<Position>>,
   is_reviewing: Bool,
+  pub readonly is_left_out: Bool = false,
 }
 
 pub Record is Json
 
-pub fn Record.of(number: MeadowNumber, game: Game) -> Record {
+pub fn Record.of(number: MeadowNumber, game: Game, is_left_out: Bool = false) -> Record {
   traces =
     game.attempts.map(attempt => attempt.stroke.trace.map(it => Position { x: it.x, y: it.y }))
-  Record { number, traces, is_reviewing: game.phase == :reviewing }
+  Record { number, traces, is_reviewing: game.phase == :reviewing, is_left_out }
 }
 
 // Plays the strokes again, and stops at one that doesn't go far enough around its ring.

@@ -1,0 +1,37 @@
+// Where the journal is kept. Each entry has its own key and is never rewritten, so two tabs can't
+// undo each other's saves, and damage to one entry spares the rest.
+import json
+import locale
+import page
+import ./rules/entry { Entry }
+import ./rules/game { Game }
+import ./rules/journal { Journal, pushed_out }
+import ./rules/sowing { MeadowNumber }
+
+pub const prefix = "fairy-ring-journal/"
+
+pub fn journal() -> Journal { Journal.of(stored_entries()) }
+
+// Returns false if the browser won't save it. Older entries only make way once it has.
+pub fn enter(number: MeadowNumber, game: Game) -> Bool {
+  today = locale.local_date(Clock.now()) else panic("the device has no date")
+  var stored = stored_entries()
+  entry = Journal.of(stored).entry_for(game, page.uuid(), number, today)
+  if not Storage.set(:local, key_of(entry.id), json.encode(entry)) { return false }
+
+  stored.push(entry)
+  for gone in pushed_out(stored) { _ = remove(gone.id) }
+  true
+}
+
+fn remove(id: Str) -> Bool { Storage.set(:local, key_of(id), none) }
+
+fn key_of(id: Str) -> Text { "{prefix}{id}" }
+
+// A damaged entry is skipped, and left where it is, since a newer page may be able to read it.
+fn stored_entries() -> List<Entry> {
+  Storage.keys(:local).filter(key => key.starts_with(prefix)).filter_map(key => {
+    entry = try json.try_decode<Entry>(try Storage.get(:local, key))
+    if key == key_of(entry.id) { entry } else { none }
+  })
+}
