@@ -16,14 +16,18 @@
 
 html, body { background: var(--night); }
 
-/* The meadow is as large a square as will fit beside the panel. */
-.game {
+.night {
   --background: var(--night);
   --card: var(--raised);
   --popover: var(--raised);
   --secondary: #1b313b;
   --accent: #27424e;
   --border: var(--line);
+  color: var(--moon);
+}
+
+/* The meadow is as large a square as will fit beside the panel. */
+.game {
   --side: max(18rem, min(100dvh - 2.5rem, 100vw - 29rem));
   --top: max(1.25rem, (100dvh - var(--side)) / 2);
   display: grid;
@@ -31,15 +35,14 @@ html, body { background: var(--night); }
   gap: 1rem 2rem;
   justify-content: center;
   padding: var(--top) 1rem 1.25rem;
-  color: var(--moon);
 }
 
 /* The page moves up if a review needs the room. */
 .game:has(.review) { padding-top: clamp(1.25rem, 100dvh - 44rem, var(--top)); }
 
-.masthead { grid-area: masthead; display: flex; align-items: start; gap: 0.25rem; }
+.masthead { grid-area: masthead; display: flex; align-items: start; }
 .masthead hgroup { flex: 1; }
-.masthead h1 { font-size: 1.75rem; font-style: italic; font-weight: 500; color: var(--gold); }
+.masthead h1 { font-size: 1.75rem; font-style: italic; font-weight: 500; color: var(--gold); white-space: nowrap; }
 .masthead p { margin: 0; color: var(--mist); }
 
 .stage {
@@ -186,6 +189,65 @@ html, body { background: var(--night); }
 .choices button { flex: auto; min-height: 2.8rem; }
 .choices button:not(.primary):hover { background: var(--accent); }
 
+/* The journal fills the window, and scrolls by itself, so the game keeps its place underneath. */
+:root:has(.journal) { overflow: hidden; }
+
+.journal {
+  display: block;
+  inset: 0;
+  width: auto;
+  max-width: none;
+  height: auto;
+  max-height: none;
+  margin: 0;
+  padding: 0;
+  border: 0;
+  border-radius: 0;
+  background: var(--night);
+  box-shadow: none;
+  color: var(--moon);
+  animation: none;
+  transition: none;
+}
+
+.journal [tabindex="-1"] { outline: none; }
+.contents { display: grid; grid-template-columns: minmax(0, 1fr); gap: 1.5rem; max-width: 56rem; margin-inline: auto; padding: 1.25rem clamp(0.5rem, 4vw - 0.35rem, 2rem) 2rem; }
+.contents .masthead { grid-area: auto; }
+.contents section { display: grid; grid-template-columns: minmax(0, 1fr); gap: 0.75rem; }
+.contents p, .contents h2 { margin: 0; }
+.contents h2 { font: 500 1.4rem/1.25 var(--font-heading); letter-spacing: 0; }
+
+.entries { display: grid; gap: 0.35rem; margin: 0; padding: 0; list-style: none; }
+.entries li { display: flex; align-items: center; margin: 0; padding-right: 0.35rem; border-radius: var(--radius); background: var(--raised); }
+
+.entry {
+  display: grid;
+  flex: 1;
+  grid-template: "total place costs" / 3.6rem 1fr minmax(0, 22rem);
+  gap: 0.15rem 0.75rem;
+  align-items: center;
+  min-width: 0;
+  padding: 0.55rem 0.25rem 0.55rem 0.9rem;
+  border-radius: var(--radius);
+  text-align: start;
+}
+
+.entry strong { grid-area: total; font: 500 2rem/1 var(--font-heading); font-variant-numeric: lining-nums; color: var(--gold); }
+.entry small { color: var(--mist); }
+.place { grid-area: place; display: flex; flex-wrap: wrap; gap: 0 0.5rem; align-items: center; }
+.place small { flex-basis: 100%; }
+.costs { grid-area: costs; display: grid; grid-template-columns: repeat(4, 1fr); font-variant-numeric: tabular-nums; }
+.costs > span { display: grid; line-height: 1.3; }
+
+@media (max-width: 42rem) {
+  .entry { grid-template: "total place" "costs costs" / 3.6rem 1fr; }
+}
+
+/* The words are larger on a touch screen. */
+@media (pointer: coarse) {
+  .panel .review { gap: 0.8rem; }
+}
+
 @media (max-height: 45rem) {
   .caption { order: 1; }
 }
@@ -197,7 +259,7 @@ html, body { background: var(--night); }
     padding: 0.75rem 0.5rem 1.5rem;
   }
 
-  .masthead h1 { font-size: 1.4rem; }
+  .masthead h1 { font-size: min(1.4rem, 6.2vw); }
   .panel, .panel section { gap: 0.65rem; }
   .verdict strong { font-size: 3rem; }
   .panel .verdict h2 { font-size: 1.3rem; }
@@ -236,7 +298,7 @@ html, body { background: var(--night); }
   .game:has(.review) .stage { justify-self: center; width: clamp(10rem, 100svh - 24rem, 100%); }
 }
 
-/* On a phone that's held sideways, the review is beside the close-up, under a title of one line. */
+/* On a phone that's held sideways, the review is beside the close-up, under a title in small print. */
 @media (orientation: landscape) and (max-width: 47rem), (orientation: landscape) and (max-height: 40rem) {
   .game:has(.review) {
     grid-template: "stage masthead" auto "stage panel" 1fr / minmax(0, var(--side)) min(24rem, 62vw);
@@ -245,6 +307,7 @@ html, body { background: var(--night); }
   }
 
   .game:has(.review) .masthead { align-items: center; }
-  .game:has(.review) hgroup { display: flex; gap: 0.5rem; align-items: baseline; }
-  .game:has(.review) h1 { font-size: 1.2rem; }
+  .game:has(.review) .masthead button { margin-block: -0.25rem; }
+  .game:has(.review) h1 { font-size: 1.1rem; line-height: 1.15; }
+  .game:has(.review) .masthead p { font-size: 0.8rem; line-height: 1.15; }
 }

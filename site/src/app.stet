@@ -3,6 +3,7 @@ import widgets/dialog
 import widgets/toasts
 import widgets/tooltips
 import ./chimes
+import ./journal { Journal }
 import ./panel { Panel }
 import ./play
 import ./stage { Stage }
@@ -14,15 +15,23 @@ task keep_meadow_in_view {
   Window.scroll_into_view("meadow")
 }
 
+var is_journal_open = false
+
+fn open_journal() {
+  play.take_back_stroke()
+  @is_journal_open = true
+}
+
 view Page() {
+  // The journal keeps its keys to itself, but these also hear any that come while nothing has the
+  // focus.
   <main
-    class="game dark"
-    on.keydown.escape={play.rub_out()}
-    on.keydown.enter={if event.target_is_self { play.advance() }}
+    class="night dark"
+    on.keydown.escape={if not @is_journal_open { play.rub_out() }}
+    on.keydown.enter={if event.target_is_self and not @is_journal_open { play.advance() }}
   >
-    <Masthead/>
-    <Stage/>
-    <Panel/>
+    <div class="game"><Masthead/><Stage/><Panel/></div>
+    if @is_journal_open { <Journal on.close={@is_journal_open = false}/> }
     <dialog.ConfirmDialog/>
     <toasts.ToastList/>
     <tooltips.Tooltips/>
@@ -52,6 +61,9 @@ view Masthead() {
       on.click={leave_meadow()}
     >
       <Icon name={icons.shuffle}/>
+    </button>
+    <button class="ghost icon" aria-label="Journal" data-tip="Journal" on.click={open_journal()}>
+      <Icon name={icons.notebook_text}/>
     </button>
   </header>
 }

@@ -136,6 +136,10 @@ pub fn lose_pointer(pointer: Int) {
   if @sketch is :under_way(owner, _) and owner == pointer { rub_out() }
 }
 
+pub fn take_back_stroke() {
+  if @sketch is :under_way(_, _) { rub_out() }
+}
+
 pub fn rub_out() { @sketch = :blank }
 
 // A button that's let go in another window may never be reported.

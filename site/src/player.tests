@@ -12,8 +12,9 @@ import ./rules/vector { Vector }
 pub const canvas = css("#meadow")
 
 // Opens a meadow, with few frames so that waiting is quick.
-pub fn open_meadow(number: MeadowNumber = 42) -> BrowserTab {
+pub fn open_meadow(number: MeadowNumber = 42, is_touched: Bool = false) -> BrowserTab {
   tab = open_blank_tab()
+  if is_touched { tab.add_touch_screen() }
   tab.visit("/?meadow={number}")
   tab.set_frame_rate(4)
   tab
@@ -77,4 +78,8 @@ pub fn finish_game(tab: BrowserTab, number: MeadowNumber, hands: [Hand], steps: 
 pub fn stored_games(tab: BrowserTab) -> List<Entry> {
   keys = tab.stored_keys(:local).filter(key => key.starts_with("fairy-ring-journal/"))
   keys.map(key => json.decode<Entry>(tab.stored(:local, key) else "")).sorted_by(it => -it.serial)
+}
+
+pub fn store_games(tab: BrowserTab, entries: [Entry]) {
+  for entry in entries { tab.store(:local, "fairy-ring-journal/{entry.id}", json.encode(entry)) }
 }

@@ -169,7 +169,9 @@ test "on a small phone, a review shows every kind's cost, and the next meadow is
 
 test "the wordiest review fits any screen from a small phone's up, held either way" {
   set_time_limit(4m)
-  tab = open_meadow()
+
+  // The buttons are larger on a touch screen.
+  tab = open_meadow(is_touched: each(false, true))
   center = Vector { x: 670.0, y: 366.0 }
   load_review(tab, [Hand { center, radius: 130.0, stretch: 0.5, tilt: 45.0, tremor: 0.1 }])
   expect tab.is_visible("15.3% of a radius down and right") and tab.is_visible(css(".sharing"))

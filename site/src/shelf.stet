@@ -24,6 +24,13 @@ pub fn enter(number: MeadowNumber, game: Game) -> Bool {
   true
 }
 
+// Returns false if the browser won't allow it.
+pub fn forget(id: Str) -> Bool {
+  // Two tabs that save at the same instant can leave one too many, which mustn't fill the gap.
+  for gone in pushed_out(stored_entries()) { _ = remove(gone.id) }
+  remove(id)
+}
+
 fn remove(id: Str) -> Bool { Storage.set(:local, key_of(id), none) }
 
 fn key_of(id: Str) -> Text { "{prefix}{id}" }

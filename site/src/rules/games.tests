@@ -34,6 +34,7 @@ pub fn entry_of(
   hands: [Hand],
   serial: Size = 0,
   is_replay: Bool = false,
+  id: Str? = none,
 ) -> Entry {
-  Entry.of(game_after(hands, number: number), "game-{serial}", serial, number, today, is_replay)
+  Entry.of(game_after(hands, number: number), id else "game-{serial}", serial, number, today, is_replay)
 }
