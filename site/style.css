@@ -210,6 +210,8 @@ html, body { background: var(--night); }
   transition: none;
 }
 
+.journal .masthead { gap: 0; margin: 0; }
+.journal .masthead button { margin: 0; }
 .journal [tabindex="-1"] { outline: none; }
 .contents { display: grid; grid-template-columns: minmax(0, 1fr); gap: 1.5rem; max-width: 56rem; margin-inline: auto; padding: 1.25rem clamp(0.5rem, 4vw - 0.35rem, 2rem) 2rem; }
 .contents .masthead { grid-area: auto; }
@@ -232,12 +234,20 @@ html, body { background: var(--night); }
   text-align: start;
 }
 
+.entry:hover { background: #182c35; }
 .entry strong { grid-area: total; font: 500 2rem/1 var(--font-heading); font-variant-numeric: lining-nums; color: var(--gold); }
 .entry small { color: var(--mist); }
 .place { grid-area: place; display: flex; flex-wrap: wrap; gap: 0 0.5rem; align-items: center; }
 .place small { flex-basis: 100%; }
 .costs { grid-area: costs; display: grid; grid-template-columns: repeat(4, 1fr); font-variant-numeric: tabular-nums; }
 .costs > span { display: grid; line-height: 1.3; }
+
+.years button { display: grid; grid-template: 1fr / 1fr; place-self: stretch; min-height: 0; border-radius: 50%; }
+.years [aria-current="step"] button b { color: var(--gold); }
+.ledger .row-link { display: inline-flex; gap: 0.2rem; align-items: center; min-height: 0; color: var(--gold); text-decoration: none; }
+.ledger tr:has(.row-link):hover { background: var(--raised); }
+.steps { display: grid; grid-template-columns: 3rem 1fr 3rem; gap: 0.5rem; }
+.steps button:not(.primary):hover { background: var(--accent); }
 
 @media (max-width: 42rem) {
   .entry { grid-template: "total place" "costs costs" / 3.6rem 1fr; }

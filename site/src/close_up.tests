@@ -11,12 +11,12 @@ import ./rules/vector { Vector }
 
 with test_tabs
 
-const gold = TestColor { r: 255, g: 210, b: 94, a: 255 }
+pub const gold = TestColor { r: 255, g: 210, b: 94, a: 255 }
 
 fn circle(radius: F64, x: F64, y: F64) -> Hand { Hand { center: Vector { x, y }, radius } }
 
 // In the first year of meadow 1, this is 10% too small, and 10% to the right of the champignons.
-const through_champignons = circle(103.5, 547.5, 654.0)
+pub const through_champignons = circle(103.5, 547.5, 654.0)
 
 // On this phone the meadow is over 1,000 pixels wide, so any ring has pixels that are all its own.
 fn open_on_sharp_screen(number: MeadowNumber) -> BrowserTab {

@@ -8,6 +8,7 @@ import ./play
 import ./review { Verdict }
 import ./rules/game { best_total }
 import ./rules/habits
+import ./rules/meadow { Round }
 import ./rules/outcome { Outcome }
 import ./rules/remarks
 import ./rules/score { Errors, Fault }
@@ -58,7 +59,7 @@ pub view Ending() {
   </section>
 }
 
-pub view Ledger(outcomes: [Outcome]) {
+pub view Ledger(outcomes: [Outcome], year: view(Round) = view(round) { "{round + 1}" }) {
   live years = List.filled_by(outcomes.size, i => Year(i, outcomes[i].errors))
   live columns = [data_table.column("year", "Year", sortable: false)]
     + Fault.all.map(fault => figures(fault.name, fault.title))
@@ -72,6 +73,8 @@ pub view Ledger(outcomes: [Outcome]) {
         <span style.color={colors.of_fault(fault)}>
           {remarks.on_cost(outcome.errors.cost_of(fault))}
         </span>
+      } else if field == "year" {
+        year(row.year - 1)
       } else {
         "{@table.cell_text(row, field)}"
       }

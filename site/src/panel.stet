@@ -48,8 +48,7 @@ view Years() {
       is_current = round == play.game.round and play.game.phase != :over
       <li aria-current={if is_current { "step" } else { "false" }}>
         if play.game.attempts.get(round) is some(attempt) {
-          score = attempt.errors.score()
-          <b style.--share="{score}%">"{score}"</b>
+          <YearScore score={attempt.errors.score()}/>
         } else {
           "{round + 1}"
         }
@@ -57,3 +56,5 @@ view Years() {
     }
   </ol>
 }
+
+pub view YearScore(score: Int) { <b style.--share="{score}%">"{score}"</b> }

@@ -34,9 +34,8 @@ pub live sight = Sight.of(@number, @land.terrain, @game)
 pub var sketch = Sketch.blank
 
 // Whether this game was finished, and the browser wouldn't save it in the journal.
-pub var is_left_out = @saved_game.value is some(record)
-  and record.number == @number
-  and record.is_left_out
+pub var is_left_out =
+  @saved_game.value is some(record) and record.number == @number and record.is_left_out
 
 // The rings being played are those of the meadow that the page names, and whose ground it paints.
 tested claim @game.meadow == @land.meadow

@@ -81,5 +81,7 @@ pub fn stored_games(tab: BrowserTab) -> List<Entry> {
 }
 
 pub fn store_games(tab: BrowserTab, entries: [Entry]) {
-  for entry in entries { tab.store(:local, "fairy-ring-journal/{entry.id}", json.encode(entry)) }
+  for entry in entries {
+    tab.store(:local, "fairy-ring-journal/{entry.id}", json.encode(entry))
+  }
 }

@@ -118,18 +118,20 @@ test "Enter on another button presses that, and leaves the review in place" {
 
 // What every review has to show at once, and how many there are of each.
 const essentials = [
-  ("#meadow", 1),
+  (".stage [role=img]", 1),
   (".verdict strong", 1),
   (".finding > div", 5),
   (".cost", 5),
-  (".onward", 1),
+  (".primary", 1),
 ]
 
 // Names those that are missing, off the screen or covered.
-fn out_of_sight(tab: BrowserTab, width: Int, height: Int) -> List<Text> {
+pub fn out_of_sight(tab: BrowserTab, width: Int, height: Int, is_old: Bool = false) -> List<Text> {
+  within = if is_old { ".journal" } else { "main" }
   var boxes = List<(Text, BoundingBox)>(), hidden = List<Text>()
   for (selector, count) in essentials {
-    found = tab.bounding_boxes(css(selector)).filter(box => box.width > 0.0 and box.height > 0.0)
+    found = tab.bounding_boxes(css("{within} {selector}"))
+      .filter(box => box.width > 0.0 and box.height > 0.0)
     if found.size != count { hidden.push("{selector} is missing") }
     for i, box in found { boxes.push(("{selector} {i + 1}", box)) }
   }
@@ -167,28 +169,38 @@ test "on a small phone, a review shows every kind's cost, and the next meadow is
   expect tab.bounding_box(css("#meadow")).width == side
 }
 
-test "the wordiest review fits any screen from a small phone's up, held either way" {
-  set_time_limit(4m)
+pub const wordiest_hand = Hand {
+  center: Vector { x: 670.0, y: 366.0 },
+  radius: 130.0,
+  stretch: 0.5,
+  tilt: 45.0,
+  tremor: 0.1,
+}
 
-  // The buttons are larger on a touch screen.
-  tab = open_meadow(is_touched: each(false, true))
-  center = Vector { x: 670.0, y: 366.0 }
-  load_review(tab, [Hand { center, radius: 130.0, stretch: 0.5, tilt: 45.0, tremor: 0.1 }])
-  expect tab.is_visible("15.3% of a radius down and right") and tab.is_visible(css(".sharing"))
-
+pub fn cramped_screens(tab: BrowserTab, is_old: Bool = false) -> List<Text> {
   var cramped = List<Text>()
   for width in [320, 360, 414, 568, 640, 752, 753, 1024] {
     for height in [320, 360, 390, 480, 568, 640, 641, 720, 721, 900] {
       if width < 568 and height < 568 { continue }
       tab.resize(width, height)
-      fits = out_of_sight(tab, width, height).is_empty()
-        and tab.bounding_box(css("#meadow")).width >= 160.0
-        and not tab.overflows_horizontally(css("html"))
+      fits = out_of_sight(tab, width, height, is_old: is_old).is_empty()
+        and tab.bounding_box(css(if is_old { "#old-meadow" } else { "#meadow" })).width >= 160.0
+        and not tab.overflows_horizontally(css("html, .journal"))
       if not fits { cramped.push("{width} by {height}") }
     }
   }
 
-  expect cramped == []
+  cramped
+}
+
+test "the wordiest review fits any screen from a small phone's up, held either way" {
+  set_time_limit(4m)
+
+  // The buttons are larger on a touch screen.
+  tab = open_meadow(is_touched: each(false, true))
+  load_review(tab, [wordiest_hand])
+  expect tab.is_visible("15.3% of a radius down and right") and tab.is_visible(css(".sharing"))
+  expect cramped_screens(tab) == []
 }
 
 test "a review comes into sight, though the page was scrolled for the stroke" {

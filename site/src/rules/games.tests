@@ -36,5 +36,12 @@ pub fn entry_of(
   is_replay: Bool = false,
   id: Str? = none,
 ) -> Entry {
-  Entry.of(game_after(hands, number: number), id else "game-{serial}", serial, number, today, is_replay)
+  Entry.of(
+    game_after(hands, number: number),
+    id else "game-{serial}",
+    serial,
+    number,
+    today,
+    is_replay,
+  )
 }
