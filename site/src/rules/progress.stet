@@ -1,0 +1,100 @@
+// What the journal's first plays say about the player. Means are in tenths, as they're shown.
+import ./entry { Entry, Year }
+import ./journal { Journal }
+import ./score { Fault }
+
+// The latest games are compared with as many before them.
+const span = 5
+
+// A mean radius error under this many tenths of a percent is true to size.
+const least_bias = 20
+
+pub table Trend | title: Str {
+  better        | "better"
+  worse         | "worse"
+  same          | "the same"
+}
+
+// The games run newest first.
+pub type Progress { pub readonly games: List<Entry> }
+  claim @games.size > 0
+
+pub fn Progress.of(journal: Journal) -> Progress? {
+  claim (result is none) == journal.first_plays.is_empty()
+  claim if result is some(progress) { identical(progress.games, journal.first_plays) }
+
+  if journal.first_plays.is_empty() { none } else { Progress { games: journal.first_plays } }
+}
+
+pub fn Progress.latest(self) -> [Entry] { @games[..min(span, @games.size)] }
+
+pub fn Progress.earlier(self) -> [Entry] {
+  @games[min(span, @games.size)..min(2 * span, @games.size)]
+}
+
+// One kind's mean cost per game. There's no earlier one until there's a sixth game.
+pub data Means { latest: Int, earlier: Int? }
+
+pub fn Progress.means_of(self, fault: Fault) -> Means {
+  spec size = @games.size
+  claim is_mean(result.latest, 10 * cost_in(@games[..min(5, size)], fault), min(5, size))
+  claim (result.earlier is none) == (size < 6)
+  claim if result.earlier is some(earlier) {
+    is_mean(earlier, 10 * cost_in(@games[5..min(10, size)], fault), min(10, size) - 5)
+  }
+
+  Means {
+    latest: mean_cost(@latest(), fault),
+    earlier: if @earlier().is_empty() { none } else { mean_cost(@earlier(), fault) },
+  }
+}
+
+spec fn cost_in(games: [Entry], fault: Fault) -> Int { games.sum(game => game.cost_of(fault)) }
+
+fn mean_cost(games: [Entry], fault: Fault) -> Int {
+  rounded_mean(10 * games.sum(game => game.cost_of(fault)), games.size)
+}
+
+pub fn Means.trend(self) -> Trend? {
+  earlier = try @earlier
+  if @latest < earlier { :better } else if @latest > earlier { :worse } else { :same }
+}
+
+// The mean radius error of the latest games' rings, which is negative if they run small.
+fn Progress.radius_bias(self) -> Int {
+  errors = @latest().flat_map(game => game.years.map(signed_radius_error))
+  rounded_mean(errors.sum(), errors.size)
+}
+
+fn signed_radius_error(year: Year) -> Int {
+  if year.is_too_small { -Int(year.errors.radius) } else { Int(year.errors.radius) }
+}
+
+pub fn Progress.on_radius(self) -> Text {
+  bias = @radius_bias()
+  if bias.abs() < least_bias { return "Your rings run true to size" }
+  "Your rings run {in_tenths(bias.abs())}% {if bias < 0 { "small" } else { "large" }}"
+}
+
+pub fn in_tenths(mean: Int) -> Text {
+  require mean >= 0
+
+  "{mean / 10}.{mean % 10}"
+}
+
+fn rounded_mean(sum: Int, count: Int) -> Int {
+  require count > 0
+
+  claim is_mean(result, sum, count)
+
+  size = (2 * sum.abs() + count) / (2 * count)
+  if sum < 0 { -size } else { size }
+}
+
+// It's the nearest whole number to the true mean, and of two that are as near, the further from 0.
+spec fn is_mean(mean: Int, sum: Int, count: Int) -> Bool {
+  gap = 2 * (mean * count - sum)
+  if sum < 0 { -count <= gap < count } else { -count < gap <= count }
+}
+
+expect [14, 15, 25, -14, -15, -25].map(sum => rounded_mean(sum, 10)) == [1, 2, 3, -1, -2, -3]
