@@ -219,6 +219,43 @@ html, body { background: var(--night); }
 .contents p, .contents h2 { margin: 0; }
 .contents h2 { font: 500 1.4rem/1.25 var(--font-heading); letter-spacing: 0; }
 
+.findings { display: grid; grid-template-columns: minmax(0, 1fr) 20rem; gap: 1rem 2rem; }
+.means { display: grid; grid-template-columns: minmax(0, 1fr); gap: 0.4rem; align-content: start; }
+.means .omen { margin-top: 0.4rem; color: var(--gold); }
+.means .ledger td:last-child { font-weight: 400; }
+.better { font-weight: 700; color: var(--gold); }
+.kind { display: inline-flex; gap: 0.4rem; align-items: center; }
+.kind .swatch { width: 0.8rem; height: 0.8rem; border-width: 3px; }
+
+.chart {
+  display: grid;
+  grid-template: "legend legend legend" auto "up scale bars" 10rem ". . along" auto / auto auto minmax(0, 1fr);
+  column-gap: 0.4rem;
+  margin: 0;
+  padding: 0.75rem 1rem 0.6rem 0.5rem;
+  border-radius: 14px;
+  background: var(--raised);
+}
+
+.chart small { font-size: 0.8rem; color: var(--mist); }
+.chart :is(ul, ol, li) { margin: 0; padding: 0; list-style: none; }
+.chart .legend { grid-area: legend; display: flex; flex-wrap: wrap; gap: 0 0.75rem; justify-content: center; margin-bottom: 1rem; font-size: 0.85rem; }
+.up { grid-area: up; writing-mode: vertical-rl; rotate: 180deg; text-align: center; }
+.along { grid-area: along; margin-top: 1.5rem; text-align: center; }
+.scale { grid-area: scale; display: grid; align-content: space-between; justify-items: end; }
+.scale small { line-height: 0; }
+
+.bars {
+  grid-area: bars;
+  display: flex;
+  background: linear-gradient(var(--line) 1px, transparent 0) 0 0 / 100% 25%;
+  box-shadow: 0 1px var(--mist);
+}
+
+.bars li { position: relative; display: flex; flex: 1; justify-content: center; min-width: 0; }
+.bars small { position: absolute; top: calc(100% + 0.25rem); }
+.bar { display: flex; flex-direction: column-reverse; width: min(70%, 2.5rem); }
+
 .entries { display: grid; gap: 0.35rem; margin: 0; padding: 0; list-style: none; }
 .entries li { display: flex; align-items: center; margin: 0; padding-right: 0.35rem; border-radius: var(--radius); background: var(--raised); }
 
@@ -250,6 +287,7 @@ html, body { background: var(--night); }
 .steps button:not(.primary):hover { background: var(--accent); }
 
 @media (max-width: 42rem) {
+  .findings { grid-template-columns: minmax(0, 1fr); }
   .entry { grid-template: "total place" "costs costs" / 3.6rem 1fr; }
 }
 

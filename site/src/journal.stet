@@ -6,6 +6,7 @@ import widgets/dialog
 import widgets/toasts
 import ./old_game { OldGame }
 import ./paint/colors
+import ./progress { ProgressReport }
 import ./rules/entry { Entry }
 import ./rules/journal { most_first_plays, most_replays }
 import ./rules/meadow { Round }
@@ -72,6 +73,7 @@ pub view Journal(on.close) {
           <hgroup><h1>"Field journal"</h1><p>"Your finished games"</p></hgroup>
           <CloseButton on.click={on.close()}/>
         </header>
+        <ProgressReport journal={@held}/>
         <section>
           <h2>"Games"</h2>
           if @entries.is_empty() {

@@ -1,19 +1,12 @@
-import test_tabs { BrowserTab, css, in_row, wait }
+import test_tabs { css, in_row, wait }
 import ./player {
-  draw, finish_game, hand_on, hold_stroke, load_last_year, load_review, open_meadow,
-  pixels_per_unit, scores, store_games, stored_games,
+  draw, finish_game, forget, hand_on, hold_stroke, load_last_year, load_review, open_meadow,
+  pixels_per_unit, rows, scores, store_games, stored_games,
 }
 import ./rules/games { entry_of, the_seven }
 import ./rules/hands { Hand }
 
 with test_tabs
-
-pub fn rows(tab: BrowserTab) -> List<Text> { tab.texts(css(".entry")) }
-
-pub fn forget(tab: BrowserTab, total: Int) {
-  tab.click(in_row("{total}", css(".icon")))
-  tab.click("Forget")
-}
 
 const first_play = "Meadow 42 Mar 1, 2027 630 Center 0 Radius −70 Oval 0 Shake 0"
 const replay = "Meadow 42 Replay Mar 1, 2027 700 Center 0 Radius 0 Oval 0 Shake 0"

@@ -1,6 +1,6 @@
 // Plays the page as a person would, with positions given in the meadow's units.
 import json
-import test_tabs { BrowserTab, TestColor, css, open_blank_tab }
+import test_tabs { BrowserTab, TestColor, css, in_row, open_blank_tab }
 import ./rules/entry { Entry }
 import ./rules/games { game_after }
 import ./rules/hands { Hand }
@@ -84,4 +84,12 @@ pub fn store_games(tab: BrowserTab, entries: [Entry]) {
   for entry in entries {
     tab.store(:local, "fairy-ring-journal/{entry.id}", json.encode(entry))
   }
+}
+
+// What the open journal lists.
+pub fn rows(tab: BrowserTab) -> List<Text> { tab.texts(css(".entry")) }
+
+pub fn forget(tab: BrowserTab, total: Int) {
+  tab.click(in_row("{total}", css(".icon")))
+  tab.click("Forget")
 }
