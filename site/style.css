@@ -275,7 +275,7 @@ html, body { background: var(--night); }
 .entry strong { grid-area: total; font: 500 2rem/1 var(--font-heading); font-variant-numeric: lining-nums; color: var(--gold); }
 .entry small { color: var(--mist); }
 .place { grid-area: place; display: flex; flex-wrap: wrap; gap: 0 0.5rem; align-items: center; }
-.place small { flex-basis: 100%; }
+.place b { flex-basis: 100%; }
 .costs { grid-area: costs; display: grid; grid-template-columns: repeat(4, 1fr); font-variant-numeric: tabular-nums; }
 .costs > span { display: grid; line-height: 1.3; }
 
@@ -285,6 +285,12 @@ html, body { background: var(--night); }
 .ledger tr:has(.row-link):hover { background: var(--raised); }
 .steps { display: grid; grid-template-columns: 3rem 1fr 3rem; gap: 0.5rem; }
 .steps button:not(.primary):hover { background: var(--accent); }
+
+/* The way out stays in reach, however long the list is. */
+@media (min-height: 30rem) {
+  .journal:has(.contents) { scroll-padding-top: 5.5rem; }
+  .journal .contents .masthead { position: sticky; top: 0; z-index: 1; margin: -0.6rem -0.3rem; padding: 0.6rem 0.3rem; background: var(--night); }
+}
 
 @media (max-width: 42rem) {
   .findings { grid-template-columns: minmax(0, 1fr); }

@@ -113,8 +113,8 @@ view Row(entry: Entry, has_focus: Bool, on.choose, on.forget) {
     <button class="plain entry" autofocus={has_focus} on.click={on.choose()}>
       <span class="place">
         <b>"Meadow {entry.number}"</b>
-        if entry.is_replay { <span class="badge">"Replay"</span> }
         <small>{@date}</small>
+        if entry.is_replay { <span class="badge">"Replay"</span> }
       </span>
       <strong>"{entry.total()}"</strong>
       <span class="costs">

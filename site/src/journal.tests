@@ -9,7 +9,7 @@ import ./rules/hands { Hand }
 with test_tabs
 
 const first_play = "Meadow 42 Mar 1, 2027 630 Center 0 Radius −70 Oval 0 Shake 0"
-const replay = "Meadow 42 Replay Mar 1, 2027 700 Center 0 Radius 0 Oval 0 Shake 0"
+const replay = "Meadow 42 Mar 1, 2027 Replay 700 Center 0 Radius 0 Oval 0 Shake 0"
 
 test "a replay is listed above its first play, and each can be forgotten for good" {
   set_time_limit(4m)

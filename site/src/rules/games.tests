@@ -35,9 +35,10 @@ pub fn entry_of(
   serial: Size = 0,
   is_replay: Bool = false,
   id: Str? = none,
+  steps: Size = 180,
 ) -> Entry {
   Entry.of(
-    game_after(hands, number: number),
+    game_after(hands, number: number, steps: steps),
     id else "game-{serial}",
     serial,
     number,
