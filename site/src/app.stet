@@ -6,7 +6,10 @@ import ./chimes
 import ./journal { Journal }
 import ./panel { Panel }
 import ./play
+import ./shelf
 import ./stage { Stage }
+
+claim before shelf.forget(_) { dialog.confirm returned true }
 
 // On a phone, the page may have been scrolled a long way, to read the brief or a review's caption.
 task keep_meadow_in_view {

@@ -1,6 +1,8 @@
 import test_tabs { BrowserTab, TestColor, css, role, wait }
 import ./close_up { gold, through_champignons }
-import ./player { draw, finish_game, forget, load_review, long_oval, open_meadow, rows, scores, store_games }
+import ./player {
+  draw, finish_game, forget, load_review, long_oval, open_meadow, rows, scores, store_games,
+}
 import ./review { cramped_screens, out_of_sight, wordiest_hand }
 import ./rules/games { entry_of, the_seven }
 import ./rules/hands { Hand }

@@ -14,6 +14,8 @@ pub fn journal() -> Journal { Journal.of(stored_entries()) }
 
 // Returns false if the browser won't save it. Older entries only make way once it has.
 pub fn enter(number: MeadowNumber, game: Game) -> Bool {
+  claim before remove(_) { Storage.set returned true }
+
   today = locale.local_date(Clock.now()) else panic("the device has no date")
   var stored = stored_entries()
   entry = Journal.of(stored).entry_for(game, page.uuid(), number, today)
@@ -26,6 +28,9 @@ pub fn enter(number: MeadowNumber, game: Game) -> Bool {
 
 // Returns false if the browser won't allow it.
 pub fn forget(id: Str) -> Bool {
+  // The game under way and the best total are saved under other keys.
+  claim before Storage.set(_, key, _) { key.starts_with("fairy-ring-journal/") }
+
   // Two tabs that save at the same instant can leave one too many, which mustn't fill the gap.
   for gone in pushed_out(stored_entries()) { _ = remove(gone.id) }
   remove(id)

@@ -56,6 +56,37 @@ pub fn Journal.entry_for(self, game: Game, id: Str, number: MeadowNumber, date: 
 
 // What's stored, but has been pushed out by newer games of its own kind.
 pub fn pushed_out(stored: [Entry]) -> List<Entry> {
-  kept = Journal.of(stored).entries()
-  stored.filter(entry => kept.all(other => other.id != entry.id))
+  spec journal = Journal.of(stored)
+  claim is_permutation(journal.first_plays + journal.replays + result, stored)
+  claim every gone in result {
+    if gone.is_replay {
+      journal.replays.size == 10 and every kept in journal.replays { kept.serial >= gone.serial }
+    } else {
+      journal.first_plays.size == 30
+        and every kept in journal.first_plays { kept.serial >= gone.serial }
+    }
+  }
+
+  oldest(stored.filter(entry => not entry.is_replay), most_first_plays)
+    + oldest(stored.filter(entry => entry.is_replay), most_replays)
+}
+
+// All but the newest `spared`.
+fn oldest(entries: [Entry], spared: Size) -> List<Entry> {
+  newest_first(entries)[min(spared, entries.size)..]
+}
+
+// Wherever a replay comes in the storage, the first plays are as they'd be without it. Progress is
+// made of those alone.
+pub proof fn a_replay_changes_no_first_play(stored: [Entry], without: [Entry], at: Size) {
+  require at < stored.size, stored[at].is_replay
+  require identical(without, stored[..at] + stored[at + 1..])
+
+  claim identical(Journal.of(stored).first_plays, Journal.of(without).first_plays)
+
+  prove identical(stored, stored[..at] + [stored[at]] + stored[at + 1..])
+  prove identical(
+    stored.filter(entry => not entry.is_replay),
+    without.filter(entry => not entry.is_replay),
+  )
 }

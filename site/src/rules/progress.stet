@@ -62,8 +62,15 @@ pub fn Means.trend(self) -> Trend? {
 
 // The mean radius error of the latest games' rings, which is negative if they run small.
 fn Progress.radius_bias(self) -> Int {
-  errors = @latest().flat_map(game => game.years.map(signed_radius_error))
-  rounded_mean(errors.sum(), errors.size)
+  spec rings = @games[..min(5, @games.size)].flat_map(game => game.years)
+  claim is_mean(
+    result,
+    rings.sum(ring => (if ring.is_too_small { -1 } else { 1 }) * Int(ring.errors.radius)),
+    rings.size,
+  )
+
+  years = @latest().flat_map(game => game.years)
+  rounded_mean(years.sum(signed_radius_error), years.size)
 }
 
 fn signed_radius_error(year: Year) -> Int {
