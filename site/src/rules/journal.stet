@@ -85,8 +85,4 @@ pub proof fn a_replay_changes_no_first_play(stored: [Entry], without: [Entry], a
   claim identical(Journal.of(stored).first_plays, Journal.of(without).first_plays)
 
   prove identical(stored, stored[..at] + [stored[at]] + stored[at + 1..])
-  prove identical(
-    stored.filter(entry => not entry.is_replay),
-    without.filter(entry => not entry.is_replay),
-  )
 }
