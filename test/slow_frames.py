@@ -102,4 +102,5 @@ def main():
         sys.exit(f"a true stroke's score, by the number of frames: {scores}")
 
 
-main()
+if __name__ == "__main__":
+    main()

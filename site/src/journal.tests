@@ -135,3 +135,19 @@ test "a double click that closes the journal presses nothing in the game" {
   tab.double_click("Close the journal")
   expect tab.screen() == before
 }
+
+test "closing the journal finds the page scrolled as it was" {
+  set_time_limit(2m)
+  tab = open_meadow()
+  tab.resize(320, 568)
+  store_games(tab, [entry_of(42, the_seven(42))])
+  tab.scroll_by(css("h2"), 0.0, 10.0)
+  before = tab.bounding_box(css("#meadow"))
+  expect tab.bounding_box(css("h1")).y < 5.0
+  tab.press_in("Journal", "enter")
+  tab.scroll_by(css(".chart"), 0.0, 2000.0)
+  tab.click(css(".entry"))
+  tab.click("Year 7")
+  tab.click("Close the journal")
+  expect tab.bounding_box(css("#meadow")) == before
+}
