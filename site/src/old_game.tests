@@ -146,7 +146,14 @@ test "the keyboard steps through the years and back, and keeps its place" {
   tab = open_meadow()
   store_games(tab, [entry_of(42, the_seven(42)), entry_of(7, the_seven(7), serial: 1)])
   tab.press_in("Journal", "enter")
-  for key in ["tab", "tab", "tab", "tab", "enter", "tab", "tab", "tab", "enter"] { tab.press(key) }
+
+  // Tab passes the close button, the means and the newer game's two buttons.
+  for _ in 0..5 { tab.press("tab") }
+  tab.press("enter")
+
+  // It stops at the table itself, and then at each year.
+  for _ in 0..3 { tab.press("tab") }
+  tab.press("enter")
   expect shown(tab, "h1") == ["Meadow 42, year 2"] and tab.is_focused("Back to the table")
 
   tab.press_in(css(".journal [aria-selected=true]"), "down")
