@@ -41,6 +41,21 @@ fn keeps_off(ring: Ring, other: Ring) -> Bool {
   other.id == ring.id or ring.mushrooms.all(spot => other.circle.stays_clear_of(spot))
 }
 
+pub fn Season.can_spare(self, picks: [Spot]) -> Bool { @rings.all(ring => ring.can_spare(picks)) }
+
+// No two mushrooms share a spot, so a spot is enough to say which was picked.
+pub fn Season.without(self, picks: [Spot]) -> Season {
+  require @can_spare(picks)
+
+  claim every id, ring in @rings { identical(result.rings[id], ring.without(picks)) }
+  claim result.strays == @strays.filter(stray => not picks.has(stray.spot))
+
+  Season {
+    rings: @rings.map(ring => ring.without(picks)),
+    strays: @strays.filter(stray => not picks.has(stray.spot)),
+  }
+}
+
 // Someone who traces an outline never meets a mushroom that isn't that ring's own.
 pub proof fn no_mushroom_misleads(season: Season, traced: Int, owner: Int) {
   require 0 <= traced < ring_count, 0 <= owner < ring_count

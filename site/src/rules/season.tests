@@ -31,3 +31,13 @@ test "a season has each ring once" {
   rings.truncate(8)
   expect Season.of(rings, []) is none
 }
+
+test "picks come from the rings and the strays alike, as long as every ring can spare them" {
+  var rings = sample_rings(100)
+  rings[4] = sample_ring(4, 500, 500, 100, count: 6)
+  strays = [120, 150].map(x => Mushroom { spot: Spot { x, y: 200 }, species: :blewit })
+  season = Season.of(rings, strays) else panic("that isn't a season")
+  expect season.without([strays[0].spot, rings[4].mushrooms[5]])
+    == Season.of(sample_rings(100), [strays[1]])
+  expect not season.can_spare([rings[8].mushrooms[2]])
+}

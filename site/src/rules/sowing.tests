@@ -23,10 +23,14 @@ test "a number always grows the same meadow, and the next grows another" {
 
 fn gives_back_its_circle(ring: Ring) -> Bool {
   points = ring.mushrooms.map(Vector.at)
-  center = circumcenter(points[0], points[points.size / 2], points[points.size - 1])
+  three_give_back(ring, points[0], points[points.size / 2], points[points.size - 1])
+}
+
+fn three_give_back(ring: Ring, a: Vector, b: Vector, c: Vector) -> Bool {
+  center = circumcenter(a, b, c)
   radius = F64(ring.circle.radius)
   center.distance_to(Vector.at(ring.circle.center)) < 0.06 * radius
-    and center.distance_to(points[0]).is_near(radius, 0.06 * radius)
+    and center.distance_to(a).is_near(radius, 0.06 * radius)
 }
 
 test "every meadow grows, its arcs narrow, and three mushrooms give each circle to within 6%" {
@@ -39,6 +43,21 @@ test "every meadow grows, its arcs narrow, and three mushrooms give each circle 
         if round > 0 { expect span_of(ring) < span_of(seasons[round - 1].rings[id]) }
       }
     }
+  }
+}
+
+test "a ring that's picked as bare as it can be, from one end, still gives its circle to within 6%" (
+  number: MeadowNumber,
+  is_from_last: Bool,
+) {
+  for ring in sow(number).meadow.seasons.flat_map(season => season.rings) {
+    var picks = List<Spot>()
+    for spot in if is_from_last { ring.mushrooms.reversed() } else { ring.mushrooms } {
+      if picks.size < 8 and ring.can_spare(picks + [spot]) { picks.push(spot) }
+    }
+
+    left = ring.without(picks).mushrooms.map(Vector.at)
+    expect left.any(b => three_give_back(ring, left[0], b, left[left.size - 1]))
   }
 }
 
