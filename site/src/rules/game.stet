@@ -1,5 +1,6 @@
 // A game: one ring to finish in each round, while the meadow ages.
 import ./attempt { Attempt }
+import ./grid { Spot }
 import ./judge { Refusal }
 import ./meadow { Meadow, Round, round_count }
 import ./ring { Ring }
@@ -9,6 +10,11 @@ import ./stroke { Stroke }
 
 pub const best_total = round_count * full_marks
 
+pub const basket_size = 8
+
+// Where the mushrooms stood that were picked in one year.
+pub type Basket = List<Spot> where it.size <= basket_size
+
 pub type Phase = drawing | reviewing | over
 
 pub type Game {
@@ -16,12 +22,18 @@ pub type Game {
   pub readonly round: Round = 0,
   pub readonly phase: Phase = :drawing,
   pub readonly attempts: List<Attempt> = [],
+  pub readonly baskets: List<Basket> = [[]],
 }
   // Each round is scored exactly once, and the game isn't over until they all have been.
   claim @attempts.size == @round + (if @phase == :drawing { 0 } else { 1 })
   claim if @phase == :over { @round == round_count - 1 }
-  // Each year's score is for one of that year's rings.
-  claim every round, attempt in @attempts { @meadow.seasons[round].rings.has(attempt.ring) }
+  // Each year has its own basket, which never leaves a ring too bare to determine its circle.
+  claim @baskets.size == @round + 1
+  claim every round, basket in @baskets { @meadow.seasons[round].can_spare(basket) }
+  // Each year's score is for one of that year's rings, less what was picked from it.
+  claim every round, attempt in @attempts {
+    @meadow.seasons[round].without(@baskets[round]).rings.has(attempt.ring)
+  }
   // A ring whose circle has been shown can't be scored again.
   claim every later in 0..@attempts.size {
     every earlier in 0..later { @attempts[earlier].ring.id != @attempts[later].ring.id }
@@ -29,14 +41,19 @@ pub type Game {
 
 pub fn Game.new(take meadow: Meadow) -> Game {
   claim identical(result.meadow, meadow) and result.round == 0 and result.phase == :drawing
+  claim result.basket().is_empty()
 
   Game { meadow }
 }
 
-pub fn Game.season(self) -> read Season {
-  claim identical(result, @meadow.seasons[@round])
+pub fn Game.basket(self) -> read Basket { @baskets[@round] }
 
-  @meadow.seasons[@round]
+// This year's mushrooms, less those that have been picked.
+pub fn Game.season(self) -> Season {
+  claim identical(result, @meadow.seasons[@round].without(@baskets[@round]))
+  claim if @basket().is_empty() { identical(result, @meadow.seasons[@round]) }
+
+  @meadow.seasons[@round].without(@basket())
 }
 
 // A finished ring goes to flower, and has no mushrooms in later rounds. These are the rest.
@@ -141,6 +158,49 @@ pub fn Game.total(self) -> Int {
   @attempts.sum(attempt => attempt.errors.score())
 }
 
+// Takes the mushroom that stands at a spot, if there is one and this round hasn't been scored.
+pub fn Game.pick(edit self, spot: Spot) fails Refusal {
+  spec is_there = old @phase == :drawing
+    and any seen in old @standing_mushrooms() { seen.spot == spot }
+  spec is_full = (old @basket()).size == 8
+  spec is_needed = not (old @meadow).seasons[old @round].can_spare((old @basket()) + [spot])
+
+  claim never panics
+  claim (fails :basket_full) == (is_there and is_full)
+  claim fails == (is_there and (is_full or is_needed))
+  claim if fails or not is_there {
+    identical(self, old self)
+  } else {
+    @basket() == old @basket() + [spot]
+  }
+
+  // It never uses up a year, or changes an earlier one or a later one.
+  claim @round == old @round and @phase == old @phase and identical(@attempts, old @attempts)
+  claim identical(@meadow, old @meadow) and identical(@baskets[..@round], old @baskets[..@round])
+
+  if @phase != :drawing or not @standing_mushrooms().any(seen => seen.spot == spot) { return }
+  if @basket().size == basket_size { fail Refusal.basket_full }
+
+  picks = @basket() + [spot]
+  if not @meadow.seasons[@round].can_spare(picks) { fail Refusal.ring_needs_it }
+  @baskets[@round] = picks
+}
+
+// Empties the basket, unless this round has been scored.
+pub fn Game.put_back(edit self) {
+  claim never panics
+  claim if old @phase == :drawing {
+    @basket().is_empty() and identical(@season(), @meadow.seasons[@round])
+  } else {
+    identical(self, old self)
+  }
+
+  claim @round == old @round and @phase == old @phase and identical(@attempts, old @attempts)
+  claim identical(@meadow, old @meadow) and identical(@baskets[..@round], old @baskets[..@round])
+
+  if @phase == :drawing { @baskets[@round] = [] }
+}
+
 // Scores a stroke, unless this round already has one.
 pub fn Game.submit(edit self, stroke: Stroke) fails Refusal {
   spec rings = old @unfinished_rings()
@@ -171,6 +231,7 @@ pub fn Game.submit(edit self, stroke: Stroke) fails Refusal {
 
   // One that does count adds its own attempt, and leaves the meadow and the earlier scores alone.
   claim identical(@meadow, old @meadow) and @round == old @round
+  claim identical(@baskets, old @baskets)
   claim if succeeds and old @phase == :drawing {
     @phase == :reviewing
       and identical(@attempts[..@round], old @attempts[..])
@@ -206,11 +267,18 @@ pub fn Game.advance(edit self) {
     @phase == :drawing and @round == old @round + 1
   }
 
+  // A new year has an empty basket, and all of its mushrooms.
+  claim identical(@baskets[..=old @round], old @baskets[..])
+  claim if @round != old @round {
+    @basket().is_empty() and identical(@season(), @meadow.seasons[@round])
+  }
+
   if @phase != :reviewing { return }
   if @round == round_count - 1 {
     @phase = :over
   } else {
     @round += 1
+    @baskets.push([])
     @phase = :drawing
   }
 }

@@ -1,3 +1,4 @@
+import ./games { pick_at_random, the_two }
 import ./hands { Hand, stroke_of }
 import ./sowing { MeadowNumber, sow }
 import ./vector { Vector }
@@ -156,4 +157,99 @@ test "a circle around the whole of meadow 42 costs 100 points in all" {
   var game = Game(sow(42).meadow)
   game.submit(circle_at(500, 500, 450))
   expect score.Fault.all.map(fault => game.attempts[0].errors.cost_of(fault)) == [49, 51, 0, 0]
+}
+
+test "a pick takes one mushroom or changes nothing, and putting back undoes them all" (
+  years: Years,
+  number: MeadowNumber,
+  choices: List<u8>,
+) {
+  start = game_after(years, number, 0)
+  var game = copy start
+  for choice in choices {
+    (before, standing) = (copy game, game.standing_mushrooms())
+    at = Int(choice) % standing.size
+    game.pick(standing[at].spot) catch _ {
+      expect game == before
+      continue
+    }
+
+    expect game.standing_mushrooms() == standing[..at] + standing[at + 1..]
+  }
+
+  game.put_back()
+  expect game == start
+}
+
+test "whatever is picked, a true stroke gets full marks, and the next year is the same" (
+  years: Years,
+  number: MeadowNumber,
+  id: u8,
+  choices: List<u8>,
+) {
+  var plain = game_after(years, number, 0)
+  var game = copy plain
+  ring = copy plain.unfinished_rings()[Int(id) % (9 - years)]
+  for spot in ring.mushrooms[..4] {
+    game.pick(spot) catch _ {}
+  }
+
+  pick_at_random(edit game, choices)
+
+  game.submit(Hand.on(ring.circle).stroke())
+  expect game.under_review()?.ring.id == ring.id and game.total() == plain.total() + 100
+  plain.submit(Hand.on(ring.circle).stroke())
+  game.advance()
+  plain.advance()
+  if years < 6 {
+    expect game.basket().is_empty() and game.standing_mushrooms() == plain.standing_mushrooms()
+  }
+}
+
+test "picked mushrooms have no part in which ring a stroke fits best" {
+  var game = Game(sow(42).meadow)
+  (picks, is_put_back, id, count, total) = each(
+    (the_two[..0], false, 1, 16, 19),
+    (the_two[..], false, 0, 10, 0),
+    (the_two[..], true, 1, 16, 19),
+  )
+  for spot in picks { game.pick(spot) }
+  if is_put_back { game.put_back() }
+  game.submit(circle_at(480, 500, 180))
+  ring = game.attempts[0].ring
+  expect (ring.id, ring.mushrooms.size, game.total()) == (id, count, total)
+}
+
+test "a ring keeps its last five, though the basket has room, and a full basket is said first" {
+  var game = Game(sow(42).meadow)
+  spots = copy game.season().rings[0].mushrooms
+  for spot in spots[2..9] { game.pick(spot) }
+  expect game.pick(spots[10]) fails Refusal.ring_needs_it
+  game.pick(Spot { x: 450, y: 73 })
+  expect game.pick(spots[10]) fails Refusal.basket_full
+}
+
+test "in the last year, a ring keeps the mushroom that gives it its bend, and spares another" {
+  var game = Game(sow(42).meadow)
+  for id in 1..=6 {
+    game.submit(hand_on(game, id).stroke())
+    game.advance()
+  }
+
+  expect game.season().rings[0].mushrooms.size == 7
+  expect game.pick(Spot { x: 519, y: 345 }) fails Refusal.ring_needs_it
+  game.pick(Spot { x: 727, y: 491 })
+  expect game.season().rings[0].mushrooms.size == 6
+}
+
+test "nothing is picked twice, from a finished ring or in a review, nor put back in one" {
+  var game = Game(sow(42).meadow)
+  game.pick(the_two[0])
+  game.pick(the_two[0])
+  game.submit(hand_on(game, 3).stroke())
+  game.pick(the_two[1])
+  game.put_back()
+  game.advance()
+  game.pick(copy game.season().rings[3].mushrooms[0])
+  expect game.baskets == [[the_two[0]], []]
 }

@@ -2,6 +2,7 @@
 import time { Date }
 import ./entry { Entry }
 import ./game { Game }
+import ./grid { Spot }
 import ./hands { Hand, stroke_of }
 import ./sowing { MeadowNumber, sow }
 
@@ -28,6 +29,17 @@ pub fn game_after(hands: [Hand], number: MeadowNumber = 42, steps: Size = 180) -
 
   game
 }
+
+// Tries to pick these mushrooms, by their places among those that are standing.
+pub fn pick_at_random(edit game: Game, choices: [u8]) {
+  for choice in choices {
+    standing = game.standing_mushrooms()
+    game.pick(copy standing[Int(choice) % standing.size].spot) catch _ {}
+  }
+}
+
+// These are two of the twelve fly agarics of ring 0, in the first year of meadow 42.
+pub const the_two: List<Spot> = [Spot { x: 491, y: 466 }, Spot { x: 516, y: 465 }]
 
 pub fn entry_of(
   number: MeadowNumber,
