@@ -3,19 +3,27 @@
 import json { Json }
 import time { Date }
 import ./attempt { Attempt }
-import ./game { Game, standing_in }
+import ./game { Basket, Game, standing_in }
 import ./line { Line }
-import ./meadow { Round, round_count }
+import ./meadow { Meadow, Round, round_count }
 import ./outcome { Outcome }
 import ./oval { Oval }
 import ./score { Errors, Fault }
-import ./season { ring_count }
+import ./season { Season, ring_count }
 import ./sight { Sight }
 import ./sowing { Land, MeadowNumber }
 
 type RingId = Int where 0 <= it < ring_count
 
-pub data Year { ring: RingId, oval: Oval, errors: Errors, is_too_small: Bool, line: Line }
+pub data Year {
+  ring: RingId,
+  oval: Oval,
+  errors: Errors,
+  is_too_small: Bool,
+  line: Line,
+  basket: Basket = [],
+}
+
 pub Year is Json
 
 // A later game has a higher `serial`, even if the clock has been put back.
@@ -49,16 +57,25 @@ pub fn Entry.of(
 
   claim result.total() == game.total()
 
-  Entry { id, serial, number, date, is_replay, years: game.attempts.map(year_of) }
+  // It has the mushrooms that the player saw too, in the scored ring and all around it.
+  claim every round, attempt in game.attempts {
+    season = result.season(game.meadow, round)
+    identical(season, game.meadow.seasons[round].without(game.baskets[round]))
+      and season.rings[attempt.ring.id] == attempt.ring
+  }
+
+  years = List.filled_by(round_count, round => year_of(game.attempts[round], game.baskets[round]))
+  Entry { id, serial, number, date, is_replay, years }
 }
 
-fn year_of(attempt: Attempt) -> Year {
+fn year_of(attempt: Attempt, basket: Basket) -> Year {
   Year {
     ring: attempt.ring.id,
     oval: attempt.oval,
     errors: attempt.errors,
     is_too_small: attempt.outcome().is_too_small(),
     line: Line.of(attempt.stroke),
+    basket,
   }
 }
 
@@ -73,17 +90,24 @@ pub proof fn adds_up_to_700(entry: Entry) {
   claim entry.total() + eye + hand == 700
 }
 
+// A year's mushrooms, less its picks. Only a damaged entry has picks that couldn't have been made,
+// and that can't be told without growing its meadow. Then the year is shown as it came up.
+fn Entry.season(self, meadow: Meadow, round: Round) -> Season {
+  (grown, basket) = (meadow.seasons[round], @years[round].basket)
+  if grown.can_spare(basket) { grown.without(basket) } else { grown }
+}
+
 // One year's review as it first was, or for none, the game's ending.
 pub fn Entry.sight(self, land: Land, reviewed: Round?) -> Sight {
   round = reviewed else round_count - 1
   outcomes = List.filled_by(round + 1, i => Outcome {
     points: @years[i].line.points(),
-    ring: land.meadow.seasons[i].rings[@years[i].ring],
+    ring: @season(land.meadow, i).rings[@years[i].ring],
     oval: @years[i].oval,
     errors: @years[i].errors,
   })
 
-  season = land.meadow.seasons[round]
+  season = @season(land.meadow, round)
   unfinished = season.rings.filter(ring => outcomes.all(outcome => outcome.ring.id != ring.id))
   Sight {
     number: @number,

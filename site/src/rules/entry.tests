@@ -1,4 +1,4 @@
-import ./games { entry_of, the_seven }
+import ./games { entry_of, pick_at_random, the_seven, today }
 import ./hands { Hand }
 import ./sowing { sow }
 import ./vector { Vector }
@@ -47,6 +47,38 @@ test "a saved entry shows each review and the ending as they first were" (
   expect_alike(entry.sight(land, none), Sight.of(number, land.terrain, game))
 }
 
+test "a saved entry shows each year without its own picks" (
+  number: MeadowNumber,
+  choices: List<u8>,
+) {
+  land = sow(number)
+  var game = Game(land.meadow), seen = List<Sight>()
+  for round, hand in the_seven(number) {
+    game.pick(copy game.season().rings[round].mushrooms[1]) catch _ {}
+    pick_at_random(edit game, choices)
+    game.submit(hand.stroke())
+    seen.push(Sight.of(number, land.terrain, game))
+    game.advance()
+  }
+
+  entry = json.decode<Entry>(json.encode(Entry.of(game, "picked", 0, number, today, false)))
+  for round, sight in seen { expect_alike(entry.sight(land, round), sight) }
+  expect_alike(entry.sight(land, none), Sight.of(number, land.terrain, game))
+}
+
+test "an entry that was saved before picking has nothing picked" {
+  entry = entry_of(42, the_seven(42))
+  text = json.encode(entry).replace(`,"basket":[]`, "")
+  expect not text.contains("basket") and json.decode<Entry>(text) == entry
+}
+
+test "an entry with picks that no ring could spare still opens, with that year as it came up" {
+  (land, entry) = (sow(42), entry_of(42, the_seven(42)))
+  var damaged = copy entry
+  damaged.years[0].basket = land.meadow.seasons[0].rings[0].mushrooms[..8]
+  expect damaged.sight(land, 0) == entry.sight(land, 0)
+}
+
 test "a damaged entry isn't read" {
   text = json.encode(entry_of(42, the_seven(42)))
   last_year = text.find_bytes(`,{"ring":6`) else panic("there's no seventh year")
@@ -57,6 +89,7 @@ test "a damaged entry isn't read" {
     text.replace(`"number":42`, `"number":0`),
     text.replace(`"ring":6`, `"ring":9`),
     text.replace(`"radius":0`, `"radius":-1`),
+    text.replace(`"basket":[]`, `"basket":[` + List.filled(9, `{"x":1,"y":1}`).join(",") + "]"),
     text.replace("2027-03-01", "2027-02-30"),
     text.replace(`"shares":"`, `"shares":"AAAA`),
   )

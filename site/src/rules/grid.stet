@@ -1,4 +1,5 @@
 // Mushrooms and rings stand on whole numbers, so that the rules about them are exact.
+import json { Json }
 
 // The meadow is a square with sides this long, and y points down.
 pub const meadow_size = 1000
@@ -13,6 +14,8 @@ pub type Coordinate = Int where 0 <= it <= meadow_size
 pub type Radius = Int where 50 <= it <= 500
 
 pub data Spot { x: Coordinate, y: Coordinate }
+pub Spot is Json
+
 pub data Circle { center: Spot, radius: Radius }
 
 pub fn Spot.squared_distance_to(self, other: Spot) -> Int {

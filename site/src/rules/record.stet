@@ -1,7 +1,7 @@
-// What's saved of a game. It's only the strokes, which are scored again when it's resumed, so no
-// saved text can break the claims on a Game.
+// What's saved of a game. It's only the picks and the strokes, which are played again when it's
+// resumed, so no saved text can break the claims on a Game.
 import json { Json }
-import ./game { Game }
+import ./game { Basket, Game }
 import ./meadow { Meadow }
 import ./sowing { MeadowNumber }
 import ./stroke { Stroke }
@@ -17,6 +17,7 @@ Position is Json
 pub type Record {
   pub readonly number: MeadowNumber,
   traces: List<List<Position>>,
+  baskets: List<Basket> = [],
   is_reviewing: Bool,
   pub readonly is_left_out: Bool = false,
 }
@@ -26,18 +27,33 @@ pub Record is Json
 pub fn Record.of(number: MeadowNumber, game: Game, is_left_out: Bool = false) -> Record {
   traces =
     game.attempts.map(attempt => attempt.stroke.trace.map(it => Position { x: it.x, y: it.y }))
-  Record { number, traces, is_reviewing: game.phase == :reviewing, is_left_out }
+  Record {
+    number,
+    traces,
+    baskets: game.baskets,
+    is_reviewing: game.phase == :reviewing,
+    is_left_out,
+  }
 }
 
-// Plays the strokes again, and stops at one that doesn't go far enough around its ring.
+// Plays the game again, and stops at a pick that's refused, or a stroke that doesn't go far enough
+// around its ring.
 pub fn Record.resume(self, take meadow: Meadow) -> Game {
   var game = Game(meadow)
   for trace in @traces {
     game.advance()
+    @pick_again(edit game) catch _ { return game }
     stroke = Stroke.of(trace.map(it => Vector { x: it.x, y: it.y })) else return game
     game.restore(stroke) catch _ { return game }
   }
 
   if not @is_reviewing { game.advance() }
+  @pick_again(edit game) catch _ { return game }
   game
+}
+
+// An older page saved no baskets.
+fn Record.pick_again(self, edit game: Game) {
+  basket = @baskets.get(game.round) else return
+  for spot in basket { game.pick(spot) }
 }

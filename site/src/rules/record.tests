@@ -1,3 +1,4 @@
+import ./games { pick_at_random }
 import ./hands { Hand }
 import ./judge { Refusal }
 import ./sowing { sow }
@@ -18,6 +19,41 @@ test "a game is resumed exactly, after any move" (number: MeadowNumber, pick: u8
   }
 
   expect game.phase == :over
+}
+
+test "a game is resumed exactly, with each year's picks" (number: MeadowNumber, choices: List<u8>) {
+  var game = Game(sow(number).meadow)
+  for round in 0..7 {
+    pick_at_random(edit game, choices[min(round, choices.size)..])
+    expect after_saving(number, game) == game
+    game.submit(Hand.on(game.unfinished_rings()[0].circle).stroke())
+    expect after_saving(number, game) == game
+    game.advance()
+    expect after_saving(number, game) == game
+  }
+}
+
+test "a game that was saved before picking has nothing picked, and can be picked in" {
+  meadow = sow(42).meadow
+  var played = Game(meadow)
+  played.submit(Hand.on(meadow.seasons[0].rings[3].circle).stroke())
+  played.advance()
+  text = json.encode(Record.of(42, played)).replace(`"baskets":[[],[]],`, "")
+  expect not text.contains("baskets")
+
+  var game = json.decode<Record>(text).resume(meadow)
+  expect game == played
+  game.pick(copy game.season().strays[0].spot)
+  expect game.basket().size == 1 and after_saving(42, game) == game
+}
+
+test "saved picks can't leave a ring too bare, and their year is left to be drawn again" {
+  meadow = sow(42).meadow
+  ring = meadow.seasons[0].rings[0]
+  trace = Hand.on(ring.circle).trace().map(it => Position { x: it.x, y: it.y })
+  baskets: List<Basket> = [ring.mushrooms[2..10]]
+  game = Record { number: 42, traces: [trace], baskets, is_reviewing: true }.resume(meadow)
+  expect game.phase == :drawing and game.season().rings[0].mushrooms.size == 5
 }
 
 test "a saved stroke that doesn't count leaves its year to be drawn again" {
