@@ -129,6 +129,11 @@ html, body { background: var(--night); }
   color: var(--moon);
 }
 
+/* It's as tall without its button, so a pick can't bring on a scroll bar that moves the meadow. */
+.basket { display: flex; gap: 0.5rem; align-items: center; justify-content: space-between; height: 2.75rem; color: var(--mist); }
+.basket b { color: var(--moon); font-variant-numeric: tabular-nums; }
+.basket button:hover { background: var(--accent); }
+
 .omen { font: italic 1.15rem/1.45 var(--font-heading); color: var(--mist); }
 .aside { color: var(--mist); }
 

@@ -12,7 +12,7 @@ import ./rules/camera { Camera }
 import ./rules/game { Phase }
 import ./rules/grid { meadow_size }
 import ./rules/score { Fault }
-import ./rules/season { ring_count }
+import ./rules/season { Mushroom, ring_count }
 import ./rules/sight { Sight }
 
 // More pixels than this across cost frames, and can hardly be seen.
@@ -27,6 +27,7 @@ data Picture {
   number: Int,
   round: Int,
   phase: Phase? = none,
+  standing: List<Mushroom> = [],
   lens: Fault? = none,
   seconds: F64 = 0.0,
 }
@@ -93,7 +94,7 @@ pub view Layers(sight: Sight, lens: Fault?, is_played: Bool = false, children: v
     place = Picture { pixels, losses: @losses, number: sight.number, round: sight.round }
     match layer {
       :ground => place
-      :meadow => Picture { ..place, phase: sight.phase, lens, seconds: @seconds_in_phase }
+      :meadow => Picture { ..place, phase: sight.phase, standing: sight.standing, lens, seconds: @seconds_in_phase }
       :air => Picture { ..place, seconds: clock }
     }
   }

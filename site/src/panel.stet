@@ -1,6 +1,7 @@
 // What's said beside the meadow, in each phase of the game.
 import browser
 import icons { Icon }
+import ./basket { Basket }
 import ./brief { Brief }
 import ./ending { Ending }
 import ./play
@@ -24,6 +25,7 @@ pub view Panel() {
         </button>
       </Review>
     } else if play.game.phase == :drawing {
+      <Basket/>
       <Brief/>
     } else {
       <Ending/>

@@ -11,6 +11,7 @@ import ./rules/season { Mushroom }
 import ./rules/sight { Sight }
 import ./rules/sowing { MeadowNumber, last_meadow, sow }
 import ./rules/stroke { Stroke }
+import ./rules/tap { Tap }
 import ./rules/vector { Vector }
 import ./shelf
 
@@ -112,7 +113,8 @@ pub fn end_stroke(pointer: Int, point: Vector) {
 }
 
 fn submit(trace: [Vector]) {
-  @game.submit(Stroke.of(trace) else fail Refusal.too_short)
+  stroke = Stroke.of(trace) else return pick_at(trace[0])
+  @game.submit(stroke)
   save()
 
   // Only the stroke that finishes a game enters it, so a game that's resumed never is.
@@ -120,6 +122,18 @@ fn submit(trace: [Vector]) {
     @is_left_out = true
     save()
   }
+}
+
+fn pick_at(point: Vector) {
+  @game.pick(Tap.at(point).target(@sight.standing) else fail Refusal.too_short)
+  save()
+}
+
+// A refusal goes too, since its reason may no longer be true.
+pub fn put_back() {
+  @game.put_back()
+  rub_out()
+  save()
 }
 
 // The reason is shown over the meadow, where it may hide mushrooms, so it doesn't stay long.

@@ -43,6 +43,17 @@ pub fn draw(tab: BrowserTab, hand: Hand, steps: Size = 48) {
   tab.pointer_up()
 }
 
+pub fn press_at(tab: BrowserTab, x: Int, y: Int) {
+  scale = pixels_per_unit(tab)
+  tab.point_at(canvas, F64(x) * scale, F64(y) * scale)
+  tab.pointer_down()
+}
+
+pub fn tap_at(tab: BrowserTab, x: Int, y: Int) {
+  press_at(tab, x, y)
+  tab.pointer_up()
+}
+
 // Opens the review of the last of these strokes. That's much quicker than drawing them smoothly.
 pub fn load_review(tab: BrowserTab, hands: [Hand], number: MeadowNumber = 42) {
   record = Record.of(number, game_after(hands, number: number))

@@ -1,0 +1,165 @@
+import test_tabs { BrowserTab, css, role, wait }
+import ./player {
+  canvas, color_at, draw, hand_on, hold_stroke, open_meadow, pixels_per_unit, press_at, ring_in,
+  scores, tap_at,
+}
+import ./rules/games { the_two }
+import ./rules/hands { Hand }
+import ./rules/sowing { sow }
+import ./rules/vector { Vector }
+
+with test_tabs
+
+const hint = "Tap a mushroom to pick it. It’s free."
+const hold_down = "Hold down and draw a whole ring, without letting go."
+
+fn basket(tab: BrowserTab) -> Text { tab.texts(css(".basket :is(p, button)")).join(" | ") }
+
+fn holding(count: Int) -> Text { "Basket: {count} of 8 | Put back" }
+
+fn stands(tab: BrowserTab, x: Int, y: Int) -> Bool {
+  wait(2s)
+  color_at(tab, Vector { x: F64(x), y: F64(y) }).a == 255
+}
+
+fn circle(radius: F64, x: F64, y: F64) -> Hand { Hand { center: Vector { x, y }, radius } }
+
+fn reload(tab: BrowserTab) {
+  tab.reload()
+  tab.set_frame_rate(4)
+}
+
+fn pick_the_two(tab: BrowserTab) {
+  for spot in the_two { tap_at(tab, spot.x, spot.y) }
+}
+
+test "a tap within 30 units picks a mushroom, once, even after the meadow has settled" {
+  tab = open_meadow()
+  wait(5s)
+  tap_at(tab, 450, 104)
+  expect basket(tab) == hint and tab.texts(role(:alert)) == [hold_down] and stands(tab, 450, 73)
+  tap_at(tab, 450, 102)
+  expect basket(tab) == holding(1) and not tab.is_visible(role(:alert)) and not stands(tab, 450, 73)
+  tap_at(tab, 450, 102)
+  expect basket(tab) == holding(1) and tab.texts(role(:alert)) == [hold_down]
+}
+
+test "just the nearest is picked, and a reload keeps both the pick and its putting back" {
+  set_time_limit(2m)
+  tab = open_meadow()
+  tap_at(tab, 208, 530)
+  for is_reloaded in [false, true] {
+    if is_reloaded { reload(tab) }
+    expect not stands(tab, 197, 534) and stands(tab, 225, 514) and stands(tab, 228, 539)
+    expect basket(tab) == holding(1)
+  }
+
+  tab.click("Put back")
+  for is_reloaded in [false, true] {
+    if is_reloaded { reload(tab) }
+    expect stands(tab, 197, 534) and basket(tab) == hint
+  }
+}
+
+test "a tap goes by where the pointer went down, and a tie there goes to the lower one" {
+  tab = open_meadow()
+
+  // This begins halfway between the two, and ends on the upper one.
+  scale = pixels_per_unit(tab)
+  tab.point_at(canvas, 503.5 * scale, 465.5 * scale)
+  tab.pointer_down()
+  tab.point_at(canvas, 516.0 * scale, 465.0 * scale)
+  tab.pointer_up()
+  expect not stands(tab, 491, 466) and stands(tab, 516, 465)
+}
+
+test "picks change which ring a stroke fits best, through a reload, unless they're put back" {
+  set_time_limit(2m)
+  champignons: List<Text> = ["19", "A ring of 16 champignons", "−81", "−59", "−22", "0", "0"]
+  agarics: List<Text> = ["0", "A ring of 10 fly agarics", "−100", "−60", "−40", "0", "0"]
+  (is_picked, is_put_back, review) =
+    each((false, false, champignons), (true, false, agarics), (true, true, champignons))
+  tab = open_meadow()
+  if is_picked { pick_the_two(tab) }
+  if is_put_back { tab.click("Put back") }
+  draw(tab, circle(180.0, 480.0, 500.0), steps: 90)
+  expect tab.texts(css(".verdict :is(strong, p), .cost")) == review
+  reload(tab)
+  expect tab.texts(css(".verdict :is(strong, p), .cost")) == review
+}
+
+test "a full basket takes no more, and the next year has an empty one and all of its strays" {
+  set_time_limit(2m)
+  tab = open_meadow()
+  for (x, y) in [
+    (627, 861), (837, 157), (888, 676), (197, 534), (149, 419), (854, 833), (450, 73), (375, 956),
+  ] {
+    tap_at(tab, x, y)
+  }
+
+  expect basket(tab) == holding(8)
+  tap_at(tab, 491, 466)
+  expect tab.texts(role(:alert)) == ["Your basket is full. Put them back to pick others."]
+  expect basket(tab) == holding(8) and stands(tab, 491, 466)
+  wait(4s)
+  expect not tab.is_visible(role(:alert))
+
+  draw(tab, circle(111.0, 658.0, 354.0))
+  tab.click("Let a year pass")
+  strays = sow(42).meadow.seasons[1].strays
+  expect scores(tab) == ["100"] and basket(tab) == hint
+  expect strays.count(stray => stands(tab, stray.spot.x, stray.spot.y)) == 12
+  tap_at(tab, 865, 124)
+  expect basket(tab) == holding(1) and not stands(tab, 865, 124)
+}
+
+test "a mushroom that its ring needs stays, and the page says why until the rest are put back" {
+  set_time_limit(2m)
+  tab = open_meadow()
+  for spot in ring_in(0, 0).mushrooms[2..9] { tap_at(tab, spot.x, spot.y) }
+  saved = tab.stored(:session, "fairy-ring-game")
+  tap_at(tab, 491, 704)
+  expect tab.texts(role(:alert))
+    == ["That one has to stay. Its ring needs it to mark out its circle."]
+  expect basket(tab) == holding(7) and stands(tab, 491, 704)
+  expect tab.stored(:session, "fairy-ring-game") == saved
+  tab.press_in("Put back", "enter")
+  expect basket(tab) == hint and not tab.is_visible(role(:alert))
+}
+
+test "a refused stroke picks nothing, and nor does a press that's taken back" {
+  tab = open_meadow()
+  draw(tab, Hand { ..circle(120.0, 506.0, 585.0), from: -1.0, to: 179.0 }, steps: 24)
+  expect tab.texts(role(:alert))
+    == ["That went 50% of the way around. It takes 75% to count, so try again."]
+  expect basket(tab) == hint and stands(tab, 626, 583)
+  press_at(tab, 450, 73)
+  tab.press("escape")
+  tab.pointer_up()
+  expect basket(tab) == hint and stands(tab, 450, 73)
+}
+
+test "a picked mushroom doesn't light up, though its neighbor does" {
+  tab = open_meadow()
+  tap_at(tab, 491, 466)
+  hold_stroke(tab, Hand { ..hand_on(0, 0), from: 240.0, to: 300.0 }, steps: 6)
+  wait(500ms)
+  scale = pixels_per_unit(tab)
+  lit = the_two.map(spot => {
+    tab.color_at(css("#air"), F64(spot.x) * scale, F64(spot.y + 10) * scale).a == 255
+  })
+
+  expect lit == [false, true]
+}
+
+test "a second finger's tap picks nothing, and a new meadow has an empty basket" {
+  tab = open_meadow()
+  scale = pixels_per_unit(tab)
+  tab.finger_down(canvas, 837.0 * scale, 157.0 * scale)
+  tab.finger_down(canvas, 450.0 * scale, 73.0 * scale, finger: 2)
+  tab.finger_up(finger: 2)
+  tab.finger_up()
+  expect basket(tab) == holding(1) and stands(tab, 450, 73) and not stands(tab, 837, 157)
+  tab.click("New meadow")
+  expect basket(tab) == hint
+}
