@@ -3,7 +3,8 @@ import ./player {
   canvas, color_at, draw, hand_on, hold_stroke, open_meadow, pixels_per_unit, press_at, ring_in,
   scores, tap_at,
 }
-import ./rules/games { the_two }
+import ./rules/games { the_seven, the_two }
+import ./rules/grid { Spot }
 import ./rules/hands { Hand }
 import ./rules/sowing { sow }
 import ./rules/vector { Vector }
@@ -162,4 +163,53 @@ test "a second finger's tap picks nothing, and a new meadow has an empty basket"
   expect basket(tab) == holding(1) and stands(tab, 450, 73) and not stands(tab, 837, 157)
   tab.click("New meadow")
   expect basket(tab) == hint
+}
+
+// Whether a review shows a fly agaric's red cap at each spot, in each of its five views.
+fn red_caps(tab: BrowserTab, prefix: Str, spots: [Spot]) -> List<List<Bool>> {
+  ["All errors", "Center", "Radius", "Oval", "Shake"].map(lens => {
+    tab.click(css("[role=tab]", showing: lens))
+    wait(250ms)
+    (ground, frame) =
+      (tab.bounding_box(css("{prefix}ground")), tab.bounding_box(css("{prefix}meadow")))
+    spots.map(spot => {
+      // This is above the gold ring, and misses the cap's white spots.
+      place = (Vector.at(spot) + Vector { x: 1.5, y: -3.8 }) * (ground.width / 1000.0)
+      color = tab.color_at(
+        css("{prefix}meadow"),
+        ground.x - frame.x + place.x,
+        ground.y - frame.y + place.y,
+      )
+      color.a == 255 and color.r > 2 * color.g
+    })
+  })
+}
+
+test "a review shows and counts only the mushrooms that are left, and so does the journal's" {
+  set_time_limit(6m)
+  tab = open_meadow()
+  tab.set_reduced_motion(true)
+  pick_the_two(tab)
+  draw(tab, circle(108.0, 506.0, 585.0), steps: 90)
+  spots = the_two + [Spot { x: 465, y: 472 }]
+  verdict = tab.texts(css(".verdict"))
+  expect verdict == ["90 Fit for dancing A ring of 10 fly agarics"]
+  expect tab.texts(role(:tab))[2] == "Radius 10.0% too small −10"
+  expect red_caps(tab, "#", spots).all(view => view == [false, false, true])
+
+  saved = tab.stored(:session, "fairy-ring-game")
+  tap_at(tab, 450, 73)
+  expect tab.stored(:session, "fairy-ring-game") == saved and not tab.is_visible(role(:alert))
+  expect basket(tab) == ""
+
+  for hand in the_seven(42)[1..] {
+    tab.press("enter")
+    draw(tab, hand, steps: 12)
+  }
+
+  tab.click("Journal")
+  tab.click(css(".entry"))
+  tab.click("Year 1")
+  expect tab.texts(css(".journal .verdict")) == verdict
+  expect red_caps(tab, "#old-", spots).all(view => view == [false, false, true])
 }
