@@ -132,6 +132,7 @@ html, body { background: var(--night); }
 /* It's as tall without its button, so a pick can't bring on a scroll bar that moves the meadow. */
 .basket { display: flex; gap: 0.5rem; align-items: center; justify-content: space-between; height: 2.75rem; color: var(--mist); }
 .basket b { color: var(--moon); font-variant-numeric: tabular-nums; }
+.basket span { white-space: nowrap; }
 .basket button:hover { background: var(--accent); }
 
 .omen { font: italic 1.15rem/1.45 var(--font-heading); color: var(--mist); }
@@ -324,6 +325,25 @@ html, body { background: var(--night); }
   .panel .verdict h2 { font-size: 1.3rem; }
   .brief .task { order: -1; padding: 0.6rem; }
   .task svg { width: 5rem; }
+}
+
+/* On a phone that's held sideways, the meadow may fill the height, so the basket stands beside it. */
+@media (orientation: landscape) and (max-width: 47rem) and (max-height: 36rem) {
+  .game { position: relative; }
+
+  .basket {
+    position: absolute;
+    grid-area: stage;
+    inset: 0 auto 0 100%;
+    flex-direction: column;
+    justify-content: center;
+    width: calc((100vw - 100%) / 2 - 0.5rem);
+    height: auto;
+    padding-left: 0.5rem;
+    text-align: center;
+  }
+
+  .basket button { padding-inline: 0.4rem; }
 }
 
 /* On a small screen, the review is packed up next to the diagram that it explains. */

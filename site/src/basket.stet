@@ -10,7 +10,7 @@ pub view Basket() {
       if @count == 0 {
         "Tap a mushroom to pick it. It’s free."
       } else {
-        <b>"Basket: {@count} of {basket_size}"</b>
+        <b>"Basket: " <span>"{@count} of {basket_size}"</span></b>
       }
     </p>
     if @count > 0 { <button on.click={play.put_back()}>"Put back"</button> }

@@ -1,4 +1,4 @@
-import test_tabs { BrowserTab, css, role, wait }
+import test_tabs { BrowserTab, css, open_blank_tab, role, wait }
 import ./player {
   canvas, color_at, draw, hand_on, hold_stroke, open_meadow, pixels_per_unit, press_at, ring_in,
   scores, tap_at,
@@ -212,4 +212,65 @@ test "a review shows and counts only the mushrooms that are left, and so does th
   tab.click("Year 1")
   expect tab.texts(css(".journal .verdict")) == verdict
   expect red_caps(tab, "#old-", spots).all(view => view == [false, false, true])
+}
+
+// A tab that was resized instead would keep the scroll that it had at its last size.
+fn open_on(width: Int, height: Int, is_touched: Bool) -> BrowserTab {
+  tab = open_blank_tab()
+  if is_touched { tab.add_touch_screen() }
+  tab.resize(width, height)
+  tab.visit("/?meadow=42")
+  tab.set_frame_rate(4)
+  tab
+}
+
+// Whether there are this many parts of the basket, all on the screen with the meadow and not over
+// it.
+fn is_in_sight(tab: BrowserTab, width: Int, height: Int, parts: Int) -> Bool {
+  (meadow, boxes) = (tab.bounding_box(canvas), tab.bounding_boxes(css(".basket :is(p, button)")))
+  is_on_screen = (boxes + [meadow]).all(box => {
+    min(box.x, box.y).round() >= 0.0
+      and (box.x + box.width).round() <= F64(width)
+      and (box.y + box.height).round() <= F64(height)
+  })
+
+  is_on_screen
+    and boxes.count(box => box.width > 0.0 and not box.overlaps(meadow)) == parts
+    and not tab.overflows_horizontally(css("html, .basket"))
+}
+
+test "a finger picks on a small phone held either way, and the basket is in sight" {
+  (width, height, side) = each((320, 568, 304.0), (568, 320, 320.0))
+  tab = open_on(width, height, true)
+  before = tab.bounding_box(canvas)
+  tab.finger_down(canvas, 0.450 * side, 0.073 * side)
+  tab.finger_up()
+  expect basket(tab) == holding(1) and not stands(tab, 450, 73)
+  expect tab.bounding_box(canvas) == before and before.width == side
+  expect is_in_sight(tab, width, height, 2)
+  tab.tap("Put back")
+  expect stands(tab, 450, 73) and tab.bounding_box(canvas) == before
+}
+
+test "on any screen from a small phone's up, the basket is in sight and moves nothing" {
+  set_time_limit(10m)
+  is_touched = each(false, true)
+  var cramped = List<Text>()
+  for width in [320, 414, 568, 578, 752, 753, 1024] {
+    for height in [320, 390, 480, 567, 568, 576, 577, 720, 900] {
+      if width < 568 and height < 568 { continue }
+      tab = open_on(width, height, is_touched)
+      before = tab.bounding_boxes(css("#meadow, .game"))
+      has_hint = is_in_sight(tab, width, height, 1)
+      tap_at(tab, 450, 73)
+      is_still = tab.bounding_boxes(css("#meadow, .game")) == before
+      if not (has_hint and is_still and is_in_sight(tab, width, height, 2)) {
+        cramped.push("{width} by {height}")
+      }
+
+      tab.close()
+    }
+  }
+
+  expect cramped == []
 }
