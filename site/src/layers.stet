@@ -94,7 +94,13 @@ pub view Layers(sight: Sight, lens: Fault?, is_played: Bool = false, children: v
     place = Picture { pixels, losses: @losses, number: sight.number, round: sight.round }
     match layer {
       :ground => place
-      :meadow => Picture { ..place, phase: sight.phase, standing: sight.standing, lens, seconds: @seconds_in_phase }
+      :meadow => Picture {
+        ..place,
+        phase: sight.phase,
+        standing: sight.standing,
+        lens,
+        seconds: @seconds_in_phase,
+      }
       :air => Picture { ..place, seconds: clock }
     }
   }

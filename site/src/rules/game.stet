@@ -3,6 +3,7 @@ import ./attempt { Attempt }
 import ./grid { Spot }
 import ./judge { Refusal }
 import ./meadow { Meadow, Round, round_count }
+import ./picking { one_more_pick }
 import ./ring { Ring }
 import ./score { full_marks }
 import ./season { Mushroom, Season }
@@ -70,7 +71,7 @@ pub fn Game.unfinished_rings(self) -> List<Ring> {
   @season().rings.filter(ring => is_unfinished(ring, @attempts))
 }
 
-fn is_unfinished(ring: Ring, attempts: [Attempt]) -> Bool {
+pub fn is_unfinished(ring: Ring, attempts: [Attempt]) -> Bool {
   attempts.all(attempt => attempt.ring.id != ring.id)
 }
 
@@ -117,7 +118,7 @@ pub fn standing_in(season: Season, rings: [Ring]) -> List<Mushroom> {
   standing.sorted_by(mushroom => mushroom.spot.y)
 }
 
-spec fn crop_of(ring: Ring) -> [Mushroom] {
+pub spec fn crop_of(ring: Ring) -> [Mushroom] {
   ring.mushrooms.map(spot => Mushroom { spot, species: ring.species })
 }
 
@@ -174,6 +175,18 @@ pub fn Game.pick(edit self, spot: Spot) fails Refusal {
     @basket() == old @basket() + [spot]
   }
 
+  // It takes exactly one mushroom, and leaves all the others standing.
+  claim if succeeds and is_there {
+    @standing_mushrooms().size == (old @standing_mushrooms()).size - 1
+  }
+
+  claim if succeeds and is_there {
+    every seen: Mushroom {
+      @standing_mushrooms().has(seen)
+        == ((old @standing_mushrooms()).has(seen) and seen.spot != spot)
+    }
+  }
+
   // It never uses up a year, or changes an earlier one or a later one.
   claim @round == old @round and @phase == old @phase and identical(@attempts, old @attempts)
   claim identical(@meadow, old @meadow) and identical(@baskets[..@round], old @baskets[..@round])
@@ -183,7 +196,9 @@ pub fn Game.pick(edit self, spot: Spot) fails Refusal {
 
   picks = @basket() + [spot]
   if not @meadow.seasons[@round].can_spare(picks) { fail Refusal.ring_needs_it }
+  spec before = self
   @baskets[@round] = picks
+  proof one_more_pick(before, self, spot)
 }
 
 // Empties the basket, unless this round has been scored.
