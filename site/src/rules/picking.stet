@@ -54,8 +54,6 @@ proof fn one_more_crop(season: Season, attempts: [Attempt], id: Int) {
   claim crops(season, attempts, id + 1)
     == crops(season, attempts, id)
       + (if is_unfinished(ring, attempts) { crop_of(ring) } else { [] })
-
-  prove season.rings[..id + 1] == season.rings[..id] + [ring]
 }
 
 proof fn spots_are_unshared(season: Season, attempts: [Attempt], count: Int) {
@@ -88,11 +86,7 @@ proof fn crops_lose_a_spot(
   claim crops(after, attempts, count)
     == crops(before, attempts, count).filter(seen => seen.spot != spot)
 
-  if count > 0 {
-    crops_lose_a_spot(before, after, spot, attempts, count - 1)
-    one_more_crop(before, attempts, count - 1)
-    one_more_crop(after, attempts, count - 1)
-  }
+  if count > 0 { crops_lose_a_spot(before, after, spot, attempts, count - 1) }
 }
 
 proof fn strays_lose_a_spot(strays: [Mushroom], picks: [Spot], more: [Spot], spot: Spot) {
