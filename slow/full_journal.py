@@ -1,11 +1,11 @@
 #!/usr/bin/env python3
 """The journal has room for its largest games, and outlasts the browser.
 
-This plays 42 games in the built page, with 2,000 positions in each stroke, and strokes so long that
-their copies are as large as any can be. A page test would take hours to move the pointer so often,
-and can't close the browser or fill its real storage.
+This plays 42 games in the built page, with a full basket each year, 2,000 positions in each stroke,
+and strokes so long that their copies are as large as any can be. A page test would take hours to
+move the pointer so often, and can't close the browser or fill its real storage.
 
-It takes about a minute and a half. Run `stet build` first.
+It takes about three minutes. Run `stet build` first.
 """
 import functools, http.server, os, shutil, signal, sys, tempfile, threading
 
@@ -19,6 +19,20 @@ const one = selector => document.querySelector(selector);
 const texts = selector => [...document.querySelectorAll(selector)].map(it => it.textContent);
 const settle = () => new Promise(done => setTimeout(done));
 async function press(selector) { one(selector).click(); await settle(); }
+
+// Taps all over the meadow until the basket is full.
+async function fillBasket() {
+  const canvas = one("#meadow"), box = canvas.getBoundingClientRect();
+  for (let i = 0; !texts(".basket b").includes("Basket: 8 of 8"); i++) {
+    const place = {
+      bubbles: true, pointerId: 1, isPrimary: true,
+      clientX: box.x + (0.1 + 0.8 * (i * 0.755 % 1)) * box.width,
+      clientY: box.y + (0.1 + 0.8 * (i * 0.57 % 1)) * box.width,
+    };
+    for (const type of ["pointerdown", "pointerup"]) canvas.dispatchEvent(new PointerEvent(type, place));
+    await settle();
+  }
+}
 
 // Goes twelve times round a circle. The moves come in one event, as they do to a busy page.
 async function scribble(turn) {
@@ -39,7 +53,7 @@ async function scribble(turn) {
 
 // A stroke that's refused is tried somewhere else.
 async function play(turn) {
-  while (!one(".ending")) await (one(".review") ? press(".onward") : scribble(turn++));
+  while (!one(".ending")) await (one(".review") ? press(".onward") : fillBasket().then(() => scribble(turn++)));
   return texts(".ending :is(.verdict strong, td)");
 }
 
@@ -96,7 +110,7 @@ def main():
     names = [os.environ.get("CHROME_PATH", ""), "chromium", "chromium-browser", "google-chrome"]
     program = next(filter(None, map(shutil.which, names)), None) or sys.exit("there's no Chromium")
     signal.signal(signal.SIGALRM, lambda *_: sys.exit("the page took too long"))
-    signal.alarm(400)
+    signal.alarm(800)
     site = functools.partial(Site, directory=os.path.join(PROJECT, "site", "tmp", "site"))
     server = http.server.ThreadingHTTPServer(("127.0.0.1", 0), site)
     threading.Thread(target=server.serve_forever, daemon=True).start()
