@@ -7,12 +7,12 @@ move the pointer so often, and can't close the browser or fill its real storage.
 
 It takes about three minutes. Run `stet build` first.
 """
-import functools, http.server, os, shutil, signal, sys, tempfile, threading
+import os, sys, tempfile
 
 PROJECT = os.path.dirname(os.path.dirname(os.path.abspath(__file__)))
 sys.path.insert(0, os.path.join(PROJECT, "test"))
 sys.dont_write_bytecode = True
-from slow_frames import Browser, Site
+from chromium import Browser, serve
 
 HELPERS = """
 const one = selector => document.querySelector(selector);
@@ -107,17 +107,9 @@ def play_all(browser, address):
 
 
 def main():
-    names = [os.environ.get("CHROME_PATH", ""), "chromium", "chromium-browser", "google-chrome"]
-    program = next(filter(None, map(shutil.which, names)), None) or sys.exit("there's no Chromium")
-    signal.signal(signal.SIGALRM, lambda *_: sys.exit("the page took too long"))
-    signal.alarm(800)
-    site = functools.partial(Site, directory=os.path.join(PROJECT, "site", "tmp", "site"))
-    server = http.server.ThreadingHTTPServer(("127.0.0.1", 0), site)
-    threading.Thread(target=server.serve_forever, daemon=True).start()
-    address = f"http://127.0.0.1:{server.server_port}/"
-
+    address = serve(os.path.join(PROJECT, "site", "tmp", "site"), seconds=800)
     with tempfile.TemporaryDirectory(ignore_cleanup_errors=True) as profile:
-        browser = Browser(program, profile)
+        browser = Browser(profile)
         try:
             expected = play_all(browser, address)
 
@@ -125,7 +117,7 @@ def main():
             browser.session = {}
             browser.send("Browser.close")
             browser.process.wait()
-            browser = Browser(program, profile)
+            browser = Browser(profile)
             visit(browser, address, 1)
             found = run(browser, "return readJournal()")
         finally:

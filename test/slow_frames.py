@@ -4,53 +4,16 @@
 A browser sends a busy page just one event for several moves of the pointer. A page test can't cause
 that, since each of its steps waits for the page. So this drives Chromium itself.
 """
-import functools, http.server, json, math, os, shutil, signal, subprocess, sys, tempfile, threading, time
+import math, os, sys
+
+sys.dont_write_bytecode = True
+from chromium import new_browser, serve
 
 # Ring 3 in the first year of meadow 42, in the meadow's units.
 CENTER_X, CENTER_Y, RADIUS = 658, 354, 111
 
 # The stroke only reaches 270 degrees with its last move.
 DEGREES, MOVES = 272, 120
-
-
-class Browser:
-    def __init__(self, program, profile):
-        command = '"$0" --headless --no-sandbox --remote-debugging-pipe --window-size=1280,900'
-        command += ' --user-data-dir="$1" 3<&0 4>&1 >/dev/null 2>&1'
-        self.process = subprocess.Popen(
-            ["sh", "-c", "exec " + command, program, profile],
-            stdin=subprocess.PIPE, stdout=subprocess.PIPE,
-        )
-        self.last_id, self.session = 0, {}
-        target = self.call("Target.createTarget", url="about:blank")
-        self.session = self.call("Target.attachToTarget", flatten=True, **target)
-
-    def send(self, method, **params):
-        self.last_id += 1
-        message = {"id": self.last_id, "method": method, "params": params, **self.session}
-        self.process.stdin.write(json.dumps(message).encode() + b"\0")
-        self.process.stdin.flush()
-
-    def read_byte(self):
-        return self.process.stdout.read(1) or sys.exit("Chromium has gone")
-
-    def call(self, method, **params):
-        self.send(method, **params)
-        while True:
-            reply = json.loads(b"".join(iter(self.read_byte, b"\0")))
-            if reply.get("id") == self.last_id:
-                return reply["result"]
-
-    def wait_for(self, expression):
-        while True:
-            answer = self.call("Runtime.evaluate", expression=expression, returnByValue=True)
-            if answer["result"].get("value"):
-                return answer["result"]["value"]
-            time.sleep(0.05)
-
-    def close(self):
-        self.process.terminate()
-        self.process.wait()
 
 
 def score_of_stroke(browser, address, frames):
@@ -75,32 +38,14 @@ def score_of_stroke(browser, address, frames):
     return browser.wait_for("document.querySelector('.years b, .refusal')?.textContent")
 
 
-class Site(http.server.SimpleHTTPRequestHandler):
-    def log_message(self, *_):
-        pass
-
-
 def main():
-    names = [os.environ.get("CHROME_PATH", ""), "chromium", "chromium-browser", "google-chrome"]
-    program = next(filter(None, map(shutil.which, names)), None) or sys.exit("there's no Chromium")
-    signal.signal(signal.SIGALRM, lambda *_: sys.exit("the page took too long"))
-    signal.alarm(240)
-    site = functools.partial(Site, directory=os.environ["SITE"])
-    server = http.server.ThreadingHTTPServer(("127.0.0.1", 0), site)
-    threading.Thread(target=server.serve_forever, daemon=True).start()
-
+    address = serve(os.environ["SITE"], seconds=240)
     scores = {}
     for frames in [120, 30, 8, 1]:
-        with tempfile.TemporaryDirectory(ignore_cleanup_errors=True) as profile:
-            browser = Browser(program, profile)
-            try:
-                address = f"http://127.0.0.1:{server.server_port}/?meadow=42"
-                scores[frames] = score_of_stroke(browser, address, frames)
-            finally:
-                browser.close()
+        with new_browser() as browser:
+            scores[frames] = score_of_stroke(browser, f"{address}?meadow=42", frames)
     if set(scores.values()) != {"100"}:
         sys.exit(f"a true stroke's score, by the number of frames: {scores}")
 
 
-if __name__ == "__main__":
-    main()
+main()
