@@ -1,0 +1,94 @@
+"""A tab of the built page, which keeps the pages that it leaves for Back and Forward."""
+import json, sys
+
+# Radius and center of a true circle for each year.
+RINGS = {
+    42: [(120, 506, 585), (172, 503, 416), (155, 336, 648), (166, 658, 354), (230, 672, 547), (208, 338, 512), (247, 524, 720)],
+    7: [(143, 316, 540), (177, 649, 393), (219, 511, 518), (167, 559, 709), (227, 381, 392), (249, 679, 548), (261, 328, 683)],
+}
+
+# These events go straight to the meadow, so only the page's own rules can stop them.
+HELPERS = """
+const one = selector => document.querySelector(selector);
+const texts = selector => [...document.querySelectorAll(selector)].map(it => it.textContent);
+function drag(points) {
+  const canvas = one("#meadow"), box = canvas.getBoundingClientRect();
+  const event = (type, [x, y], more) => new PointerEvent(type, {
+    bubbles: true, pointerId: 1, isPrimary: true, ...more,
+    clientX: box.x + x * box.width / 1000, clientY: box.y + y * box.width / 1000,
+  });
+  const coalescedEvents = points.map(point => event("pointermove", point));
+  canvas.dispatchEvent(event("pointerdown", points[0]));
+  canvas.dispatchEvent(event("pointermove", points.at(-1), {coalescedEvents}));
+  canvas.dispatchEvent(event("pointerup", points.at(-1)));
+}
+"""
+
+
+class Tab:
+    def __init__(self, browser, site):
+        self.browser, self.site = browser, site
+        self.pages_brought_back = 0
+        browser.call("Emulation.setDeviceMetricsOverride", width=320, height=568, deviceScaleFactor=1, mobile=False)
+        browser.call("Emulation.setEmulatedMedia", features=[{"name": "prefers-reduced-motion", "value": "reduce"}])
+
+    def run(self, code):
+        """Returns what the code does, once the page has had time to show its effects."""
+        settle = "await new Promise(done => setTimeout(done))"
+        expression = f"(async () => {{ {HELPERS} const result = (() => {{ {code} }})(); {settle}; return result }})()"
+        answer = self.browser.call("Runtime.evaluate", expression=expression, awaitPromise=True, returnByValue=True)
+        if "exceptionDetails" in answer:
+            sys.exit(f"the page threw: {answer['exceptionDetails']}")
+        return answer["result"].get("value")
+
+    def move(self, method, **params):
+        self.run("window.isLeft = true; addEventListener('pageshow', () => isLeft = false, {once: true})")
+        self.browser.call(method, **params)
+        self.browser.wait_for("!window.isLeft && document.querySelector('#meadow, pre') != null")
+        self.pages_brought_back += self.run("return window.isLeft === false")
+
+    def open(self, query):
+        self.move("Page.navigate", url=self.site + query)
+
+    def reload(self):
+        self.move("Page.reload")
+
+    def entry(self, steps):
+        history = self.browser.call("Page.getNavigationHistory")
+        at = history["currentIndex"] + steps
+        return history["entries"][at] if 1 <= at < len(history["entries"]) else None
+
+    def go(self, steps):
+        self.move("Page.navigateToHistoryEntry", entryId=self.entry(steps)["id"])
+
+    def press(self, label):
+        self.run(f"[...document.querySelectorAll('button')].find(it => (it.ariaLabel ?? it.textContent) == {json.dumps(label)}).click()")
+
+    def tap(self, x, y):
+        self.run(f"drag([[{x}, {y}]])")
+
+    def draw(self, radius, x, y):
+        self.run(f"drag(Array.from({{length: 91}}, (_, i) => [{x} + {radius} * Math.cos(i * Math.PI / 45), {y} + {radius} * Math.sin(i * Math.PI / 45)]))")
+
+    def play(self, rings):
+        for ring in rings:
+            self.run("one('.review .onward')?.click()")
+            self.draw(*ring)
+
+    def texts(self, selector):
+        return self.run(f"return texts({json.dumps(selector)})")
+
+    def game(self):
+        """The meadow, the scores, and the year to draw or else the total or score that's shown."""
+        return self.texts("main > .game :is(hgroup p, .years b, .brief h2, .verdict strong)")
+
+    def journal(self):
+        self.press("Journal")
+        entries = self.texts(".entry :is(b, .badge, strong)")
+        self.press("Close the journal")
+        return entries
+
+
+def expect(found, wanted, when):
+    if found != wanted:
+        sys.exit(f"{when}: found {found}, and not {wanted}")
