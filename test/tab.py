@@ -7,6 +7,12 @@ RINGS = {
     7: [(143, 316, 540), (177, 649, 393), (219, 511, 518), (167, 559, 709), (227, 381, 392), (249, 679, 548), (261, 328, 683)],
 }
 
+# A stray in each year.
+STRAYS = {
+    42: [(627, 861), (865, 124), (914, 642), (786, 428), (816, 101), (324, 910), (885, 421)],
+    7: [(721, 341), (851, 563), (495, 888), (262, 795), (200, 916), (183, 569), (162, 671)],
+}
+
 # These events go straight to the meadow, so only the page's own rules can stop them.
 HELPERS = """
 const one = selector => document.querySelector(selector);
@@ -50,6 +56,12 @@ class Tab:
     def open(self, query):
         self.move("Page.navigate", url=self.site + query)
 
+    def leave_site(self):
+        self.move("Page.navigate", url="data:text/plain,elsewhere")
+
+    def is_on_site(self):
+        return self.entry(0)["url"].startswith(self.site)
+
     def reload(self):
         self.move("Page.reload")
 
@@ -79,8 +91,8 @@ class Tab:
         return self.run(f"return texts({json.dumps(selector)})")
 
     def game(self):
-        """The meadow, the scores, and the year to draw or else the total or score that's shown."""
-        return self.texts("main > .game :is(hgroup p, .years b, .brief h2, .verdict strong)")
+        """The meadow, the scores, any picks, and the year to draw or else the large figure."""
+        return self.texts("main > .game :is(hgroup p, .years b, .basket b, .brief h2, .verdict strong)")
 
     def journal(self):
         self.press("Journal")
