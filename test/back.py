@@ -37,6 +37,19 @@ def a_game_is_entered_once(tab):
     expect(tab.game(), ["Meadow 42"] + 7 * ["100"] + ["700"], "after Back")
 
 
+def a_year_that_was_drawn_again_is_painted_again(tab):
+    tab.play(RINGS[42][:1])
+    exact = tab.picture()
+    tab.open("")
+    tab.play(RINGS[42][1:])
+    tab.press("See your meadow")
+    tab.press("Replay")
+    tab.draw(132, 506, 585)
+    large = tab.picture()
+    tab.go(-1)
+    expect([tab.picture() == it for it in [exact, large]], [False, True], "after Back")
+
+
 @dataclasses.dataclass
 class Game:
     """What a player would say of the game that the tab keeps, whichever page they played it in."""
@@ -102,7 +115,8 @@ def wander(tab, seed):
 def main():
     site = serve(os.environ["SITE"], seconds=400)
     walks = [functools.partial(wander, seed=seed) for seed in [1, 2]]
-    for case in walks + [later_years_outlast_back, a_game_is_entered_once]:
+    cases = [later_years_outlast_back, a_game_is_entered_once, a_year_that_was_drawn_again_is_painted_again]
+    for case in cases + walks:
         with new_browser() as browser:
             tab = Tab(browser, site)
             tab.open("?meadow=42")

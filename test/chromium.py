@@ -2,6 +2,10 @@
 import contextlib, functools, http.server, json, os, shutil, signal, subprocess, sys, tempfile, threading, time
 
 
+class Refused(Exception):
+    pass
+
+
 class Browser:
     def __init__(self, profile):
         names = [os.environ.get("CHROME_PATH", ""), "chromium", "chromium-browser", "google-chrome"]
@@ -30,13 +34,17 @@ class Browser:
         while True:
             reply = json.loads(b"".join(iter(self.read_byte, b"\0")))
             if reply.get("id") == self.last_id:
+                if "error" in reply:
+                    raise Refused(method, reply["error"]["message"])
                 return reply["result"]
 
     def wait_for(self, expression):
         while True:
-            answer = self.call("Runtime.evaluate", expression=expression, returnByValue=True)
-            if answer["result"].get("value"):
-                return answer["result"]["value"]
+            # A page that's being left may go before it has answered.
+            with contextlib.suppress(Refused):
+                answer = self.call("Runtime.evaluate", expression=expression, returnByValue=True)
+                if answer["result"].get("value"):
+                    return answer["result"]["value"]
             time.sleep(0.05)
 
     def close(self):

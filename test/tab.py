@@ -94,6 +94,10 @@ class Tab:
         """The meadow, the scores, any picks, and the year to draw or else the large figure."""
         return self.texts("main > .game :is(hgroup p, .years b, .basket b, .brief h2, .verdict strong)")
 
+    def picture(self):
+        frame = "await new Promise(requestAnimationFrame)"
+        return self.run(f"return (async () => {{ {frame}; {frame}; {frame}; return one('#meadow').toDataURL() }})()")
+
     def journal(self):
         self.press("Journal")
         entries = self.texts(".entry :is(b, .badge, strong)")

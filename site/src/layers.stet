@@ -11,6 +11,7 @@ import ./play
 import ./rules/camera { Camera }
 import ./rules/game { Phase }
 import ./rules/grid { meadow_size }
+import ./rules/oval { Oval }
 import ./rules/score { Fault }
 import ./rules/season { Mushroom, ring_count }
 import ./rules/sight { Sight }
@@ -20,7 +21,8 @@ const most_pixels = 1800
 
 type Layer = ground | meadow | air
 
-// All that a layer's picture depends on.
+// All that a layer's picture depends on. The ovals stand for their strokes, which are slow to
+// compare.
 data Picture {
   pixels: Int,
   losses: Int,
@@ -28,6 +30,7 @@ data Picture {
   round: Int,
   phase: Phase? = none,
   standing: List<Mushroom> = [],
+  ovals: List<Oval> = [],
   lens: Fault? = none,
   seconds: F64 = 0.0,
 }
@@ -98,6 +101,7 @@ pub view Layers(sight: Sight, lens: Fault?, is_played: Bool = false, children: v
         ..place,
         phase: sight.phase,
         standing: sight.standing,
+        ovals: sight.outcomes.map(outcome => outcome.oval),
         lens,
         seconds: @seconds_in_phase,
       }

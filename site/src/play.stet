@@ -24,19 +24,24 @@ pub type Sketch =
   | under_way(pointer: Int, trace: List<Vector>)
   | refused(reason: Refusal, trace: List<Vector>)
 
-// Each tab has its own, so that games in two tabs can't overwrite each other.
-live saved_game =
-  storage.slot<Record?>("fairy-ring-game", none, area: :session, shows_notice: false)
+// Each tab has its own, so that games in two tabs can't overwrite each other. It changes while this
+// page is frozen in the tab's history, if the game goes on in a later one.
+live saved_game = storage.slot<Record?>(
+  "fairy-ring-game",
+  none,
+  area: :session,
+  shows_notice: false,
+  on.outside_change: arrive_again(),
+)
 
-pub var number = linked_number() else @saved_game.value?.number else random_number()
+pub var number = first_number()
 pub live land = sow(@number)
 pub var game = first_game()
 pub live sight = Sight.of(@number, @land.terrain, @game)
 pub var sketch = Sketch.blank
 
 // Whether this game was finished, and the browser wouldn't save it in the journal.
-pub var is_left_out =
-  @saved_game.value is some(record) and record.number == @number and record.is_left_out
+pub var is_left_out = was_left_out()
 
 // The rings being played are those of the meadow that the page names, and whose ground it paints.
 tested claim @game.meadow == @land.meadow
@@ -56,11 +61,28 @@ fn linked_number() -> MeadowNumber? { MeadowNumber.of(try router.query("meadow")
 
 fn random_number() -> MeadowNumber { 1 + Random.below(last_meadow) }
 
+fn first_number() -> MeadowNumber {
+  linked_number() else @saved_game.value?.number else random_number()
+}
+
 fn first_game() -> Game {
   match @saved_game.value {
     some(record) if record.number == @number => record.resume(@land.meadow)
     else => Game(@land.meadow)
   }
+}
+
+fn was_left_out() -> Bool {
+  @saved_game.value is some(record) and record.number == @number and record.is_left_out
+}
+
+// Shows what a reload would.
+fn arrive_again() {
+  @number = first_number()
+  @game = first_game()
+  @is_left_out = was_left_out()
+  @sketch = :blank
+  @lens = none
 }
 
 // This follows every change to the game, since the page can be closed or reloaded at any moment.
