@@ -1,5 +1,8 @@
-import test_tabs { css, open_tab }
-import ./player { draw, hand_on, hold_stroke, open_meadow, scores }
+import test_tabs { BrowserTab, css, open_tab, role }
+import ./player {
+  draw, hand_on, hold_stroke, load_last_year, load_review, open_meadow, scores, tap_at,
+}
+import ./rules/games { the_seven }
 
 with test_tabs
 
@@ -61,4 +64,70 @@ test "muting is remembered" {
 
 test "the page survives someone who clicks at random" {
   expect open_meadow().run_random_steps(30) succeeds
+}
+
+fn question(tab: BrowserTab) -> List<Text> { tab.texts(role(:dialog)) }
+
+fn about(number: Int) -> List<Text> {
+  ["Leave this meadow? The rings that you’ve finished in meadow {number} will be lost. Stay Leave"]
+}
+
+fn visit(tab: BrowserTab, address: Str) {
+  tab.visit(address)
+  tab.set_frame_rate(4)
+}
+
+fn is_in_year_7_of_42(tab: BrowserTab) -> Bool {
+  tab.texts(css("hgroup p, h2")) == ["Meadow 42", "Year 7 of 7"]
+    and scores(tab) == List.filled(6, "100")
+    and tab.address() == "/?meadow=42"
+}
+
+test "a link to another meadow asks first, again after a reload, and staying keeps the game" {
+  set_time_limit(2m)
+  tab = open_meadow()
+  load_last_year(tab, 42, the_seven(42))
+  visit(tab, "/?meadow=7")
+  expect question(tab) == about(42)
+  tab.reload()
+  expect question(tab) == about(42) and tab.address() == "/?meadow=7"
+  if each(false, true) { tab.click("Stay") } else { tab.press("escape") }
+  expect is_in_year_7_of_42(tab)
+  tab.reload()
+  expect is_in_year_7_of_42(tab)
+}
+
+test "leaving for a linked meadow gives up the game at once, and Back asks about the new one" {
+  set_time_limit(2m)
+  tab = open_meadow()
+  load_last_year(tab, 42, the_seven(42))
+  visit(tab, "/?meadow=7")
+  tab.click("Leave")
+  for is_reloaded in [false, true] {
+    if is_reloaded { tab.reload() }
+    expect tab.texts(css("hgroup p, h2")) == ["Meadow 7", "Year 1 of 7"] and scores(tab) == []
+  }
+
+  tab.set_frame_rate(4)
+  draw(tab, the_seven(7)[0])
+  tab.back()
+  expect tab.address() == "/?meadow=42" and question(tab) == about(7)
+  tab.click("Stay")
+  expect tab.address() == "/?meadow=7" and scores(tab) == ["100"]
+}
+
+test "a link asks just when \"New meadow\" would" {
+  set_time_limit(2m)
+  (scored, goes_on, asks) =
+    each((0, false, false), (1, false, true), (7, false, true), (7, true, false))
+  tab = open_meadow()
+  if scored == 0 { tap_at(tab, 450, 73) } else { load_review(tab, the_seven(42)[..scored]) }
+  if goes_on { tab.click("See your meadow") }
+  visit(tab, "/?meadow=7")
+  expect question(tab) == (if asks { about(42) } else { [] })
+  expect tab.is_visible("Meadow 7") == not asks
+
+  // Until it's played in, the linked meadow doesn't take the game's place.
+  visit(tab, "/")
+  expect question(tab) == [] and tab.is_visible("Meadow 42") and scores(tab).size == scored
 }
