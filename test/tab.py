@@ -1,5 +1,7 @@
 """A tab of the built page, which keeps the pages that it leaves for Back and Forward."""
-import json, sys
+import contextlib, json, sys
+
+from chromium import new_browser
 
 # Radius and center of a true circle for each year.
 RINGS = {
@@ -59,6 +61,9 @@ class Tab:
     def leave_site(self):
         self.move("Page.navigate", url="data:text/plain,elsewhere")
 
+    def query(self):
+        return self.run("return location.search")
+
     def is_on_site(self):
         return self.entry(0)["url"].startswith(self.site)
 
@@ -75,6 +80,16 @@ class Tab:
 
     def press(self, label):
         self.run(f"[...document.querySelectorAll('button')].find(it => (it.ariaLabel ?? it.textContent) == {json.dumps(label)}).click()")
+
+    def press_escape(self):
+        for type in ["keyDown", "keyUp"]:
+            self.browser.call("Input.dispatchKeyEvent", type=type, key="Escape", code="Escape", windowsVirtualKeyCode=27)
+        self.run("")
+
+    def press_enter_with_nothing_focused(self):
+        self.run("document.activeElement.blur()")
+        for type in ["keyDown", "keyUp"]:
+            self.browser.call("Input.dispatchKeyEvent", type=type, key="Enter", code="Enter", windowsVirtualKeyCode=13)
 
     def tap(self, x, y):
         self.run(f"drag([[{x}, {y}]])")
@@ -94,6 +109,9 @@ class Tab:
         """The meadow, the scores, any picks, and the year to draw or else the large figure."""
         return self.texts("main > .game :is(hgroup p, .years b, .basket b, .brief h2, .verdict strong)")
 
+    def question(self):
+        return self.texts("dialog[open]:not(.journal) p")
+
     def picture(self):
         frame = "await new Promise(requestAnimationFrame)"
         return self.run(f"return (async () => {{ {frame}; {frame}; {frame}; return one('#meadow').toDataURL() }})()")
@@ -103,6 +121,20 @@ class Tab:
         entries = self.texts(".entry :is(b, .badge, strong)")
         self.press("Close the journal")
         return entries
+
+
+@contextlib.contextmanager
+def new_tab(site):
+    with new_browser() as browser:
+        tab = Tab(browser, site)
+        tab.open("?meadow=42")
+        yield tab
+        if not tab.pages_brought_back:
+            sys.exit("Chromium kept no page for Back, so this has tested nothing")
+
+
+def about(meadow):
+    return [f"The rings that you’ve finished in meadow {meadow} will be lost."]
 
 
 def expect(found, wanted, when):
