@@ -50,7 +50,7 @@ class Tab:
         return answer["result"].get("value")
 
     def move(self, method, **params):
-        self.run("window.isLeft = true; addEventListener('pageshow', () => isLeft = false, {once: true})")
+        self.run("window.isLeft = true; onpageshow = onpopstate = () => { isLeft = false }")
         self.browser.call(method, **params)
         self.browser.wait_for("!window.isLeft && document.querySelector('#meadow, pre') != null")
         self.pages_brought_back += self.run("return window.isLeft === false")

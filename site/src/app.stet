@@ -1,4 +1,5 @@
 import icons { Icon }
+import router
 import widgets/dialog
 import widgets/toasts
 import widgets/tooltips
@@ -10,6 +11,7 @@ import ./shelf
 import ./stage { Stage }
 
 claim before shelf.forget(_) { dialog.confirm returned true }
+claim before play.accept_invitation() { dialog.confirm returned true }
 
 // On a phone, the page may have been scrolled a long way, to read the brief or a review's caption.
 task keep_meadow_in_view {
@@ -74,15 +76,28 @@ view Masthead() {
 action leave_meadow() {
   skip if running
 
-  if play.game.phase != :over and not play.game.attempts.is_empty() {
-    is_sure = await dialog.confirm(
-      "Leave this meadow?",
-      detail: "The rings that you’ve finished here will be lost.",
-      accept: "Leave",
-      decline: "Stay",
-    )
-    if not is_sure { return }
-  }
-
+  if play.game.is_at_stake() and not await agrees_to_leave("here") { return }
   play.start_elsewhere()
+}
+
+task answer_invitation {
+  run while play.invitation is not none
+  restart on router.url, play.number
+
+  play.take_back_stroke()
+  leave_meadow.stop()
+  if await agrees_to_leave("in meadow {play.number}") {
+    play.accept_invitation()
+  } else {
+    play.show_address()
+  }
+}
+
+fn agrees_to_leave(place: Str) -> Bool {
+  await dialog.confirm(
+    "Leave this meadow?",
+    detail: "The rings that you’ve finished {place} will be lost.",
+    accept: "Leave",
+    decline: "Stay",
+  )
 }

@@ -125,7 +125,9 @@ test "a link asks just when \"New meadow\" would" {
   if goes_on { tab.click("See your meadow") }
   visit(tab, "/?meadow=7")
   expect question(tab) == (if asks { about(42) } else { [] })
-  expect tab.is_visible("Meadow 7") == not asks
+  if not asks {
+    expect tab.is_visible("Meadow 7") and scores(tab) == [] and tab.count(css(".basket b")) == 0
+  }
 
   // Until it's played in, the linked meadow doesn't take the game's place.
   visit(tab, "/")

@@ -32,6 +32,7 @@ test "an old year is looked at on a small phone, and Escape leads back to the re
   finish_game(tab, 42, the_seven(42, percent: -10.0))
   tab.visit("/?meadow=1")
   tab.set_frame_rate(4)
+  tab.click("Leave")
   tab.resize(320, 568, pixel_ratio: 3.0)
   draw(tab, through_champignons)
   tab.click(css("[role=tab]", showing: "Radius"))
@@ -119,6 +120,7 @@ test "an old review looks as it first did in all five views, and so does the end
 
   tab.visit("/?meadow=1")
   tab.set_frame_rate(4)
+  if not lenses.is_empty() { tab.click("Leave") }
   open_game(tab, entry_of(42, hands).total())
   if not lenses.is_empty() { tab.click("Year {year}") }
   for i, (colors, words) in looks(tab, true, lenses) {

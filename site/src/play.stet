@@ -34,7 +34,9 @@ live saved_game = storage.slot<Record?>(
   on.outside_change: arrive_again(),
 )
 
-pub var number = first_number()
+live linked = MeadowNumber.of(try router.query("meadow")?.to_int())
+
+pub var number = first_number() else random_number()
 pub live land = sow(@number)
 pub var game = first_game()
 pub live sight = Sight.of(@number, @land.terrain, @game)
@@ -42,6 +44,10 @@ pub var sketch = Sketch.blank
 
 // Whether this game was finished, and the browser wouldn't save it in the journal.
 pub var is_left_out = was_left_out()
+
+// Another meadow that the address names. Until the player has chosen between that one and the game
+// that's at stake, nothing is played.
+pub live invitation = if @linked != @number and @game.is_at_stake() { @linked } else { none }
 
 // The rings being played are those of the meadow that the page names, and whose ground it paints.
 tested claim @game.meadow == @land.meadow
@@ -57,12 +63,10 @@ live saved_best = storage.slot("fairy-ring-best", 0, shows_notice: false)
 // The highest total so far. It counts this game's even if the browser wouldn't save that.
 pub live best = max(@saved_best.value, @game.total())
 
-fn linked_number() -> MeadowNumber? { MeadowNumber.of(try router.query("meadow")?.to_int()) }
-
 fn random_number() -> MeadowNumber { 1 + Random.below(last_meadow) }
 
-fn first_number() -> MeadowNumber {
-  linked_number() else @saved_game.value?.number else random_number()
+fn first_number() -> MeadowNumber? {
+  if @saved_game.value is some(record) { record.meadow_to_open(@linked) } else { @linked }
 }
 
 fn first_game() -> Game {
@@ -78,11 +82,20 @@ fn was_left_out() -> Bool {
 
 // Shows what a reload would.
 fn arrive_again() {
-  @number = first_number()
+  @number = first_number() else @number
   @game = first_game()
   @is_left_out = was_left_out()
   @sketch = :blank
   @lens = none
+}
+
+// Back and Forward stay in this page if a fragment was added to its address, and the entries on
+// either side can come to name different meadows.
+task follow_address {
+  loop {
+    await Window.wait_for(["popstate"])
+    if @linked != @number and not @game.is_at_stake() { arrive_again() }
+  }
 }
 
 // This follows every change to the game, since the page can be closed or reloaded at any moment.
@@ -96,7 +109,7 @@ fn save() {
 
 // Only the pointer that began a stroke can go on with it, so a second finger does no harm.
 pub fn begin_stroke(pointer: Int, point: Vector) {
-  if @game.phase != :drawing { return }
+  if @game.phase != :drawing or @invitation is not none { return }
   if @sketch is :under_way(owner, _) and owner != pointer { return }
   @sketch = :under_way(pointer, [point])
   @touched = []
@@ -188,7 +201,7 @@ task rub_out_on_leaving {
 pub fn look_at(fault: Fault?) { @lens = fault }
 
 pub fn advance() {
-  if @game.phase != :reviewing { return }
+  if @game.phase != :reviewing or @invitation is not none { return }
   @game.advance()
   @lens = none
   save()
@@ -206,6 +219,13 @@ pub fn start_over() {
 pub fn start_elsewhere() {
   left = @number
   while @number == left { @number = random_number() }
-  router.replace("?meadow={@number}")
+  show_address()
   start_over()
 }
+
+pub fn accept_invitation() {
+  @number = @invitation else return
+  start_over()
+}
+
+pub fn show_address() { router.replace("?meadow={@number}") }

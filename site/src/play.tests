@@ -35,7 +35,7 @@ fn next_meadow_that_scores(trace: [Vector]) -> MeadowNumber {
   panic("no other meadow scores the stroke")
 }
 
-test "a game is found again without its link, and after a look at another meadow" {
+test "a game is found again without its link, and isn't resumed in another meadow" {
   set_time_limit(2m)
   tab = open_meadow()
   draw(tab, hand_on(0, 3), steps: 8)
@@ -43,10 +43,11 @@ test "a game is found again without its link, and after a look at another meadow
   // The stroke would count here too, if it were resumed in the wrong meadow.
   other = next_meadow_that_scores(hand_on(0, 3).trace(steps: 8))
   tab.visit("/?meadow={other}")
-  tab.press("enter")
-  expect tab.is_visible("Meadow {other}") and scores(tab).is_empty()
   tab.visit("/")
   expect tab.is_visible("Meadow 42") and scores(tab) == ["85"]
+  tab.visit("/?meadow={other}")
+  tab.click("Leave")
+  expect tab.is_visible("Meadow {other}") and scores(tab).is_empty()
 }
 
 test "two tabs each keep their own game" {

@@ -152,6 +152,9 @@ pub fn Game.under_review(self) -> read Attempt? {
   if @phase == :reviewing { @attempts[@round] } else { none }
 }
 
+// Whether leaving it would lose a scored year, so that the player has to be asked.
+pub fn Game.is_at_stake(self) -> Bool { @phase != :over and not @attempts.is_empty() }
+
 pub fn Game.total(self) -> Int {
   claim result == @attempts.sum(attempt => attempt.errors.score())
   claim 0 <= result <= 100 * @attempts.size <= 700

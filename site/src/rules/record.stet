@@ -3,7 +3,7 @@
 import json { Json }
 import ./game { Basket, Game }
 import ./meadow { Meadow }
-import ./sowing { MeadowNumber }
+import ./sowing { MeadowNumber, sow }
 import ./stroke { Stroke }
 import ./vector { Vector }
 
@@ -34,6 +34,18 @@ pub fn Record.of(number: MeadowNumber, game: Game, is_left_out: Bool = false) ->
     is_reviewing: game.phase == :reviewing,
     is_left_out,
   }
+}
+
+// The meadow that a page opens in, when its tab keeps this game and its address has this link.
+pub fn Record.meadow_to_open(self, linked: MeadowNumber?) -> MeadowNumber {
+  spec kept = @resume(sow(@number).meadow)
+
+  // No link takes the place of an unfinished game that has a scored year.
+  claim if kept.attempts.size > 0 and kept.phase != :over { result == @number }
+  claim if kept.attempts.size == 0 or kept.phase == :over { result == (linked else @number) }
+
+  other = linked else return @number
+  if other != @number and @resume(sow(@number).meadow).is_at_stake() { @number } else { other }
 }
 
 // Plays the game again, and stops at a pick that's refused, or a stroke that doesn't go far enough
