@@ -26,6 +26,16 @@ def later_years_outlast_back(tab):
     expect(tab.game(), year_7, "after Forward")
 
 
+def later_years_outlast_back_across_another_site(tab):
+    tab.play(RINGS[42][:2])
+    tab.leave_site()
+    tab.open("?meadow=42")
+    tab.play(RINGS[42][2:6])
+    tab.go(-1)
+    tab.go(-1)
+    expect(tab.game(), ["Meadow 42"] + 7 * ["100"], "after Back twice")
+
+
 def a_game_is_entered_once(tab):
     tab.play(RINGS[42][:6])
     tab.open("")
@@ -103,6 +113,7 @@ def a_question_from_before_gives_way(tab):
 def main():
     site = serve(os.environ["SITE"], seconds=400)
     for case in [
+        later_years_outlast_back_across_another_site,
         later_years_outlast_back, a_game_is_entered_once, a_year_that_was_drawn_again_is_painted_again,
         back_asks_about_the_linked_game, back_within_one_page_asks_too, a_question_from_before_gives_way,
     ]:
