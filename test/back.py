@@ -112,12 +112,14 @@ def a_question_from_before_gives_way(tab):
 
 def main():
     site = serve(os.environ["SITE"], seconds=400)
+    for case in [later_years_outlast_back, later_years_outlast_back_across_another_site]:
+        with new_tab(site, keeps_old_pages=False) as tab:
+            case(tab)
     for case in [
-        later_years_outlast_back_across_another_site,
         later_years_outlast_back, a_game_is_entered_once, a_year_that_was_drawn_again_is_painted_again,
         back_asks_about_the_linked_game, back_within_one_page_asks_too, a_question_from_before_gives_way,
     ]:
-        with new_tab(site) as tab:
+        with new_tab(site, keeps_old_pages=True) as tab:
             case(tab)
 
 

@@ -124,12 +124,16 @@ class Tab:
 
 
 @contextlib.contextmanager
-def new_tab(site):
+def new_tab(site, keeps_old_pages):
+    """A browser with no BroadcastChannel `keeps_old_pages` after a save, and Back wakes them."""
     with new_browser() as browser:
         tab = Tab(browser, site)
+        if keeps_old_pages:
+            browser.call("Page.enable")
+            browser.call("Page.addScriptToEvaluateOnNewDocument", source="delete window.BroadcastChannel")
         tab.open("?meadow=42")
         yield tab
-        if not tab.pages_brought_back:
+        if keeps_old_pages and not tab.pages_brought_back:
             sys.exit("Chromium kept no page for Back, so this has tested nothing")
 
 

@@ -41,9 +41,9 @@ def make_move(tab, game, chance):
     return Game(game.meadow, game.scored, has_pick=not game.has_pick)
 
 
-def travel(tab, chance):
+def travel(tab, chance, links):
     """Arrives at the page by some route, and returns its name."""
-    route = chance.choice(["a link", "a link from another site", "a reload"] + 3 * ["Back"] + 2 * ["Forward"])
+    route = chance.choice(links + ["a reload"] + 3 * ["Back"] + 2 * ["Forward"])
     steps = {"Back": -1, "Forward": 1}.get(route)
     if steps and tab.entry(steps):
         tab.go(steps)
@@ -57,7 +57,7 @@ def travel(tab, chance):
         tab.leave_site()
     query = chance.choice(["", "?meadow=42", "?meadow=7"])
     tab.open(query)
-    return f"a link to /{query}"
+    return f"{route} to /{query}"
 
 
 def try_to_play(tab, game):
@@ -67,7 +67,7 @@ def try_to_play(tab, game):
         tab.draw(*RINGS[game.meadow][game.scored])
 
 
-def wander(tab, seed):
+def wander(tab, seed, links):
     chance, kept, finished, story = random.Random(seed), Game(42, 1, is_reviewing=True), 0, []
     tab.play(RINGS[42][:1])
 
@@ -76,7 +76,7 @@ def wander(tab, seed):
         expect((tab.question(), tab.game()), (question, game.shown()), f"with seed {seed}, after {', '.join(story)}")
 
     for _ in range(30):
-        route = travel(tab, chance)
+        route = travel(tab, chance, links)
         linked = int(tab.query().partition("=")[2] or kept.meadow)
         game = kept if linked == kept.meadow else Game(linked)
         if linked != kept.meadow and kept.is_unfinished():
@@ -102,9 +102,13 @@ def wander(tab, seed):
 
 def main():
     site = serve(os.environ["SITE"], seconds=400)
-    for seed in sys.argv[1:] or ["1", "2"]:
-        with new_tab(site) as tab:
-            wander(tab, int(seed))
+    for seed in map(int, sys.argv[1:] or ["1"]):
+        with new_tab(site, keeps_old_pages=False) as tab:
+            wander(tab, seed, ["a link", "a link from another site"])
+
+        # Chromium's old pages are only told what the tab has saved if it has stayed on the site.
+        with new_tab(site, keeps_old_pages=True) as tab:
+            wander(tab, seed, ["a link", "a link"])
 
 
 main()

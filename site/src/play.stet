@@ -1,4 +1,5 @@
 // The game that's being played, and all that the player can do to it.
+import browser
 import router
 import storage
 import ./chimes
@@ -34,6 +35,11 @@ live saved_game = storage.slot<Record?>(
   on.outside_change: arrive_again(),
 )
 
+// Chromium can leave a frozen page with an old copy of the tab's storage, which it goes on reading
+// even after a reload. But it discards a frozen page that's sent a message, so every save sends
+// one.
+var other_pages = open_channel()
+
 live linked = MeadowNumber.of(try router.query("meadow")?.to_int())
 
 pub var number = first_number() else random_number()
@@ -62,6 +68,11 @@ live saved_best = storage.slot("fairy-ring-best", 0, shows_notice: false)
 
 // The highest total so far. It counts this game's even if the browser wouldn't save that.
 pub live best = max(@saved_best.value, @game.total())
+
+fn open_channel() -> BroadcastChannel? {
+  if not window.supports("BroadcastChannel") { return none }
+  BroadcastChannel("fairy-ring-game") catch _ { none }
+}
 
 fn random_number() -> MeadowNumber { 1 + Random.below(last_meadow) }
 
@@ -101,6 +112,7 @@ task follow_address {
 // This follows every change to the game, since the page can be closed or reloaded at any moment.
 fn save() {
   @saved_game.set(Record.of(@number, @game, is_left_out: @is_left_out))
+  if not @saved_game.has_failed and @other_pages is some(channel) { channel.post_message(none) }
   if @game.attempts.size == round_count {
     total = @game.total()
     @saved_best.change(it => it = max(it, total))
