@@ -1,6 +1,6 @@
-import test_tabs { BrowserTab, css, open_blank_tab, role, wait }
+import test_tabs { BrowserTab, css, role, wait }
 import ./player {
-  canvas, color_at, draw, hand_on, hold_stroke, open_meadow, pixels_per_unit, press_at, ring_in,
+  canvas, color_at, draw, hand_on, hold_stroke, open_meadow, open_on, pixels_per_unit, press_at, ring_in,
   scores, tap_at,
 }
 import ./rules/games { the_seven, the_two }
@@ -212,16 +212,6 @@ test "a review shows and counts only the mushrooms that are left, and so does th
   tab.click("Year 1")
   expect tab.texts(css(".journal .verdict")) == verdict
   expect red_caps(tab, "#old-", spots).all(view => view == [false, false, true])
-}
-
-// A tab that was resized instead would keep the scroll that it had at its last size.
-fn open_on(width: Int, height: Int, is_touched: Bool) -> BrowserTab {
-  tab = open_blank_tab()
-  if is_touched { tab.add_touch_screen() }
-  tab.resize(width, height)
-  tab.visit("/?meadow=42")
-  tab.set_frame_rate(4)
-  tab
 }
 
 // Whether there are this many parts of the basket, all on the screen with the meadow and not over

@@ -20,6 +20,16 @@ pub fn open_meadow(number: MeadowNumber = 42, is_touched: Bool = false) -> Brows
   tab
 }
 
+// A tab that was resized instead would keep the scroll that it had at its last size.
+pub fn open_on(width: Int, height: Int, is_touched: Bool) -> BrowserTab {
+  tab = open_blank_tab()
+  if is_touched { tab.add_touch_screen() }
+  tab.resize(width, height)
+  tab.visit("/?meadow=42")
+  tab.set_frame_rate(4)
+  tab
+}
+
 pub fn ring_in(round: Int, id: Int) -> Ring { sow(42).meadow.seasons[round].rings[id] }
 
 pub fn hand_on(round: Int, id: Int) -> Hand { Hand.on(ring_in(round, id).circle) }

@@ -1,6 +1,7 @@
 import test_tabs { BrowserTab, css, role, wait }
 import ./player {
-  canvas, color_at, ring_in, draw, hand_on, hold_stroke, open_meadow, pixels_per_unit, scores,
+  canvas, color_at, ring_in, draw, hand_on, hold_stroke, open_meadow, open_on, pixels_per_unit,
+  scores,
 }
 import ./rules/grid { Spot }
 import ./rules/hands { Hand }
@@ -197,5 +198,43 @@ test "a second finger neither joins nor ends a stroke, and a phone call drops it
     tab.finger_up()
   }
 
+  expect scores(tab) == ["100"]
+}
+
+const moved = "The meadow moved while you were drawing. That cost nothing, so try again."
+
+test "the wheel doesn't scroll the page during a stroke, and does afterwards" {
+  set_time_limit(2m)
+  tab = open_on(1366, 625, false)
+  (before, scale) = (tab.bounding_box(canvas), pixels_per_unit(tab))
+  for i, point in hand_on(0, 3).trace(steps: 48) {
+    tab.point_at(canvas, point.x * scale, point.y * scale)
+    if i == 0 { tab.pointer_down() }
+    if i == 24 {
+      tab.scroll_by(canvas, 0.0, 100.0)
+      expect tab.bounding_box(canvas) == before
+    }
+  }
+
+  tab.pointer_up()
+  expect scores(tab) == ["100"]
+  tab.click("Let a year pass")
+  tab.scroll_by(canvas, 0.0, 100.0)
+  expect tab.bounding_box(canvas).y < before.y
+}
+
+test "turning a phone before the finger is lifted takes the stroke back, and says why" {
+  set_time_limit(2m)
+  tab = open_on(390, 844, true)
+  scale = pixels_per_unit(tab)
+  for i, point in hand_on(0, 3).trace(steps: 8) {
+    if i == 0 { tab.finger_down(canvas, point.x * scale, point.y * scale) }
+    tab.finger_move(canvas, point.x * scale, point.y * scale)
+  }
+
+  tab.resize(844, 390)
+  tab.finger_up()
+  expect scores(tab) == [] and tab.texts(role(:alert)) == [moved] and tab.is_visible("Year 1 of 7")
+  draw(tab, hand_on(0, 3))
   expect scores(tab) == ["100"]
 }
