@@ -1,7 +1,7 @@
 import test_tabs { BrowserTab, css, role, wait }
 import ./player {
   canvas, color_at, ring_in, draw, hand_on, hold_stroke, open_meadow, open_on, pixels_per_unit,
-  scores,
+  press_at, scores,
 }
 import ./rules/grid { Spot }
 import ./rules/hands { Hand }
@@ -237,4 +237,52 @@ test "turning a phone before the finger is lifted takes the stroke back, and say
   expect scores(tab) == [] and tab.texts(role(:alert)) == [moved] and tab.is_visible("Year 1 of 7")
   draw(tab, hand_on(0, 3))
   expect scores(tab) == ["100"]
+}
+
+// What may happen while the pointer is down.
+type Upset = wheel | key | resize(width: Int, height: Int) | resize_and_back
+
+// Returns whether the meadow was ever seen to move.
+fn upset(tab: BrowserTab, how: Upset) -> Bool {
+  before = tab.bounding_box(canvas)
+  match how {
+    :wheel => tab.scroll_by(canvas, 0.0, 40.0)
+    :key => tab.press("down")
+    :resize(width, height) => tab.resize(width, height)
+    :resize_and_back => tab.resize(1000, 500)
+  }
+
+  wait(500ms)
+  has_moved = tab.bounding_box(canvas) != before
+  if how is :resize_and_back { tab.resize(1366, 625) }
+  has_moved
+}
+
+test "a stroke or a tap counts just when the meadow has held still, and otherwise the page says so" {
+  set_time_limit(6m)
+  (width, height, how, moves) = each(
+    (1366, 625, Upset.key, true),
+    (1366, 625, Upset.wheel, false),
+    (1366, 625, Upset.resize(1364, 625), true),
+    (1366, 625, Upset.resize(1366, 600), true),
+    (1366, 625, Upset.resize_and_back, true),
+    (320, 568, Upset.resize(320, 600), false),
+    (320, 568, Upset.resize(568, 320), true),
+  )
+  is_tap = each(false, true)
+  tab = open_on(width, height, false)
+  if is_tap { press_at(tab, 450, 73) } else { hold_stroke(tab, hand_on(0, 3), steps: 8) }
+  expect upset(tab, how) == moves
+  tab.pointer_up()
+
+  counted = tab.texts(css(".years b, .basket b"))
+  if moves {
+    expect counted == [] and tab.texts(role(:alert)) == [moved]
+    reason = tab.bounding_box(role(:alert))
+    expect reason.y >= 0.0
+      and reason.y + reason.height <= F64(if how is :resize(_, tall) { tall } else { height })
+  } else {
+    expect counted == [if is_tap { "Basket: 1 of 8" } else { "85" }]
+      and not tab.is_visible(role(:alert))
+  }
 }
