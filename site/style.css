@@ -48,9 +48,11 @@ html, body { background: var(--night); }
 .stage {
   grid-area: stage;
   position: relative;
+  display: grid;
   align-self: start;
   aspect-ratio: 1;
   overflow: hidden;
+  overflow: clip;
   border-radius: 18px;
   box-shadow: 0 0 0 1px var(--line);
   user-select: none;
@@ -83,11 +85,12 @@ html, body { background: var(--night); }
   0%, 25% { opacity: 1; }
 }
 
+/* It stays in sight if the meadow's foot is off the screen, as it may be once a phone is turned. */
 .refusal {
-  position: absolute;
-  inset: auto 0.75rem 0.9rem;
-  width: fit-content;
-  margin: 0 auto;
+  position: sticky;
+  bottom: 0.9rem;
+  place-self: end center;
+  margin: 0 0.75rem 0.9rem;
   padding: 0.55rem 1rem;
   border: 1px solid #f2d48866;
   border-radius: 1.2rem;

@@ -47,6 +47,7 @@ pub live land = sow(@number)
 pub var game = first_game()
 pub live sight = Sight.of(@number, @land.terrain, @game)
 pub var sketch = Sketch.blank
+pub live is_under_way = @sketch is :under_way(_, _)
 
 // Whether this game was finished, and the browser wouldn't save it in the journal.
 pub var is_left_out = was_left_out()
@@ -151,11 +152,7 @@ pub fn end_stroke(pointer: Int, point: Vector) {
   if owner != pointer { return }
 
   @sketch = :blank
-  submit(trace) catch reason {
-    @sketch = :refused(reason, trace)
-    explain_refusal()
-  }
-
+  submit(trace) catch reason { refuse(reason, trace) }
   if @game.under_review() is some(attempt) { chimes.ring_for_score(attempt.errors.score()) }
 }
 
@@ -183,6 +180,11 @@ pub fn put_back() {
   save()
 }
 
+fn refuse(reason: Refusal, trace: [Vector]) {
+  @sketch = :refused(reason, trace)
+  explain_refusal()
+}
+
 // The reason is shown over the meadow, where it may hide mushrooms, so it doesn't stay long.
 action explain_refusal() {
   restart if running
@@ -196,8 +198,11 @@ pub fn lose_pointer(pointer: Int) {
   if @sketch is :under_way(owner, _) and owner == pointer { rub_out() }
 }
 
+// Its line goes too, since that's no longer where it was aimed.
+pub fn spoil_stroke() { refuse(:meadow_moved, []) }
+
 pub fn take_back_stroke() {
-  if @sketch is :under_way(_, _) { rub_out() }
+  if @is_under_way { rub_out() }
 }
 
 pub fn rub_out() { @sketch = :blank }

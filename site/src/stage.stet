@@ -1,10 +1,29 @@
 // The meadow on the page, and the pointer that draws on it.
 import browser
+import page { Rect }
 import ./layers { Layers }
 import ./play
 import ./rules/grid { meadow_size }
 import ./rules/remarks
 import ./rules/vector { Vector }
+
+// Where the meadow was on the screen when the stroke under way began.
+var place: Rect? = none
+
+// The pointer may be anywhere in the window by then.
+task hold_the_wheel {
+  window.on_wheel(event => if play.is_under_way { event.prevent_default() }, passive: false)
+}
+
+// The meadow may move, and even come back, while the pointer rests.
+task watch_the_meadow {
+  run while play.is_under_way
+
+  loop {
+    _ = await Window.next_frame()
+    check_place()
+  }
+}
 
 pub view Stage() {
   <Layers
@@ -12,11 +31,24 @@ pub view Stage() {
     lens={play.lens}
     is_played={true}
     class.ready={play.game.phase == :drawing}
-    on.pointerdown={if event.button == 0 { play.begin_stroke(event.id, point_of(event)) }}
-    on.pointermove={for point in path_of(event) { play.extend_stroke(event.id, point) }}
-    on.pointerup={play.end_stroke(event.id, point_of(event))}
-    on.pointercancel={play.lose_pointer(event.id)}
-    on.contextmenu={if play.sketch is :under_way(_, _) { event.prevent_default() }}
+    on.pointerdown={
+      if event.button != 0 { return }
+      if not play.is_under_way { @place = place_on_screen() }
+      play.begin_stroke(event.id, point_of(event))
+    }
+    on.pointermove={
+      check_place()
+      for point in path_of(event) { play.extend_stroke(event.id, point) }
+    }
+    on.pointerup={
+      check_place()
+      play.end_stroke(event.id, point_of(event))
+    }
+    on.pointercancel={
+      check_place()
+      play.lose_pointer(event.id)
+    }
+    on.contextmenu={if play.is_under_way { event.prevent_default() }}
   >
     if play.game.phase == :drawing and play.game.round > 0 {
       <div class="winter" aria-hidden="true">"Year {play.game.round + 1}"</div>
@@ -25,6 +57,22 @@ pub view Stage() {
       <p class="refusal" role="alert">{remarks.on_refusal(reason)}</p>
     }
   </Layers>
+}
+
+fn check_place() {
+  if play.is_under_way and place_on_screen() != @place { play.spoil_stroke() }
+}
+
+// A zoom or a move of the window changes this, even if the page's own layout stays as it is.
+fn place_on_screen() -> Rect? {
+  (box, seen) = (try page.rect("#meadow"), window.visual_viewport)
+  zoom = window.device_pixel_ratio * (seen?.scale else 1.0)
+  Rect {
+    x: F64(window.screen_x) + zoom * (box.x - (seen?.offset_left else 0.0)),
+    y: F64(window.screen_y) + zoom * (box.y - (seen?.offset_top else 0.0)),
+    width: zoom * box.width,
+    height: zoom * box.height,
+  }
 }
 
 fn point_of(event: PointerEvent) -> Vector {

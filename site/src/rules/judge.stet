@@ -23,6 +23,7 @@ pub type Refusal =
   | stopped_short(degrees: Int)
   | beside_center
   | near_center
+  | meadow_moved
   | basket_full
   | ring_needs_it
 

@@ -12,6 +12,7 @@ pub fn on_refusal(reason: Refusal) -> Text {
       "That loop misses the center of the ring it fits best. Follow the arc’s own curve."
     :near_center =>
       "That goes too near the center of the ring it fits best. Follow the arc’s own curve."
+    :meadow_moved => "The meadow moved while you were drawing. That cost nothing, so try again."
     :basket_full => "Your basket is full. Put them back to pick others."
     :ring_needs_it => "That one has to stay. Its ring needs it to mark out its circle."
   }
