@@ -1,7 +1,7 @@
 import test_tabs { BrowserTab, css, role, wait }
 import ./player {
-  canvas, color_at, draw, hand_on, hold_stroke, open_meadow, open_on, pixels_per_unit, press_at, ring_in,
-  scores, tap_at,
+  canvas, color_at, draw, hand_on, hold_stroke, load_review, open_meadow, open_on, pixels_per_unit,
+  press_at, ring_in, scores, tap_at,
 }
 import ./rules/games { the_seven, the_two }
 import ./rules/grid { Spot }
@@ -263,4 +263,76 @@ test "on any screen from a small phone's up, the basket is in sight and moves no
   }
 
   expect cramped == []
+}
+
+// Taps a pixel of the window, where the target has to be uppermost.
+fn tap_pixel(tab: BrowserTab, target: Str, pixel: Vector, is_touched: Bool) {
+  box = tab.bounding_box(target)
+  if is_touched {
+    tab.finger_down(target, pixel.x - box.x, pixel.y - box.y)
+    tab.finger_up()
+  } else {
+    tab.point_at(target, pixel.x - box.x, pixel.y - box.y)
+    tab.pointer_down()
+    tab.pointer_up()
+  }
+}
+
+fn double_tap(tab: BrowserTab, button: Str, pixel: Vector, is_touched: Bool) {
+  tap_pixel(tab, button, pixel, is_touched)
+  wait(150ms)
+  tap_pixel(tab, canvas, pixel, is_touched)
+}
+
+fn middle_of(tab: BrowserTab, target: Str) -> Vector {
+  box = tab.bounding_box(target)
+  Vector { x: box.x + box.width / 2.0, y: box.y + box.height / 2.0 }
+}
+
+fn pixel_of(tab: BrowserTab, x: Int, y: Int) -> Vector {
+  box = tab.bounding_box(canvas)
+  Vector { x: box.x, y: box.y } + Vector { x: F64(x), y: F64(y) } * pixels_per_unit(tab)
+}
+
+fn review_year_1(width: Int, height: Int, is_touched: Bool) -> BrowserTab {
+  tab = open_on(width, height, is_touched)
+  load_review(tab, the_seven(42)[..1])
+  tab
+}
+
+fn is_untouched(tab: BrowserTab) -> Bool {
+  tab.is_visible("Year 2 of 7") and basket(tab) == hint and not tab.is_visible(role(:alert))
+}
+
+test "a double tap that lets a year pass picks nothing" {
+  set_time_limit(2m)
+  tab = review_year_1(568, 320, true)
+  double_tap(tab, "Let a year pass", middle_of(tab, "Let a year pass"), true)
+  expect is_untouched(tab)
+}
+
+test "a double tap that closes the journal picks nothing" {
+  set_time_limit(2m)
+  tab = review_year_1(320, 568, true)
+  tab.press("enter")
+  tab.scroll_by(canvas, 0.0, 20.0)
+
+  // A step that aims at the button would first scroll all of it into sight.
+  tab.fire_event("Journal", "click")
+  wait(1s)
+  double_tap(tab, "Close the journal", Vector { x: 282.0, y: 56.0 }, true)
+  expect is_untouched(tab)
+}
+
+test "a double click on \"Stay\" picks nothing, and a click a second later does" {
+  set_time_limit(2m)
+  tab = review_year_1(1280, 900, false)
+  tab.press("enter")
+  tab.click("New meadow")
+  wait(1s)
+  double_tap(tab, "Stay", pixel_of(tab, 833, 544), false)
+  expect is_untouched(tab)
+  wait(1s)
+  tap_at(tab, 833, 544)
+  expect basket(tab) == holding(1) and not stands(tab, 833, 544)
 }
