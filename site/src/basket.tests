@@ -336,3 +336,70 @@ test "a double click on \"Stay\" picks nothing, and a click a second later does"
   tap_at(tab, 833, 544)
   expect basket(tab) == holding(1) and not stands(tab, 833, 544)
 }
+
+test "a tap does nothing just when it's within half a second and 30 pixels of a button's press" {
+  set_time_limit(6m)
+  (delay, across, down, is_ignored) = each(
+    (0ms, 0.0, 30.0, true),
+    (490ms, -8.0, 28.0, true),
+    (510ms, 0.0, 29.0, false),
+    (150ms, -11.0, 28.0, false),
+  )
+  is_touched = each(false, true)
+  tab = open_on(320, 568, is_touched)
+
+  // This button stays where it is, just above the meadow.
+  box = tab.bounding_box("Mute")
+  pressed = Vector { x: (box.x + 10.0).round(), y: (box.y + box.height - 2.0).round() }
+  tap_pixel(tab, "Mute", pressed, is_touched)
+  wait(delay)
+  before = tab.screen()
+  tap_pixel(tab, canvas, pressed + Vector { x: across, y: down }, is_touched)
+  expect (tab.screen() == before) == is_ignored
+}
+
+// Presses "Stay" over (833, 544) in year 2.
+fn stay(tab: BrowserTab, held_for: Duration = 0s) {
+  tab.click("New meadow")
+  (pixel, box) = (pixel_of(tab, 833, 544), tab.bounding_box("Stay"))
+  tab.point_at("Stay", pixel.x - box.x, pixel.y - box.y)
+  tab.pointer_down()
+  wait(held_for)
+  tab.pointer_up()
+  wait(150ms)
+}
+
+test "a button's second tap leaves everything as it was, however slow either press is" {
+  set_time_limit(4m)
+  (first, second, is_moved) = each((1s, 0s, false), (0s, 1s, false), (0s, 0s, true))
+  tab = review_year_1(1280, 900, false)
+  tab.press("enter")
+  short = Hand { ..the_seven(42)[1], to: 200.0 }
+  draw(tab, short, steps: 8)
+  wait(6s)
+  before = tab.screen()
+
+  stay(tab, held_for: first)
+  press_at(tab, 833, 544)
+  wait(second)
+  if is_moved { tab.resize(1278, 900) }
+  tab.pointer_up()
+  wait(500ms)
+  start = short.trace()[0] * pixels_per_unit(tab)
+  expect tab.screen() == before and tab.color_at(css("#air"), start.x, start.y).a > 0
+}
+
+test "a real stroke counts, though it begins just where and when a button's second tap would" {
+  set_time_limit(2m)
+  tab = review_year_1(1280, 900, false)
+  tab.press("enter")
+  stay(tab)
+  scale = pixels_per_unit(tab)
+  press_at(tab, 833, 544)
+  for point in the_seven(42)[1].trace(steps: 12) {
+    tab.point_at(canvas, point.x * scale, point.y * scale)
+  }
+
+  tab.pointer_up()
+  expect scores(tab).size == 2
+}
