@@ -139,13 +139,10 @@ pub view Layers(sight: Sight, lens: Fault?, is_played: Bool = false, children: v
 fn prefers_stillness() -> Bool { Window.matches_media("(prefers-reduced-motion: reduce)") }
 
 fn paint_sketch(pen: Pen) {
-  match play.sketch {
-    :blank => {}
-    :under_way(_, trace) => {
-      for lit in play.touched { mushrooms.paint(pen, lit.spot, lit.species, light: 1.0) }
-      ink.paint_wet(pen, trace)
-    }
-    :refused(_, trace) => ink.paint_refused(pen, trace)
+  if play.refused is some(refused) { ink.paint_refused(pen, refused.trace) }
+  if play.sketch is some(sketch) and not sketch.is_echo {
+    for lit in play.touched { mushrooms.paint(pen, lit.spot, lit.species, light: 1.0) }
+    ink.paint_wet(pen, sketch.trace)
   }
 }
 

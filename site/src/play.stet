@@ -19,11 +19,12 @@ import ./shelf
 // A stroke touches a mushroom if it passes this close to the middle of its cap.
 const touching = 13.0
 
-// A stroke that hasn't been scored. One that was refused stays in sight until the next is begun.
-pub type Sketch =
-  | blank
-  | under_way(pointer: Int, trace: List<Vector>)
-  | refused(reason: Refusal, trace: List<Vector>)
+// A stroke that's under way. One that began just after a button was pressed there `is_echo` for as
+// long as it's only a tap, and until then it does nothing.
+pub data Sketch { pointer: Int, trace: List<Vector>, is_echo: Bool }
+
+// A stroke that was refused stays in sight until the next is begun.
+pub data Refused { reason: Refusal, trace: List<Vector> }
 
 // Each tab has its own, so that games in two tabs can't overwrite each other. It changes while this
 // page is frozen in the tab's history, if the game goes on in a later one.
@@ -46,8 +47,9 @@ pub var number = first_number() else random_number()
 pub live land = sow(@number)
 pub var game = first_game()
 pub live sight = Sight.of(@number, @land.terrain, @game)
-pub var sketch = Sketch.blank
-pub live is_under_way = @sketch is :under_way(_, _)
+pub var sketch: Sketch? = none
+pub live is_under_way = @sketch is not none
+pub var refused: Refused? = none
 
 // Whether this game was finished, and the browser wouldn't save it in the journal.
 pub var is_left_out = was_left_out()
@@ -97,7 +99,7 @@ fn arrive_again() {
   @number = first_number() else @number
   @game = first_game()
   @is_left_out = was_left_out()
-  @sketch = :blank
+  rub_out()
   @lens = none
 }
 
@@ -121,18 +123,23 @@ fn save() {
 }
 
 // Only the pointer that began a stroke can go on with it, so a second finger does no harm.
-pub fn begin_stroke(pointer: Int, point: Vector) {
+pub fn begin_stroke(pointer: Int, point: Vector, is_echo: Bool) {
   if @game.phase != :drawing or @invitation is not none { return }
-  if @sketch is :under_way(owner, _) and owner != pointer { return }
-  @sketch = :under_way(pointer, [point])
+  if @sketch is some(sketch) and sketch.pointer != pointer { return }
+  @sketch = Sketch { pointer, trace: [point], is_echo }
   @touched = []
+  if not is_echo { @refused = none }
 }
 
 pub fn extend_stroke(pointer: Int, point: Vector) {
-  if edit @sketch is :under_way(owner, trace) and owner == pointer {
-    previous = trace[trace.size - 1]
-    trace.push(point)
-    touch_mushrooms(previous, point)
+  if edit @sketch is some(sketch) and sketch.pointer == pointer {
+    first_unseen = if sketch.is_echo { 1 } else { sketch.trace.size }
+    sketch.trace.push(point)
+    if sketch.is_echo and Stroke.of(sketch.trace) is none { return }
+
+    sketch.is_echo = false
+    @refused = none
+    for i in first_unseen..sketch.trace.size { touch_mushrooms(sketch.trace[i - 1], sketch.trace[i]) }
   }
 }
 
@@ -148,11 +155,12 @@ fn touch_mushrooms(from: Vector, to: Vector) {
 
 pub fn end_stroke(pointer: Int, point: Vector) {
   extend_stroke(pointer, point)
-  :under_way(owner, trace) = copy @sketch else return
-  if owner != pointer { return }
+  ended = copy @sketch else return
+  if ended.pointer != pointer { return }
 
-  @sketch = :blank
-  submit(trace) catch reason { refuse(reason, trace) }
+  take_back_stroke()
+  if ended.is_echo { return }
+  submit(ended.trace) catch reason { refuse(reason, ended.trace) }
   if @game.under_review() is some(attempt) { chimes.ring_for_score(attempt.errors.score()) }
 }
 
@@ -181,7 +189,7 @@ pub fn put_back() {
 }
 
 fn refuse(reason: Refusal, trace: [Vector]) {
-  @sketch = :refused(reason, trace)
+  @refused = Refused { reason, trace }
   explain_refusal()
 }
 
@@ -195,17 +203,21 @@ action explain_refusal() {
 pub live is_explaining = explain_refusal.running
 
 pub fn lose_pointer(pointer: Int) {
-  if @sketch is :under_way(owner, _) and owner == pointer { rub_out() }
+  if @sketch?.pointer == pointer { take_back_stroke() }
 }
 
 // Its line goes too, since that's no longer where it was aimed.
-pub fn spoil_stroke() { refuse(:meadow_moved, []) }
-
-pub fn take_back_stroke() {
-  if @is_under_way { rub_out() }
+pub fn spoil_stroke() {
+  if @sketch is some(sketch) and not sketch.is_echo { refuse(:meadow_moved, []) }
+  take_back_stroke()
 }
 
-pub fn rub_out() { @sketch = :blank }
+pub fn take_back_stroke() { @sketch = none }
+
+pub fn rub_out() {
+  @sketch = none
+  @refused = none
+}
 
 // A button that's let go in another window may never be reported.
 task rub_out_on_leaving {
@@ -227,7 +239,7 @@ pub fn advance() {
 pub fn start_over() {
   @game = Game(@land.meadow)
   @is_left_out = false
-  @sketch = :blank
+  rub_out()
   @lens = none
   save()
 }

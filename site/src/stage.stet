@@ -4,11 +4,21 @@ import page { Rect }
 import ./layers { Layers }
 import ./play
 import ./rules/grid { meadow_size }
+import ./rules/press { Press }
 import ./rules/remarks
 import ./rules/vector { Vector }
 
 // Where the meadow was on the screen when the stroke under way began.
 var place: Rect? = none
+
+// The latest presses on any button. A slow one is here twice, since it lasts until its click.
+var button_presses: List<Press> = []
+
+// A press in a dialog doesn't bubble out of it, so these hear each one on its way down.
+task hear_buttons {
+  document.on_pointerdown(event => note_press(event), capture: true)
+  document.on_click(event => if event.detail > 0 { note_press(event) }, capture: true)
+}
 
 // The pointer may be anywhere in the window by then.
 task hold_the_wheel {
@@ -34,7 +44,7 @@ pub view Stage() {
     on.pointerdown={
       if event.button != 0 { return }
       if not play.is_under_way { @place = place_on_screen() }
-      play.begin_stroke(event.id, point_of(event))
+      play.begin_stroke(event.id, point_of(event), is_echo(event))
     }
     on.pointermove={
       check_place()
@@ -53,10 +63,24 @@ pub view Stage() {
     if play.game.phase == :drawing and play.game.round > 0 {
       <div class="winter" aria-hidden="true">"Year {play.game.round + 1}"</div>
     }
-    if play.is_explaining and play.sketch is :refused(reason, _) {
-      <p class="refusal" role="alert">{remarks.on_refusal(reason)}</p>
+    if play.is_explaining and play.refused is some(refused) {
+      <p class="refusal" role="alert">{remarks.on_refusal(refused.reason)}</p>
     }
   </Layers>
+}
+
+fn note_press(event: MouseEvent) {
+  if event.target?.as<browser.Element>()?.closest("button") is none { return }
+  pixel = Vector { x: event.client_x, y: event.client_y }
+  press = Press { pixel, ms: window.performance.now() }
+  @button_presses.retain(earlier => press.is_soon_after(earlier))
+  @button_presses.push(press)
+}
+
+// This goes by when the pointer went down, since the button may have kept the page busy since.
+fn is_echo(event: PointerEvent) -> Bool {
+  press = Press { pixel: Vector { x: event.client_x, y: event.client_y }, ms: event.time_stamp }
+  @button_presses.any(earlier => press.echoes(earlier))
 }
 
 fn check_place() {
