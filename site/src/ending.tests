@@ -1,5 +1,8 @@
 import test_tabs { BrowserTab, css, wait }
-import ./player { color_at, draw, hand_on, load_review, long_oval, open_meadow, scores }
+import ./player {
+  color_at, draw, finish_game, hand_on, load_review, long_oval, open_meadow, scores,
+}
+import ./rules/games { the_seven }
 import ./rules/hands { Hand }
 import ./rules/vector { Vector }
 
@@ -94,4 +97,21 @@ test "one long oval and six perfect rings lose just 100 points, wherever they're
   expect tab.texts(css(".verdict strong")) == ["600"]
   expect tab.texts(css("tbody tr"))[..2] == ["1 0 −8 −92 0 0", "2 0 0 0 0 100"]
   expect tab.has_text(css(".omen"), "Ovals cost you most: 92 points.")
+}
+
+fn with_radii(radii: [F64]) -> List<Hand> {
+  List.filled_by(7, round => Hand { ..the_seven(42)[round], radius: radii[round] })
+}
+
+test "the ending and the journal agree that three small rings and three large run true to size" {
+  set_time_limit(2m)
+  tab = open_meadow()
+  finish_game(tab, 42, with_radii([108.0, 189.2, 139.5, 182.6, 207.0, 228.8, 247.0]), steps: 90)
+  tab.click("See your meadow")
+  advice = "Mistaken radii cost you most: 60 points. On average, your rings run true to size."
+  expect tab.texts(css(".verdict strong, .omen")) == ["640", advice]
+  tab.click("Journal")
+  expect tab.texts(css(".journal .omen")) == ["Your rings run true to size"]
+  tab.click(css(".entry"))
+  expect tab.texts(css(".journal .omen")) == [advice]
 }

@@ -1,4 +1,5 @@
 import ./attempt { Attempt }
+import ./games { game_after, the_seven }
 import ./hands { Hand }
 import ./samples { sample_ring }
 import ./vector { Vector }
@@ -30,4 +31,19 @@ test "one wild year doesn't outweigh a habit that cost more" {
   misplaced = Hand { ..steady, center: Vector { x: 536.0, y: 500.0 } }
   expect advice_for([wild] + List.filled(6, misplaced))
     .starts_with("Mistaken centers cost you most: 108 points.")
+}
+
+test "rings whose mean is under 2.0% off, as it's rounded, run true to size" {
+  true_to_size = "On average, your rings run true to size."
+  (radii, total, lean) = each(
+    ([108.0, 189.2, 139.5, 182.6, 207.0, 228.8, 247.0], 640, true_to_size),
+    ([108.0, 189.2, 139.5, 182.6, 207.0, 228.8, 222.3], 630, true_to_size),
+    ([104.4, 172.0, 155.0, 166.0, 230.0, 208.0, 247.0], 687, true_to_size),
+    ([103.2, 172.0, 155.0, 166.0, 230.0, 208.0, 247.0], 686, "Your rings run small."),
+    ([136.8, 172.0, 155.0, 166.0, 230.0, 208.0, 247.0], 686, "Your rings run large."),
+  )
+  game = game_after(List.filled_by(7, i => Hand { ..the_seven(42)[i], radius: radii[i] }))
+  expect game.total() == total
+  expect advice(game.attempts.map(attempt => attempt.outcome()))
+    == "Mistaken radii cost you most: {700 - total} points. {lean}"
 }
