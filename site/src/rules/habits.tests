@@ -1,7 +1,11 @@
 import ./attempt { Attempt }
-import ./games { game_after, the_seven }
+import ./entry { Entry }
+import ./games { game_after, the_seven, today }
 import ./hands { Hand }
+import ./journal { Journal }
+import ./progress { Progress }
 import ./samples { sample_ring }
+import ./sowing { sow }
 import ./vector { Vector }
 
 const steady = Hand { center: Vector { x: 500.0, y: 500.0 }, radius: 200.0 }
@@ -46,4 +50,22 @@ test "rings whose mean is under 2.0% off, as it's rounded, run true to size" {
   expect game.total() == total
   expect advice(game.attempts.map(attempt => attempt.outcome()))
     == "Mistaken radii cost you most: {700 - total} points. {lean}"
+}
+
+type Tenths = Int where -150 <= it <= 150
+
+// Each ring is too large by some tenths of a percent.
+test "an ending never disagrees about size with a journal of just that game" (sizes: [Tenths; 7]) {
+  var hands = the_seven(42)
+  for i, size in sizes { hands[i].radius *= 1.0 + F64(size) / 1000.0 }
+  game = game_after(hands, steps: 60)
+  entry = Entry.of(game, "game", 0, 42, today, false)
+  progress = Progress.of(Journal.of([entry])) else panic("it's a first play")
+  said = advice(game.attempts.map(attempt => attempt.outcome()))
+  expect advice(entry.sight(sow(42), none).outcomes) == said
+  if said.starts_with("Mistaken radii") {
+    for lean in ["true to size", "small", "large"] {
+      expect said.contains(lean) == progress.on_radius().contains(lean)
+    }
+  }
 }
