@@ -104,9 +104,9 @@ fn with_radii(radii: [F64]) -> List<Hand> {
 }
 
 test "the ending and the journal agree that three small rings and three large run true to size" {
-  set_time_limit(2m)
+  set_time_limit(4m)
   tab = open_meadow()
-  finish_game(tab, 42, with_radii([108.0, 189.2, 139.5, 182.6, 207.0, 228.8, 247.0]), steps: 90)
+  finish_game(tab, 42, with_radii([108.0, 189.2, 139.5, 182.6, 207.0, 228.8, 247.0]))
   tab.click("See your meadow")
   advice = "Mistaken radii cost you most: 60 points. On average, your rings run true to size."
   expect tab.texts(css(".verdict strong, .omen")) == ["640", advice]

@@ -1,5 +1,8 @@
 // What a whole game's strokes say about the player.
+import ./entry { Entry }
+import ./game { Game }
 import ./outcome { Outcome }
+import ./progress { Lean, Progress, rounded_mean }
 import ./score { Fault }
 
 pub fn lost_to(outcomes: [Outcome], fault: Fault) -> Int {
@@ -18,16 +21,45 @@ pub fn advice(outcomes: [Outcome]) -> Text {
   match fault {
     :center =>
       "Mistaken centers {cost}. Picture a spoke from each end of the arc, and see where they cross."
-    :radius =>
-      "Mistaken radii {cost}. Your rings run {if run_small(outcomes) { "small" } else { "large" }}."
+    :radius => "Mistaken radii {cost}. {on_lean(lean_of(outcomes))}"
     :oval => "Ovals {cost}. Try drawing from the elbow, with your wrist still."
     :shake => "A shaky hand {cost}. A quick, bold stroke is smoother than a careful one."
   }
 }
 
-fn run_small(outcomes: [Outcome]) -> Bool {
-  2 * lost_to(outcomes.filter(outcome => outcome.is_too_small()), :radius)
-    > lost_to(outcomes, :radius)
+table on_lean(lean: Lean) -> Str {
+  :small        => "Your rings run small."
+  :true_to_size => "On average, your rings run true to size."
+  :large        => "Your rings run large."
+}
+
+fn lean_of(outcomes: [Outcome]) -> Lean {
+  require not outcomes.is_empty()
+
+  // A mean of 1.95% is the least that's rounded to 2.0%.
+  spec tenths = outcomes.sum(it => (if it.is_too_small() { -1 } else { 1 }) * Int(it.errors.radius))
+  claim (result == :small) == (10 * tenths <= -195 * outcomes.size)
+  claim (result == :large) == (10 * tenths >= 195 * outcomes.size)
+
+  Lean.of(rounded_mean(outcomes.sum(signed_radius_error), outcomes.size))
+}
+
+fn signed_radius_error(outcome: Outcome) -> Int {
+  if outcome.is_too_small() { -Int(outcome.errors.radius) } else { Int(outcome.errors.radius) }
+}
+
+// A game's ending never disagrees about its rings' size with a journal that holds just that game.
+pub proof fn ending_agrees_with_journal(game: Game, entry: Entry, progress: Progress) {
+  require game.attempts.size == 7
+  require identical(entry, Entry.of(game, entry.id, entry.serial, entry.number, entry.date, false))
+  require progress.games.size == 1, identical(progress.games[0], entry)
+
+  claim lean_of(game.attempts.map(attempt => attempt.outcome())) == Lean.of(progress.radius_bias())
+
+  prove identical(progress.latest().flat_map(it => it.years), entry.years)
+  prove every round, attempt in game.attempts {
+    entry.years[round].is_too_small == attempt.outcome().is_too_small()
+  }
 }
 
 pub table rank(total: Int) -> Str {

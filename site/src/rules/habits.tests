@@ -1,9 +1,7 @@
 import ./attempt { Attempt }
-import ./entry { Entry }
 import ./games { game_after, the_seven, today }
 import ./hands { Hand }
 import ./journal { Journal }
-import ./progress { Progress }
 import ./samples { sample_ring }
 import ./sowing { sow }
 import ./vector { Vector }
@@ -22,7 +20,7 @@ test "the advice is about the error that cost most over the whole game" {
   expect advice_for([steady]).starts_with("Not a point lost.")
 }
 
-test "rings run small or large by the points lost, and not by their number" {
+test "rings run small or large by their mean, and not by their number" {
   expect advice_for([204.0, 204.0, 180.0].map(radius => Hand { ..steady, radius }))
     == "Mistaken radii cost you most: 14 points. Your rings run small."
   expect advice_for([196.0, 196.0, 220.0].map(radius => Hand { ..steady, radius }))

@@ -15,6 +15,13 @@ pub table Trend | title: Str {
   same          | "the same"
 }
 
+pub type Lean = small | true_to_size | large
+
+// Which way rings run, by their mean radius error.
+pub fn Lean.of(bias: Int) -> Lean {
+  if bias.abs() < least_bias { :true_to_size } else if bias < 0 { :small } else { :large }
+}
+
 // The games run newest first.
 pub type Progress { pub readonly games: List<Entry> }
   claim @games.size > 0
@@ -61,7 +68,7 @@ pub fn Means.trend(self) -> Trend? {
 }
 
 // The mean radius error of the latest games' rings, which is negative if they run small.
-fn Progress.radius_bias(self) -> Int {
+pub fn Progress.radius_bias(self) -> Int {
   spec rings = @games[..min(5, @games.size)].flat_map(game => game.years)
   claim is_mean(
     result,
@@ -79,8 +86,11 @@ fn signed_radius_error(year: Year) -> Int {
 
 pub fn Progress.on_radius(self) -> Text {
   bias = @radius_bias()
-  if bias.abs() < least_bias { return "Your rings run true to size" }
-  "Your rings run {in_tenths(bias.abs())}% {if bias < 0 { "small" } else { "large" }}"
+  match Lean.of(bias) {
+    :true_to_size => "Your rings run true to size"
+    :small => "Your rings run {in_tenths(-bias)}% small"
+    :large => "Your rings run {in_tenths(bias)}% large"
+  }
 }
 
 pub fn in_tenths(mean: Int) -> Text {
@@ -89,7 +99,7 @@ pub fn in_tenths(mean: Int) -> Text {
   "{mean / 10}.{mean % 10}"
 }
 
-fn rounded_mean(sum: Int, count: Int) -> Int {
+pub fn rounded_mean(sum: Int, count: Int) -> Int {
   require count > 0
 
   claim is_mean(result, sum, count)
