@@ -1,5 +1,7 @@
 # Reviews
 
+Five of these findings have since been fixed: Back, the double tap on a button, the tap that cost a game, the ending's false habit, and scrolling during a stroke. README.md gives the rest as they stand today, most of them under "Limits".
+
 ## 2027-01-08, at f24471f
 
 I drove the built page in Chromium, with a mouse and by emulated touch. Places are in the meadow's units, unless they're called pixels.

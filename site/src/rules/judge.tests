@@ -71,6 +71,13 @@ test "two halves that are joined through the center aren't a whole ring" {
   expect travel(stroke_of(halves), rings[0]) == 200
 }
 
+test "a circle through the arc that's 38.7% too small counts only if it begins by the center" {
+  rings = sow(42).meadow.seasons[0].rings
+  from_the_arc = Hand { center: Vector { x: 700.0, y: 354.0 }, radius: 68.0 }
+  expect ring_to_score(from_the_arc.stroke(), rings) fails Refusal.near_center
+  expect ring_to_score(Hand { ..from_the_arc, from: 180.0, to: 540.0 }.stroke(), rings).id == 3
+}
+
 test "a tiny loop that marks a ring's center doesn't count" {
   rings = sow(42).meadow.seasons[0].rings
   expect ring_to_score(
