@@ -80,6 +80,8 @@ action leave_meadow() {
   play.start_elsewhere()
 }
 
+// Back and Forward decline a question, so each new address is asked about afresh. A page that they
+// wake may still have a stroke under way, or be asking about "New meadow".
 task answer_invitation {
   run while play.invitation is not none
   restart on router.url, play.number

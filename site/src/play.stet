@@ -19,8 +19,8 @@ import ./shelf
 // A stroke touches a mushroom if it passes this close to the middle of its cap.
 const touching = 13.0
 
-// A stroke that's under way. One that began just after a button was pressed there `is_echo` for as
-// long as it's only a tap, and until then it does nothing.
+// A stroke that's under way. It `is_echo` while it may be the second half of a double tap on a
+// button, and does nothing unless it grows longer than a tap.
 pub data Sketch { pointer: Int, trace: List<Vector>, is_echo: Bool }
 
 // A stroke that was refused stays in sight until the next is begun.
@@ -36,9 +36,8 @@ live saved_game = storage.slot<Record?>(
   on.outside_change: arrive_again(),
 )
 
-// Chromium can leave a frozen page with an old copy of the tab's storage, which it goes on reading
-// even after a reload. But it discards a frozen page that's sent a message, so every save sends
-// one.
+// Chromium can leave a frozen page with an old copy of the tab's storage, which it reads even after
+// a reload. But it discards a frozen page that's sent a message, so every save sends one.
 var other_pages = open_channel()
 
 live linked = MeadowNumber.of(try router.query("meadow")?.to_int())
@@ -139,7 +138,9 @@ pub fn extend_stroke(pointer: Int, point: Vector) {
 
     sketch.is_echo = false
     @refused = none
-    for i in first_unseen..sketch.trace.size { touch_mushrooms(sketch.trace[i - 1], sketch.trace[i]) }
+    for i in first_unseen..sketch.trace.size {
+      touch_mushrooms(sketch.trace[i - 1], sketch.trace[i])
+    }
   }
 }
 

@@ -20,7 +20,7 @@ task hear_buttons {
   document.on_click(event => if event.detail > 0 { note_press(event) }, capture: true)
 }
 
-// The pointer may be anywhere in the window by then.
+// A stroke can leave the meadow, so this hears the wheel anywhere in the window.
 task hold_the_wheel {
   window.on_wheel(event => if play.is_under_way { event.prevent_default() }, passive: false)
 }
@@ -77,7 +77,7 @@ fn note_press(event: MouseEvent) {
   @button_presses.push(press)
 }
 
-// This goes by when the pointer went down, since the button may have kept the page busy since.
+// This goes by when the pointer went down, which on a busy page is well before it's heard.
 fn is_echo(event: PointerEvent) -> Bool {
   press = Press { pixel: Vector { x: event.client_x, y: event.client_y }, ms: event.time_stamp }
   @button_presses.any(earlier => press.echoes(earlier))
