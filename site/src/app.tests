@@ -1,6 +1,7 @@
 import test_tabs { BrowserTab, css, open_tab, role }
 import ./player {
-  draw, hand_on, hold_stroke, load_last_year, load_review, open_meadow, scores, tap_at,
+  draw, hand_on, hold_stroke, load_last_year, load_review, open_meadow, reload, scores, tap_at,
+  visit,
 }
 import ./rules/games { the_seven }
 
@@ -24,14 +25,14 @@ test "leaving a game that has begun needs a yes, and a reload finds the new mead
   tab.click("Leave")
   expect scores(tab).is_empty() and not tab.is_visible("Meadow 42")
   heading = tab.texts(css("hgroup"))
-  tab.reload()
+  reload(tab)
   expect tab.texts(css("hgroup")) == heading
 }
 
 test "a reload keeps the rings that have been finished" {
   tab = open_meadow()
   draw(tab, hand_on(0, 3), steps: 8)
-  tab.reload()
+  reload(tab)
   expect scores(tab) == ["85"]
 }
 
@@ -57,7 +58,7 @@ test "on a short screen, a new year scrolls back to the meadow" {
 test "muting is remembered" {
   tab = open_meadow()
   tab.click("Mute")
-  tab.reload()
+  reload(tab)
   tab.click("Unmute")
   expect tab.is_visible("Mute")
 }
@@ -72,11 +73,6 @@ fn about(number: Int) -> List<Text> {
   ["Leave this meadow? The rings that you’ve finished in meadow {number} will be lost. Stay Leave"]
 }
 
-fn visit(tab: BrowserTab, address: Str) {
-  tab.visit(address)
-  tab.set_frame_rate(4)
-}
-
 fn is_in_year_7_of_42(tab: BrowserTab) -> Bool {
   tab.texts(css("hgroup p, h2")) == ["Meadow 42", "Year 7 of 7"]
     and scores(tab) == List.filled(6, "100")
@@ -89,11 +85,11 @@ test "a link to another meadow asks first, again after a reload, and staying kee
   load_last_year(tab, 42, the_seven(42))
   visit(tab, "/?meadow=7")
   expect question(tab) == about(42)
-  tab.reload()
+  reload(tab)
   expect question(tab) == about(42) and tab.address() == "/?meadow=7"
   if each(false, true) { tab.click("Stay") } else { tab.press("escape") }
   expect is_in_year_7_of_42(tab)
-  tab.reload()
+  reload(tab)
   expect is_in_year_7_of_42(tab)
 }
 
@@ -104,11 +100,10 @@ test "leaving for a linked meadow gives up the game at once, and Back asks about
   visit(tab, "/?meadow=7")
   tab.click("Leave")
   for is_reloaded in [false, true] {
-    if is_reloaded { tab.reload() }
+    if is_reloaded { reload(tab) }
     expect tab.texts(css("hgroup p, h2")) == ["Meadow 7", "Year 1 of 7"] and scores(tab) == []
   }
 
-  tab.set_frame_rate(4)
   draw(tab, the_seven(7)[0])
   tab.back()
   expect tab.address() == "/?meadow=42" and question(tab) == about(7)

@@ -1,7 +1,7 @@
 import test_tabs { BrowserTab, css, role, wait }
 import ./player {
-  canvas, color_at, draw, hand_on, hold_stroke, load_review, open_meadow, open_on, pixels_per_unit,
-  press_at, ring_in, scores, tap_at,
+  canvas, color_at, draw, hand_on, hold_stroke, load_review, open_meadow, pixels_per_unit, press_at,
+  reload, ring_in, scores, tap_at,
 }
 import ./rules/games { the_seven, the_two }
 import ./rules/grid { Spot }
@@ -24,11 +24,6 @@ fn stands(tab: BrowserTab, x: Int, y: Int) -> Bool {
 }
 
 fn circle(radius: F64, x: F64, y: F64) -> Hand { Hand { center: Vector { x, y }, radius } }
-
-fn reload(tab: BrowserTab) {
-  tab.reload()
-  tab.set_frame_rate(4)
-}
 
 fn pick_the_two(tab: BrowserTab) {
   for spot in the_two { tap_at(tab, spot.x, spot.y) }
@@ -231,7 +226,7 @@ fn is_in_sight(tab: BrowserTab, width: Int, height: Int, parts: Int) -> Bool {
 
 test "a finger picks on a small phone held either way, and the basket is in sight" {
   (width, height, side) = each((320, 568, 304.0), (568, 320, 320.0))
-  tab = open_on(width, height, true)
+  tab = open_meadow(screen: (width, height), is_touched: true)
   before = tab.bounding_box(canvas)
   tab.finger_down(canvas, 0.450 * side, 0.073 * side)
   tab.finger_up()
@@ -249,7 +244,7 @@ test "on any screen from a small phone's up, the basket is in sight and moves no
   for width in [320, 414, 568, 578, 752, 753, 1024] {
     for height in [320, 390, 480, 567, 568, 576, 577, 720, 900] {
       if width < 568 and height < 568 { continue }
-      tab = open_on(width, height, is_touched)
+      tab = open_meadow(screen: (width, height), is_touched: is_touched)
       before = tab.bounding_boxes(css("#meadow, .game"))
       has_hint = is_in_sight(tab, width, height, 1)
       tap_at(tab, 450, 73)
@@ -295,7 +290,7 @@ fn pixel_of(tab: BrowserTab, x: Int, y: Int) -> Vector {
 }
 
 fn review_year_1(width: Int, height: Int, is_touched: Bool) -> BrowserTab {
-  tab = open_on(width, height, is_touched)
+  tab = open_meadow(screen: (width, height), is_touched: is_touched)
   load_review(tab, the_seven(42)[..1])
   tab
 }
@@ -346,7 +341,7 @@ test "a tap does nothing just when it's within half a second and 30 pixels of a 
     (150ms, -11.0, 28.0, false),
   )
   is_touched = each(false, true)
-  tab = open_on(320, 568, is_touched)
+  tab = open_meadow(screen: (320, 568), is_touched: is_touched)
 
   // This button stays where it is, just above the meadow.
   box = tab.bounding_box("Mute")

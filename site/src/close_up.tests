@@ -1,6 +1,6 @@
 // What a review's close-up shows, and what's in front of what.
 import test_tabs { BrowserTab, TestColor, css, wait }
-import ./player { canvas, draw, load_review, open_meadow }
+import ./player { canvas, draw, load_review, open_meadow, reload }
 import ./rules/attempt { Attempt }
 import ./rules/games { game_after }
 import ./rules/hands { Hand }
@@ -63,10 +63,7 @@ fn gaps_in_gold(tab: BrowserTab, attempt: Attempt, ring: Hand, steps: Size = 24)
 // Looks at a review that has just opened, and at the same one after a reload.
 fn expect_lasting_ring(tab: BrowserTab, attempt: Attempt, ring: Hand) {
   for is_reloaded in [false, true] {
-    if is_reloaded {
-      tab.reload()
-      tab.set_frame_rate(4)
-    }
+    if is_reloaded { reload(tab) }
 
     wait(5s)
     expect gaps_in_gold(tab, attempt, ring) == []

@@ -1,7 +1,7 @@
 import test_tabs { css, in_row, wait }
 import ./player {
   draw, finish_game, forget, hand_on, hold_stroke, load_last_year, load_review, open_meadow,
-  pixels_per_unit, rows, scores, store_games, stored_games,
+  pixels_per_unit, reload, rows, scores, store_games, stored_games,
 }
 import ./rules/games { entry_of, the_seven }
 import ./rules/hands { Hand }
@@ -36,7 +36,7 @@ test "a replay is listed above its first play, and each can be forgotten for goo
   forget(tab, 630)
   expect rows(tab) == [replay]
   forget(tab, 700)
-  tab.reload()
+  reload(tab)
   expect tab.count(css(".journal")) == 0
   expect tab.texts(css(".verdict")) == ["700 One of the fair folk Out of 700. Your best is 700."]
   tab.click("Journal")

@@ -1,7 +1,7 @@
 import test_tabs { BrowserTab, TestColor, css, role, wait }
 import ./close_up { gold, through_champignons }
 import ./player {
-  draw, finish_game, forget, load_review, long_oval, open_meadow, rows, scores, store_games,
+  draw, finish_game, forget, load_review, long_oval, open_meadow, rows, scores, store_games, visit,
 }
 import ./review { cramped_screens, out_of_sight, wordiest_hand }
 import ./rules/games { entry_of, the_seven }
@@ -30,8 +30,7 @@ test "an old year is looked at on a small phone, and Escape leads back to the re
   set_time_limit(4m)
   tab = open_meadow()
   finish_game(tab, 42, the_seven(42, percent: -10.0))
-  tab.visit("/?meadow=1")
-  tab.set_frame_rate(4)
+  visit(tab, "/?meadow=1")
   tab.click("Leave")
   tab.resize(320, 568, pixel_ratio: 3.0)
   draw(tab, through_champignons)
@@ -118,8 +117,7 @@ test "an old review looks as it first did in all five views, and so does the end
   if lenses.is_empty() { tab.click("See your meadow") }
   first = looks(tab, false, lenses)
 
-  tab.visit("/?meadow=1")
-  tab.set_frame_rate(4)
+  visit(tab, "/?meadow=1")
   if not lenses.is_empty() { tab.click("Leave") }
   open_game(tab, entry_of(42, hands).total())
   if not lenses.is_empty() { tab.click("Year {year}") }

@@ -1,13 +1,12 @@
 import test_tabs { BrowserTab, open_blank_tab, open_tab }
-import ./player { draw, hand_on, open_meadow, scores }
+import ./player { draw, hand_on, open_meadow, reload, scores, visit }
 import ./rules/hands { stroke_of }
 
 with test_tabs
 
 fn survives_reload(tab: BrowserTab) -> Bool {
   before = tab.screen()
-  tab.reload()
-  tab.set_frame_rate(4)
+  reload(tab)
   tab.screen() == before
 }
 
@@ -42,10 +41,10 @@ test "a game is found again without its link, and isn't resumed in another meado
 
   // The stroke would count here too, if it were resumed in the wrong meadow.
   other = next_meadow_that_scores(hand_on(0, 3).trace(steps: 8))
-  tab.visit("/?meadow={other}")
-  tab.visit("/")
+  visit(tab, "/?meadow={other}")
+  visit(tab, "/")
   expect tab.is_visible("Meadow 42") and scores(tab) == ["85"]
-  tab.visit("/?meadow={other}")
+  visit(tab, "/?meadow={other}")
   tab.click("Leave")
   expect tab.is_visible("Meadow {other}") and scores(tab).is_empty()
 }
@@ -55,8 +54,8 @@ test "two tabs each keep their own game" {
   (first, second) = (open_meadow(), open_meadow())
   draw(first, hand_on(0, 3), steps: 8)
   draw(second, hand_on(0, 4), steps: 12)
-  first.reload()
-  second.reload()
+  reload(first)
+  reload(second)
   expect scores(first) == ["85"] and scores(second) == ["94"]
 }
 
@@ -64,8 +63,7 @@ test "a game can be played though what's saved is unreadable, and nothing more c
   tab = open_blank_tab()
   tab.store(:session, "fairy-ring-game", "moss")
   tab.set_storage_full(true)
-  tab.visit("/?meadow=42")
-  tab.set_frame_rate(4)
+  visit(tab, "/?meadow=42")
   draw(tab, hand_on(0, 3), steps: 8)
   tab.press("enter")
   expect scores(tab) == ["85"] and tab.is_visible("Year 2 of 7")

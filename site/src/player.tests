@@ -11,24 +11,31 @@ import ./rules/vector { Vector }
 
 pub const canvas = css("#meadow")
 
-// Opens a meadow, with few frames so that waiting is quick.
-pub fn open_meadow(number: MeadowNumber = 42, is_touched: Bool = false) -> BrowserTab {
+// The screen is set before the page loads, since a tab that's resized keeps its scroll.
+pub fn open_meadow(
+  number: MeadowNumber = 42,
+  screen: (Int, Int)? = none,
+  is_touched: Bool = false,
+) -> BrowserTab {
   tab = open_blank_tab()
   if is_touched { tab.add_touch_screen() }
-  tab.visit("/?meadow={number}")
-  tab.set_frame_rate(4)
+  if screen is some((width, height)) { tab.resize(width, height) }
+  visit(tab, "/?meadow={number}")
   tab
 }
 
-// A tab that was resized instead would keep the scroll that it had at its last size.
-pub fn open_on(width: Int, height: Int, is_touched: Bool) -> BrowserTab {
-  tab = open_blank_tab()
-  if is_touched { tab.add_touch_screen() }
-  tab.resize(width, height)
-  tab.visit("/?meadow=42")
-  tab.set_frame_rate(4)
-  tab
+pub fn visit(tab: BrowserTab, address: Str) {
+  tab.visit(address)
+  thin_out_frames(tab)
 }
+
+pub fn reload(tab: BrowserTab) {
+  tab.reload()
+  thin_out_frames(tab)
+}
+
+// A wait runs every frame, so it's quicker with few. Each page that loads has to be told again.
+fn thin_out_frames(tab: BrowserTab) { tab.set_frame_rate(4) }
 
 pub fn ring_in(round: Int, id: Int) -> Ring { sow(42).meadow.seasons[round].rings[id] }
 
@@ -68,8 +75,7 @@ pub fn tap_at(tab: BrowserTab, x: Int, y: Int) {
 pub fn load_review(tab: BrowserTab, hands: [Hand], number: MeadowNumber = 42) {
   record = Record.of(number, game_after(hands, number: number))
   tab.store(:session, "fairy-ring-game", json.encode(record))
-  tab.reload()
-  tab.set_frame_rate(4)
+  reload(tab)
 }
 
 pub fn scores(tab: BrowserTab) -> List<Text> { tab.texts(css(".years b")) }
@@ -85,8 +91,7 @@ pub fn load_last_year(tab: BrowserTab, number: MeadowNumber, hands: [Hand]) {
   var game = game_after(hands[..6], number: number)
   game.advance()
   tab.store(:session, "fairy-ring-game", json.encode(Record.of(number, game)))
-  tab.visit("/?meadow={number}")
-  tab.set_frame_rate(4)
+  visit(tab, "/?meadow={number}")
 }
 
 // Only the last stroke is drawn on the page. In 60 steps, it scores as a smooth one does.

@@ -1,6 +1,7 @@
 import test_tabs { BrowserTab, css, open_blank_tab }
 import ./player {
-  draw, finish_game, load_last_year, load_review, open_meadow, store_games, stored_games,
+  draw, finish_game, load_last_year, load_review, open_meadow, reload, store_games, stored_games,
+  visit,
 }
 import ./rules/games { entry_of, game_after, the_seven, today }
 import ./rules/hands { Hand }
@@ -23,11 +24,10 @@ test "a game is entered at its seventh ring, and never again by a reload or a du
   for is_ended in [false, true] {
     if is_ended { tab.click("See your meadow") }
     expect stored_games(tab) == entered
-    tab.reload()
-    tab.set_frame_rate(4)
+    reload(tab)
     duplicate = open_blank_tab()
     duplicate.store(:session, "fairy-ring-game", tab.stored(:session, "fairy-ring-game"))
-    duplicate.visit("/?meadow=42")
+    visit(duplicate, "/?meadow=42")
     expect duplicate.screen() == tab.screen() and stored_games(duplicate) == entered
     duplicate.close()
   }
@@ -76,8 +76,7 @@ test "games in two tabs are both entered, and one that can't be saved says so at
     expect first.texts(css(".left-out"))
       == ["This game wasn’t entered in your journal, since the browser wouldn’t save it."]
     expect numbers(first) == [1, 2]
-    first.reload()
-    first.set_frame_rate(4)
+    reload(first)
   }
 
   finish_game(first, 3, the_seven(3), steps: 8)

@@ -1,7 +1,7 @@
 import test_tabs { BrowserTab, css, role, wait }
 import ./player {
-  canvas, color_at, ring_in, draw, hand_on, hold_stroke, open_meadow, open_on, pixels_per_unit,
-  press_at, scores,
+  canvas, color_at, draw, hand_on, hold_stroke, open_meadow, pixels_per_unit, press_at, reload,
+  ring_in, scores,
 }
 import ./rules/grid { Spot }
 import ./rules/hands { Hand }
@@ -96,8 +96,7 @@ test "a finished ring's flowers can't be drawn again, even after a reload" {
   first = Hand { center: Vector { x: 658.0, y: 354.0 }, radius: 111.0 }
   draw(tab, first)
   tab.click("Let a year pass")
-  tab.reload()
-  tab.set_frame_rate(4)
+  reload(tab)
   draw(tab, first)
   expect tab.texts(role(:alert))
     == ["That ring has already gone to flower. Pick an arc of mushrooms."]
@@ -205,7 +204,7 @@ const moved = "The meadow moved while you were drawing. That cost nothing, so tr
 
 test "the wheel doesn't scroll the page during a stroke, and does afterwards" {
   set_time_limit(2m)
-  tab = open_on(1366, 625, false)
+  tab = open_meadow(screen: (1366, 625))
   (before, scale) = (tab.bounding_box(canvas), pixels_per_unit(tab))
   for i, point in hand_on(0, 3).trace(steps: 48) {
     tab.point_at(canvas, point.x * scale, point.y * scale)
@@ -225,7 +224,7 @@ test "the wheel doesn't scroll the page during a stroke, and does afterwards" {
 
 test "turning a phone before the finger is lifted takes the stroke back, and says why" {
   set_time_limit(2m)
-  tab = open_on(390, 844, true)
+  tab = open_meadow(screen: (390, 844), is_touched: true)
   scale = pixels_per_unit(tab)
   for i, point in hand_on(0, 3).trace(steps: 8) {
     if i == 0 { tab.finger_down(canvas, point.x * scale, point.y * scale) }
@@ -270,7 +269,7 @@ test "a stroke or a tap counts just when the meadow has held still, and otherwis
     (320, 568, Upset.resize(568, 320), true),
   )
   is_tap = each(false, true)
-  tab = open_on(width, height, false)
+  tab = open_meadow(screen: (width, height))
   if is_tap { press_at(tab, 450, 73) } else { hold_stroke(tab, hand_on(0, 3), steps: 8) }
   expect upset(tab, how) == moves
   tab.pointer_up()
