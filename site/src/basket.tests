@@ -1,11 +1,11 @@
 import test_tabs { BrowserTab, css, role, wait }
 import ./player {
-  canvas, color_at, draw, hand_on, hold_stroke, load_review, open_meadow, pixels_per_unit, press_at,
-  reload, ring_in, scores, tap_at,
+  air, canvas, choose, color_at, colors_at, draw, hand_on, hold_stroke, lenses, load_review,
+  old_canvas, open_meadow, pixels_per_unit, press_at, reload, ring_in, scores, tap_at,
 }
 import ./rules/games { the_seven, the_two }
 import ./rules/grid { Spot }
-import ./rules/hands { Hand }
+import ./rules/hands { Hand, circle }
 import ./rules/sowing { sow }
 import ./rules/vector { Vector }
 
@@ -22,8 +22,6 @@ fn stands(tab: BrowserTab, x: Int, y: Int) -> Bool {
   wait(2s)
   color_at(tab, Vector { x: F64(x), y: F64(y) }).a == 255
 }
-
-fn circle(radius: F64, x: F64, y: F64) -> Hand { Hand { center: Vector { x, y }, radius } }
 
 fn pick_the_two(tab: BrowserTab) {
   for spot in the_two { tap_at(tab, spot.x, spot.y) }
@@ -142,7 +140,7 @@ test "a picked mushroom doesn't light up, though its neighbor does" {
   wait(500ms)
   scale = pixels_per_unit(tab)
   lit = the_two.map(spot => {
-    tab.color_at(css("#air"), F64(spot.x) * scale, F64(spot.y + 10) * scale).a == 255
+    tab.color_at(air, F64(spot.x) * scale, F64(spot.y + 10) * scale).a == 255
   })
 
   expect lit == [false, true]
@@ -161,22 +159,12 @@ test "a second finger's tap picks nothing, and a new meadow has an empty basket"
 }
 
 // Whether a review shows a fly agaric's red cap at each spot, in each of its five views.
-fn red_caps(tab: BrowserTab, prefix: Str, spots: [Spot]) -> List<List<Bool>> {
-  ["All errors", "Center", "Radius", "Oval", "Shake"].map(lens => {
-    tab.click(css("[role=tab]", showing: lens))
-    wait(250ms)
-    (ground, frame) =
-      (tab.bounding_box(css("{prefix}ground")), tab.bounding_box(css("{prefix}meadow")))
-    spots.map(spot => {
-      // This is above the gold ring, and misses the cap's white spots.
-      place = (Vector.at(spot) + Vector { x: 1.5, y: -3.8 }) * (ground.width / 1000.0)
-      color = tab.color_at(
-        css("{prefix}meadow"),
-        ground.x - frame.x + place.x,
-        ground.y - frame.y + place.y,
-      )
-      color.a == 255 and color.r > 2 * color.g
-    })
+fn red_caps(tab: BrowserTab, layer: Str, spots: [Spot]) -> List<List<Bool>> {
+  // These are above the gold ring, and miss the caps' white spots.
+  places = spots.map(spot => Vector.at(spot) + Vector { x: 1.5, y: -3.8 })
+  lenses.map(lens => {
+    choose(tab, lens)
+    colors_at(tab, layer, places).map(color => color.a == 255 and color.r > 2 * color.g)
   })
 }
 
@@ -190,7 +178,7 @@ test "a review shows and counts only the mushrooms that are left, and so does th
   verdict = tab.texts(css(".verdict"))
   expect verdict == ["90 Fit for dancing A ring of 10 fly agarics"]
   expect tab.texts(role(:tab))[2] == "Radius 10.0% too small −10"
-  expect red_caps(tab, "#", spots).all(view => view == [false, false, true])
+  expect red_caps(tab, canvas, spots).all(view => view == [false, false, true])
 
   saved = tab.stored(:session, "fairy-ring-game")
   tap_at(tab, 450, 73)
@@ -206,7 +194,7 @@ test "a review shows and counts only the mushrooms that are left, and so does th
   tab.click(css(".entry"))
   tab.click("Year 1")
   expect tab.texts(css(".journal .verdict")) == verdict
-  expect red_caps(tab, "#old-", spots).all(view => view == [false, false, true])
+  expect red_caps(tab, old_canvas, spots).all(view => view == [false, false, true])
 }
 
 // Whether there are this many parts of the basket, all on the screen with the meadow and not over
@@ -381,7 +369,7 @@ test "a button's second tap leaves everything as it was, however slow either pre
   tab.pointer_up()
   wait(500ms)
   start = short.trace()[0] * pixels_per_unit(tab)
-  expect tab.screen() == before and tab.color_at(css("#air"), start.x, start.y).a > 0
+  expect tab.screen() == before and tab.color_at(air, start.x, start.y).a > 0
 }
 
 test "a real stroke counts, though it begins just where and when a button's second tap would" {

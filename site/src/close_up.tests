@@ -1,9 +1,11 @@
 // What a review's close-up shows, and what's in front of what.
 import test_tabs { BrowserTab, TestColor, css, wait }
-import ./player { canvas, draw, load_review, open_meadow, reload }
+import ./player {
+  air, canvas, choose, colors_at, draw, is_like, lenses, load_review, open_meadow, reload,
+}
 import ./rules/attempt { Attempt }
 import ./rules/games { game_after }
-import ./rules/hands { Hand }
+import ./rules/hands { Hand, circle }
 import ./rules/ring { Ring, Species }
 import ./rules/season { Season, ring_count }
 import ./rules/sowing { MeadowNumber, sow }
@@ -12,8 +14,6 @@ import ./rules/vector { Vector }
 with test_tabs
 
 pub const gold = TestColor { r: 255, g: 210, b: 94, a: 255 }
-
-fn circle(radius: F64, x: F64, y: F64) -> Hand { Hand { center: Vector { x, y }, radius } }
 
 // In the first year of meadow 1, this is 10% too small, and 10% to the right of the champignons.
 pub const through_champignons = circle(103.5, 547.5, 654.0)
@@ -27,21 +27,6 @@ fn open_on_sharp_screen(number: MeadowNumber) -> BrowserTab {
 
 fn last_attempt(hands: [Hand], number: MeadowNumber) -> Attempt {
   game_after(hands, number: number).attempts[hands.size - 1]
-}
-
-fn choose(tab: BrowserTab, lens: Str) {
-  tab.click(css("[role=tab]", showing: lens))
-  wait(250ms)
-}
-
-// What a canvas shows at these places in the meadow. The ground tells where the view has got to.
-fn colors_at(tab: BrowserTab, layer: Str, places: [Vector]) -> List<TestColor> {
-  (ground, frame) = (tab.bounding_box(css("#ground")), tab.bounding_box(layer))
-  corner = Vector { x: ground.x - frame.x, y: ground.y - frame.y }
-  places.map(place => {
-    pixel = corner + place * (ground.width / 1000.0)
-    tab.color_at(layer, pixel.x, pixel.y)
-  })
 }
 
 fn is_clear_of_stroke(attempt: Attempt, place: Vector) -> Bool {
@@ -163,7 +148,7 @@ test "every ring of every year in a meadow is whole in its review" {
 // How many places on a circle have a light over them. A firefly's glow can't slip between them.
 fn count_lit(tab: BrowserTab, ring: Hand) -> Int {
   places = ring.trace(steps: (ring.radius / 2.0).to_int_clamped(1, 500))
-  colors_at(tab, css("#air"), places).count(color => color.a > 0)
+  colors_at(tab, air, places).count(color => color.a > 0)
 }
 
 test "a firefly goes behind the true ring of meadow 1's champignons" {
@@ -201,10 +186,6 @@ test "without fairies, nothing in the air is ever over the true ring" {
 }
 
 data Patch { place: Vector, color: TestColor }
-
-fn is_like(one: TestColor, other: TestColor) -> Bool {
-  [one.r - other.r, one.g - other.g, one.b - other.b, one.a - other.a].all(gap => gap.abs() <= 2)
-}
 
 // Finds bright, even patches of a ring's mushrooms, in a review that has nothing else near them.
 fn bare_patches(tab: BrowserTab, number: MeadowNumber, ring: Ring) -> List<Patch> {
@@ -266,8 +247,6 @@ test "meadow 1's champignons keep their colors where a band crosses them" {
   }
 }
 
-const one_kind_lenses = ["Center", "Radius", "Oval", "Shake"]
-
 test "mushrooms of every kind stand in front of every kind of error" {
   set_time_limit(6m)
   species = each(Species.all)
@@ -284,9 +263,7 @@ test "mushrooms of every kind stand in front of every kind of error" {
   attempt = last_attempt([hand], 42)
   expect attempt.ring == ring
   load_review(tab, [hand])
-  for lens in ["All errors"][..] + one_kind_lenses {
-    expect washed_out(tab, attempt, lens, patches) == []
-  }
+  for lens in lenses { expect washed_out(tab, attempt, lens, patches) == [] }
 }
 
 test "the gold ring and the stroke go over the mushrooms" {
@@ -314,7 +291,7 @@ test "the gold ring and the stroke go over the mushrooms" {
 
   // Beside one kind of error, the stroke is only a quarter as strong.
   (r, g, b) = ((3 * color.r + 255) / 4, (3 * color.g + 253) / 4, (3 * color.b + 244) / 4)
-  for lens in one_kind_lenses {
+  for lens in lenses[1..] {
     choose(tab, lens)
     expect is_like(colors_at(tab, canvas, [place])[0], TestColor { r, g, b, a: 255 })
   }

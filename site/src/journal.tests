@@ -1,7 +1,7 @@
 import test_tabs { css, in_row, wait }
 import ./player {
-  draw, finish_game, forget, hand_on, hold_stroke, load_last_year, load_review, open_meadow,
-  pixels_per_unit, reload, rows, scores, store_games, stored_games,
+  air, choose, draw, finish_game, forget, hand_on, hold_stroke, load_last_year, load_review,
+  open_meadow, pixels_per_unit, reload, rows, scores, store_games, stored_games,
 }
 import ./rules/games { entry_of, the_seven }
 import ./rules/hands { Hand }
@@ -104,7 +104,7 @@ test "no key in the journal lets a year pass, and closing it leaves the review a
   tab = open_meadow()
   store_games(tab, [entry_of(42, the_seven(42))])
   load_review(tab, [hand_on(0, 3)])
-  tab.click(css("[role=tab]", showing: "Oval"))
+  choose(tab, "Oval")
   before = tab.screen()
   tab.click("Journal")
   tab.press("enter")
@@ -121,7 +121,7 @@ test "a refused line is still there after a look at the journal" {
   tab.press("escape")
   wait(500ms)
   start = short.trace()[0] * pixels_per_unit(tab)
-  expect tab.color_at(css("#air"), start.x, start.y).a > 0
+  expect tab.color_at(air, start.x, start.y).a > 0
 }
 
 test "a double click that closes the journal presses nothing in the game" {

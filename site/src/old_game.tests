@@ -1,11 +1,12 @@
 import test_tabs { BrowserTab, TestColor, css, role, wait }
 import ./close_up { gold, through_champignons }
 import ./player {
-  draw, finish_game, forget, load_review, long_oval, open_meadow, rows, scores, store_games, visit,
+  canvas, choose, colors_at, draw, finish_game, forget, ground, is_like, lenses, load_review,
+  long_oval, old_canvas, old_ground, open_meadow, rows, scores, store_games, visit,
 }
 import ./review { cramped_screens, out_of_sight, wordiest_hand }
 import ./rules/games { entry_of, the_seven }
-import ./rules/hands { Hand }
+import ./rules/hands { Hand, circle }
 import ./rules/sowing { sow }
 import ./rules/vector { Vector }
 
@@ -34,7 +35,7 @@ test "an old year is looked at on a small phone, and Escape leads back to the re
   tab.click("Leave")
   tab.resize(320, 568, pixel_ratio: 3.0)
   draw(tab, through_champignons)
-  tab.click(css("[role=tab]", showing: "Radius"))
+  choose(tab, "Radius")
   (before, saved) = (tab.screen(), tab.stored(:session, "fairy-ring-game"))
 
   open_game(tab, 630)
@@ -44,18 +45,14 @@ test "an old year is looked at on a small phone, and Escape leads back to the re
   expect shown(tab, "[role=tab]")[2] == "Radius 10.0% too small −10"
   expect out_of_sight(tab, 320, 568, is_old: true) == []
   wait(5s)
-  ground = tab.bounding_box(css("#old-ground"))
-  frame = tab.bounding_box(css("#old-meadow"))
-  for place in Hand { center: Vector { x: 506.0, y: 585.0 }, radius: 120.0 }.trace(steps: 24) {
-    pixel = Vector { x: ground.x - frame.x, y: ground.y - frame.y } + place * ground.width / 1000.0
-    expect tab.color_at(css("#old-meadow"), pixel.x, pixel.y) == gold
-  }
+  places = circle(120.0, 506.0, 585.0).trace(steps: 24)
+  expect colors_at(tab, old_canvas, places) == List.filled(25, gold)
 
-  tab.click(css(".journal [role=tab]", showing: "Oval"))
+  choose(tab, "Oval")
   tab.press("enter")
   review = tab.screen()
   for i, point in the_seven(1)[1].trace(steps: 12) {
-    tab.point_at(css("#old-meadow"), 0.18 * point.x, 0.18 * point.y)
+    tab.point_at(old_canvas, 0.18 * point.x, 0.18 * point.y)
     if i == 0 { tab.pointer_down() }
   }
 
@@ -75,29 +72,32 @@ test "an old year is looked at on a small phone, and Escape leads back to the re
 
 // Some pixels of the ground and of what's over it, and all that's written beside them.
 fn look(tab: BrowserTab, is_old: Bool) -> (List<TestColor>, List<Text>) {
-  wait(250ms)
-  (prefix, within) = if is_old { ("#old-", ".journal") } else { ("#", "main") }
-  side = tab.bounding_box(css("{prefix}meadow")).width
+  (over, under, within) = if is_old {
+    (old_canvas, old_ground, ".journal")
+  } else {
+    (canvas, ground, "main")
+  }
+
+  side = tab.bounding_box(over).width
   var colors = List<TestColor>()
   for i in 1..60 {
     (x, y) = (side * F64(i) / 60.0, side * (0.5 + 0.004 * F64(i % 5)))
-    colors.push(tab.color_at(css("{prefix}meadow"), x, y))
-    if i % 10 == 0 { colors.push(tab.color_at(css("{prefix}ground"), x, y)) }
+    colors.push(tab.color_at(over, x, y))
+    if i % 10 == 0 { colors.push(tab.color_at(under, x, y)) }
   }
 
   (colors, tab.texts(css("{within} :is(.verdict h2, [role=tab], .caption, .omen, td + td)")))
 }
 
-// A lighter stroke can shade a pixel on a soft edge by a few parts in 255.
-fn looks_like(one: TestColor, other: TestColor) -> Bool {
-  [one.r - other.r, one.g - other.g, one.b - other.b, one.a - other.a].all(gap => gap.abs() <= 4)
-}
-
 // A look through each lens, or just one at an ending, which has none.
-fn looks(tab: BrowserTab, is_old: Bool, lenses: [Str]) -> List<(List<TestColor>, List<Text>)> {
-  if lenses.is_empty() { return [look(tab, is_old)] }
+fn looks(tab: BrowserTab, is_old: Bool, is_ending: Bool) -> List<(List<TestColor>, List<Text>)> {
+  if is_ending {
+    wait(250ms)
+    return [look(tab, is_old)]
+  }
+
   lenses.map(lens => {
-    tab.click(css("[role=tab]", showing: lens))
+    choose(tab, lens)
     look(tab, is_old)
   })
 }
@@ -112,18 +112,20 @@ test "an old review looks as it first did in all five views, and so does the end
   tab = open_meadow()
   tab.set_reduced_motion(true)
   store_games(tab, [entry_of(42, hands)])
-  (year, lenses) = each((3, ["All errors", "Center", "Radius", "Oval", "Shake"][..]), (7, []))
+  (year, is_ending) = each((3, false), (7, true))
   load_review(tab, hands[..year])
-  if lenses.is_empty() { tab.click("See your meadow") }
-  first = looks(tab, false, lenses)
+  if is_ending { tab.click("See your meadow") }
+  first = looks(tab, false, is_ending)
 
   visit(tab, "/?meadow=1")
-  if not lenses.is_empty() { tab.click("Leave") }
+  if not is_ending { tab.click("Leave") }
   open_game(tab, entry_of(42, hands).total())
-  if not lenses.is_empty() { tab.click("Year {year}") }
-  for i, (colors, words) in looks(tab, true, lenses) {
+  if not is_ending { tab.click("Year {year}") }
+  for i, (colors, words) in looks(tab, true, is_ending) {
     expect words == first[i].1
-    for j, color in colors { expect looks_like(color, first[i].0[j]) }
+
+    // A lighter stroke can shade a pixel on a soft edge by a few parts in 255.
+    for j, color in colors { expect is_like(color, first[i].0[j], tolerance: 4) }
   }
 }
 

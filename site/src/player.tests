@@ -1,6 +1,6 @@
 // Plays the page as a person would, with positions given in the meadow's units.
 import json
-import test_tabs { BrowserTab, TestColor, css, in_row, open_blank_tab }
+import test_tabs { BrowserTab, TestColor, css, in_row, open_blank_tab, wait }
 import ./rules/entry { Entry }
 import ./rules/games { game_after }
 import ./rules/hands { Hand }
@@ -9,7 +9,14 @@ import ./rules/ring { Ring }
 import ./rules/sowing { MeadowNumber, sow }
 import ./rules/vector { Vector }
 
+// The game's three canvases, and two of those of a game in the journal.
+pub const ground = css("#ground")
 pub const canvas = css("#meadow")
+pub const air = css("#air")
+pub const old_ground = css("#old-ground")
+pub const old_canvas = css("#old-meadow")
+
+pub const lenses = ["All errors", "Center", "Radius", "Oval", "Shake"]
 
 // The screen is set before the page loads, since a tab that's resized keeps its scroll.
 pub fn open_meadow(
@@ -84,6 +91,29 @@ pub fn scores(tab: BrowserTab) -> List<Text> { tab.texts(css(".years b")) }
 pub fn color_at(tab: BrowserTab, point: Vector) -> TestColor {
   scale = pixels_per_unit(tab)
   tab.color_at(canvas, point.x * scale, point.y * scale)
+}
+
+// What a canvas shows at these places in the meadow. The ground tells where a close-up has got to.
+pub fn colors_at(tab: BrowserTab, layer: Str, places: [Vector]) -> List<TestColor> {
+  whole = tab.bounding_box(if layer == old_canvas { old_ground } else { ground })
+  frame = tab.bounding_box(layer)
+  corner = Vector { x: whole.x - frame.x, y: whole.y - frame.y }
+  places.map(place => {
+    pixel = corner + place * (whole.width / 1000.0)
+    tab.color_at(layer, pixel.x, pixel.y)
+  })
+}
+
+// No part of the one is further from the other's than `tolerance`, out of 255.
+pub fn is_like(one: TestColor, other: TestColor, tolerance: Int = 2) -> Bool {
+  gaps = [one.r - other.r, one.g - other.g, one.b - other.b, one.a - other.a]
+  gaps.all(gap => gap.abs() <= tolerance)
+}
+
+// Chooses one of a review's five views, and waits for it to be painted.
+pub fn choose(tab: BrowserTab, lens: Str) {
+  tab.click(css("[role=tab]", showing: lens))
+  wait(250ms)
 }
 
 // Opens a meadow in its seventh year, after the first six of these strokes.

@@ -1,8 +1,11 @@
 import test_tabs { BoundingBox, BrowserTab, css, role, wait }
-import ./player { color_at, draw, hand_on, load_review, long_oval, open_meadow, ring_in }
+import ./player {
+  canvas, choose, color_at, draw, ground, hand_on, load_review, long_oval, old_canvas, open_meadow,
+  ring_in,
+}
 import ./rules/attempt { Attempt }
 import ./rules/camera { Camera }
-import ./rules/hands { Hand }
+import ./rules/hands { Hand, circle }
 import ./rules/vector { Vector }
 
 with test_tabs
@@ -65,13 +68,12 @@ test "the diagram marks both centers, and shows each error where it lies" {
   expect [0.0, -0.12, 1.0].map(radii => tint(tab, radii)) == ["gold", "white", "gold"]
 
   // The ground moves with the close-up, to within two pixels.
-  (ground, frame) = (tab.bounding_box(css("#ground")), tab.bounding_box(css("#meadow")))
-  hidden = Vector { x: frame.x - ground.x, y: frame.y - ground.y }
+  (whole, frame) = (tab.bounding_box(ground), tab.bounding_box(canvas))
+  hidden = Vector { x: frame.x - whole.x, y: frame.y - whole.y }
   expect hidden.distance_to(close_up().corner * (frame.width / close_up().side)) < 2.0
 
   // At the bottom, the ring is moved in from 1 radius to 0.88, and then widened to 0.96.
-  tab.click(css("[role=tab]", showing: "Center"))
-  wait(500ms)
+  choose(tab, "Center")
   expect [0.85, 0.93, 0.95, 1.06].map(radii => tint(tab, radii)) == ["dark", "blue", "blue", "dark"]
   tab.press("down")
   wait(500ms)
@@ -83,7 +85,7 @@ test "Enter goes on to the next year, whose review starts with all the errors" {
   draw(tab, hand_on(0, 7), steps: 12)
   tab.press("enter")
   draw(tab, hand_on(1, 4), steps: 12)
-  tab.click(css("[role=tab]", showing: "Oval"))
+  choose(tab, "Oval")
   expect tab.has_text(role(:tabpanel), "your stroke smoothed out")
   tab.click("Let a year pass")
   draw(tab, hand_on(2, 5), steps: 12)
@@ -93,7 +95,7 @@ test "Enter goes on to the next year, whose review starts with all the errors" {
 test "Enter goes on after a look at one kind of error" {
   tab = open_meadow()
   draw(tab, hand_on(0, 7), steps: 8)
-  tab.click(css("[role=tab]", showing: "Oval"))
+  choose(tab, "Oval")
   tab.press("enter")
   expect tab.texts(css("h2")) == ["Year 2 of 7"]
 }
@@ -157,7 +159,7 @@ test "on a small phone, a review shows every kind's cost, and the next meadow is
   tab.resize(width, height)
   expect tab.bounding_box(css("#meadow")).width == side
 
-  load_review(tab, [Hand { center: Vector { x: 669.1, y: 354.0 }, radius: 122.1 }])
+  load_review(tab, [circle(122.1, 669.1, 354.0)])
   expect tab.texts(css(".verdict strong, .cost")) == ["80", "−20", "−10", "−10", "0", "0"]
   expect out_of_sight(tab, width, height) == []
 
@@ -184,7 +186,7 @@ pub fn cramped_screens(tab: BrowserTab, is_old: Bool = false) -> List<Text> {
       if width < 568 and height < 568 { continue }
       tab.resize(width, height)
       fits = out_of_sight(tab, width, height, is_old: is_old).is_empty()
-        and tab.bounding_box(css(if is_old { "#old-meadow" } else { "#meadow" })).width >= 160.0
+        and tab.bounding_box(if is_old { old_canvas } else { canvas }).width >= 160.0
         and not tab.overflows_horizontally(css("html, .journal"))
       if not fits { cramped.push("{width} by {height}") }
     }

@@ -1,10 +1,10 @@
 import test_tabs { BrowserTab, css, role, wait }
 import ./player {
-  canvas, color_at, draw, hand_on, hold_stroke, open_meadow, pixels_per_unit, press_at, reload,
+  air, canvas, color_at, draw, hand_on, hold_stroke, open_meadow, pixels_per_unit, press_at, reload,
   ring_in, scores,
 }
 import ./rules/grid { Spot }
-import ./rules/hands { Hand }
+import ./rules/hands { Hand, circle }
 import ./rules/ring { Species }
 import ./rules/sowing { sow }
 import ./rules/vector { Vector }
@@ -93,7 +93,7 @@ test "a loop that marks the center is explained, and costs nothing" {
 test "a finished ring's flowers can't be drawn again, even after a reload" {
   set_time_limit(2m)
   tab = open_meadow()
-  first = Hand { center: Vector { x: 658.0, y: 354.0 }, radius: 111.0 }
+  first = circle(111.0, 658.0, 354.0)
   draw(tab, first)
   tab.click("Let a year pass")
   reload(tab)
@@ -107,7 +107,7 @@ test "a finished ring's flowers can't be drawn again, even after a reload" {
   tab.finger_down(canvas, flower.x, flower.y)
   tab.finger_up()
   expect tab.texts(role(:alert)) == ["Hold down and draw a whole ring, without letting go."]
-  draw(tab, Hand { center: Vector { x: 506.0, y: 585.0 }, radius: 140.0 })
+  draw(tab, circle(140.0, 506.0, 585.0))
   expect scores(tab) == ["100", "100"]
 }
 
@@ -142,7 +142,7 @@ test "every refusal is explained for five seconds, even right after another, and
   wait(1.5s)
   expect not tab.is_visible(role(:alert))
   start = short.trace()[0] * pixels_per_unit(tab)
-  expect tab.color_at(css("#air"), start.x, start.y).a > 0
+  expect tab.color_at(air, start.x, start.y).a > 0
 }
 
 test "a stroke shows as it's drawn, and lights the mushrooms that it touches" {
@@ -151,10 +151,10 @@ test "a stroke shows as it's drawn, and lights the mushrooms that it touches" {
   wait(500ms)
   scale = pixels_per_unit(tab)
   drawn = hand_on(0, 3).trace(steps: 16)[4] * scale
-  expect tab.color_at(css("#air"), drawn.x, drawn.y).a > 200
+  expect tab.color_at(air, drawn.x, drawn.y).a > 200
   for id in [3, 0] {
     cap = Vector.at(ring_in(0, id).mushrooms[2]) * scale
-    expect (tab.color_at(css("#air"), cap.x + 4.0, cap.y).a == 255) == (id == 3)
+    expect (tab.color_at(air, cap.x + 4.0, cap.y).a == 255) == (id == 3)
   }
 }
 

@@ -1,7 +1,7 @@
-import ./hands { Hand, stroke_of }
+import ./hands { Hand, circle, stroke_of }
 import ./samples { sample_ring }
 
-const steady = Hand { center: Vector { x: 500.0, y: 500.0 }, radius: 200.0 }
+const steady = circle(200.0, 500.0, 500.0)
 const flawless = Errors { center: 0, radius: 0, oval: 0, shake: 0 }
 
 type Percent = Int where -15 <= it <= 15

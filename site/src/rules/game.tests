@@ -1,5 +1,5 @@
-import ./games { pick_at_random, the_two }
-import ./hands { Hand, stroke_of }
+import ./games { five_in_meadow_7, pick_at_random, the_two }
+import ./hands { Hand, circle, stroke_of }
 import ./sowing { MeadowNumber, sow }
 import ./vector { Vector }
 
@@ -130,32 +130,22 @@ test "flowers don't keep a true stroke from any unfinished ring" (
   }
 }
 
-fn circle_at(x: Int, y: Int, radius: Int) -> Stroke {
-  Hand { center: Vector { x: F64(x), y: F64(y) }, radius: F64(radius) }.stroke()
-}
-
 test "tracing the fifth ring's flowers in meadow 7 doesn't use up the sixth year" {
   var game = Game(sow(7).meadow)
-  for (x, y, radius) in [
-    (316, 540, 143),
-    (649, 393, 177),
-    (511, 518, 219),
-    (559, 709, 167),
-    (381, 392, 227),
-  ] {
-    game.submit(circle_at(x, y, radius))
+  for hand in five_in_meadow_7 {
+    game.submit(hand.stroke())
     game.advance()
   }
 
-  expect game.submit(circle_at(381, 392, 227)) fails Refusal.gone_to_flower
+  expect game.submit(circle(227.0, 381.0, 392.0).stroke()) fails Refusal.gone_to_flower
   expect game.round == 5 and game.phase == :drawing and game.total() == 500
-  game.submit(circle_at(679, 548, 249))
+  game.submit(circle(249.0, 679.0, 548.0).stroke())
   expect game.total() == 600
 }
 
 test "a circle around the whole of meadow 42 costs 100 points in all" {
   var game = Game(sow(42).meadow)
-  game.submit(circle_at(500, 500, 450))
+  game.submit(circle(450.0, 500.0, 500.0).stroke())
   expect score.Fault.all.map(fault => game.attempts[0].errors.cost_of(fault)) == [49, 51, 0, 0]
 }
 
@@ -215,7 +205,7 @@ test "picked mushrooms have no part in which ring a stroke fits best" {
   )
   for spot in picks { game.pick(spot) }
   if is_put_back { game.put_back() }
-  game.submit(circle_at(480, 500, 180))
+  game.submit(circle(180.0, 480.0, 500.0).stroke())
   ring = game.attempts[0].ring
   expect (ring.id, ring.mushrooms.size, game.total()) == (id, count, total)
 }

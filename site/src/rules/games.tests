@@ -3,7 +3,7 @@ import time { Date }
 import ./entry { Entry }
 import ./game { Game }
 import ./grid { Spot }
-import ./hands { Hand, stroke_of }
+import ./hands { Hand, circle, stroke_of }
 import ./sowing { MeadowNumber, sow }
 
 // This is the day on which a page's tests begin.
@@ -18,6 +18,12 @@ pub fn the_seven(number: MeadowNumber, percent: F64 = 0.0) -> List<Hand> {
     Hand { ..exact, radius: exact.radius * (1.0 + percent / 100.0) }
   })
 }
+
+// The first five rings of meadow 7, written out so that a change to the meadow would show.
+pub const five_in_meadow_7: List<Hand> = [
+  circle(143.0, 316.0, 540.0), circle(177.0, 649.0, 393.0), circle(219.0, 511.0, 518.0),
+  circle(167.0, 559.0, 709.0), circle(227.0, 381.0, 392.0),
+]
 
 // The game in which these strokes were drawn, with the last of them under review.
 pub fn game_after(hands: [Hand], number: MeadowNumber = 42, steps: Size = 180) -> Game {

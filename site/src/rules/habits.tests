@@ -1,12 +1,12 @@
 import ./attempt { Attempt }
 import ./games { game_after, the_seven, today }
-import ./hands { Hand }
+import ./hands { Hand, circle }
 import ./journal { Journal }
 import ./samples { sample_ring }
 import ./sowing { sow }
 import ./vector { Vector }
 
-const steady = Hand { center: Vector { x: 500.0, y: 500.0 }, radius: 200.0 }
+const steady = circle(200.0, 500.0, 500.0)
 
 fn advice_for(hands: [Hand]) -> Text {
   advice(hands.map(hand => Attempt(hand.stroke(), [sample_ring(0, 500, 500, 200)]).outcome()))

@@ -15,8 +15,10 @@ pub data Hand {
   to: F64 = 360.0,
 }
 
-pub fn Hand.on(circle: Circle) -> Hand {
-  Hand { center: Vector.at(circle.center), radius: F64(circle.radius) }
+pub fn circle(radius: F64, x: F64, y: F64) -> Hand { Hand { center: Vector { x, y }, radius } }
+
+pub fn Hand.on(outline: Circle) -> Hand {
+  Hand { center: Vector.at(outline.center), radius: F64(outline.radius) }
 }
 
 pub fn Hand.trace(self, steps: Size = 180) -> List<Vector> {

@@ -1,4 +1,4 @@
-import ./hands { Hand, stroke_of }
+import ./hands { Hand, circle, stroke_of }
 import ./meadow { Round }
 import ./samples { sample_ring, sample_rings }
 import ./sowing { MeadowNumber, sow }
@@ -36,12 +36,12 @@ test "270 degrees count and 269.99 don't, on a ring of any size, in either direc
 }
 
 test "a loop drawn about the mushrooms themselves doesn't count" {
-  lasso = Hand { center: Vector { x: 590.0, y: 590.0 }, radius: 90.0 }
+  lasso = circle(90.0, 590.0, 590.0)
   expect ring_to_score(lasso.stroke(), sample_rings(100)) fails Refusal.beside_center
 }
 
 test "a stroke beside the center is only called a loop if it nearly closes" {
-  lasso = Hand { center: Vector { x: 590.0, y: 590.0 }, radius: 90.0 }
+  lasso = circle(90.0, 590.0, 590.0)
   rings = sample_rings(100)
   expect ring_to_score(Hand { ..lasso, to: 345.0 }.stroke(), rings) fails Refusal.beside_center
   expect ring_to_score(Hand { ..lasso, to: 330.0 }.stroke(), rings) fails Refusal.stopped_short(_)
@@ -73,7 +73,7 @@ test "two halves that are joined through the center aren't a whole ring" {
 
 test "a circle through the arc that's 38.7% too small counts only if it begins by the center" {
   rings = sow(42).meadow.seasons[0].rings
-  from_the_arc = Hand { center: Vector { x: 700.0, y: 354.0 }, radius: 68.0 }
+  from_the_arc = circle(68.0, 700.0, 354.0)
   expect ring_to_score(from_the_arc.stroke(), rings) fails Refusal.near_center
   expect ring_to_score(Hand { ..from_the_arc, from: 180.0, to: 540.0 }.stroke(), rings).id == 3
 }
@@ -232,13 +232,13 @@ test "a ring wins a tie with flowers, and loses by a hundredth" {
 
 test "a stroke through one ring's mushrooms isn't given to a ring whose outline is nearer" {
   rings = [sample_ring(0, 500, 500, 200), sample_ring(1, 540, 530, 175)]
-  stroke = Hand { center: Vector { x: 520.0, y: 515.0 }, radius: 175.0 }.stroke()
+  stroke = circle(175.0, 520.0, 515.0).stroke()
   expect ring_to_score(stroke, rings).id == 0
 }
 
 test "a stroke along one ring's outline isn't given to a ring whose mushrooms it crosses" {
   rings = [sample_ring(0, 500, 500, 300), sample_ring(1, 580, 560, 220)]
-  stroke = Hand { center: Vector { x: 500.0, y: 500.0 }, radius: 318.0 }.stroke()
+  stroke = circle(318.0, 500.0, 500.0).stroke()
   expect ring_to_score(stroke, rings).id == 0
 }
 

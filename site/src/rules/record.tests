@@ -1,4 +1,4 @@
-import ./games { pick_at_random }
+import ./games { five_in_meadow_7, pick_at_random }
 import ./hands { Hand }
 import ./judge { Refusal }
 import ./sowing { sow }
@@ -68,19 +68,8 @@ test "a saved stroke that doesn't count leaves its year to be drawn again" {
 
 test "a game that was saved while flowers could be traced keeps all of its years" {
   // The sixth stroke is the fifth again, and was scored 10.
-  circles = [
-    (316, 540, 143),
-    (649, 393, 177),
-    (511, 518, 219),
-    (559, 709, 167),
-    (381, 392, 227),
-    (381, 392, 227),
-  ]
-  traces = circles.map(((x, y, radius)) => {
-    hand = Hand { center: Vector { x: F64(x), y: F64(y) }, radius: F64(radius) }
-    hand.trace().map(it => Position { x: it.x, y: it.y })
-  })
-
+  hands = five_in_meadow_7 + [five_in_meadow_7[4]]
+  traces = hands.map(hand => hand.trace().map(it => Position { x: it.x, y: it.y }))
   var game = Record { number: 7, traces, is_reviewing: false }.resume(sow(7).meadow)
   expect game.round == 6 and game.total() == 510
   expect game.submit(game.attempts[4].stroke) fails Refusal.gone_to_flower

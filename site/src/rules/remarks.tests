@@ -1,9 +1,9 @@
 import ./attempt { Attempt }
-import ./hands { Hand }
+import ./hands { Hand, circle }
 import ./samples { sample_ring }
 import ./vector { Vector }
 
-const steady = Hand { center: Vector { x: 500.0, y: 500.0 }, radius: 200.0 }
+const steady = circle(200.0, 500.0, 500.0)
 
 fn remark(hand: Hand, fault: Fault) -> Text {
   on_fault(Attempt(hand.stroke(), [sample_ring(0, 500, 500, 200)]).outcome(), fault)
