@@ -3,7 +3,7 @@ import ./player {
   draw, hand_on, hold_stroke, load_last_year, load_review, open_meadow, reload, scores, tap_at,
   visit,
 }
-import ./rules/games { the_seven }
+import ./rules/sample_games { the_seven }
 
 with test_tabs
 

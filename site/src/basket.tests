@@ -3,9 +3,9 @@ import ./player {
   air, canvas, choose, color_at, colors_at, draw, hand_on, hold_stroke, lenses, load_review,
   old_canvas, open_meadow, pixels_per_unit, press_at, reload, ring_in, scores, tap_at,
 }
-import ./rules/games { the_seven, the_two }
 import ./rules/grid { Spot }
 import ./rules/hands { Hand, circle }
+import ./rules/sample_games { the_seven, the_two }
 import ./rules/sowing { sow }
 import ./rules/vector { Vector }
 

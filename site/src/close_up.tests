@@ -4,9 +4,9 @@ import ./player {
   air, canvas, choose, colors_at, draw, is_like, lenses, load_review, open_meadow, reload,
 }
 import ./rules/attempt { Attempt }
-import ./rules/games { game_after }
 import ./rules/hands { Hand, circle }
 import ./rules/ring { Ring, Species }
+import ./rules/sample_games { game_after }
 import ./rules/season { Season, ring_count }
 import ./rules/sowing { MeadowNumber, sow }
 import ./rules/vector { Vector }

@@ -2,8 +2,8 @@ import test_tabs { BrowserTab, css, wait }
 import ./player {
   color_at, draw, finish_game, hand_on, load_review, long_oval, open_meadow, scores,
 }
-import ./rules/games { the_seven }
 import ./rules/hands { Hand }
+import ./rules/sample_games { the_seven }
 import ./rules/vector { Vector }
 
 with test_tabs

@@ -3,8 +3,8 @@ import ./player {
   air, choose, draw, finish_game, forget, hand_on, hold_stroke, load_last_year, load_review,
   open_meadow, pixels_per_unit, reload, rows, scores, store_games, stored_games,
 }
-import ./rules/games { entry_of, the_seven }
 import ./rules/hands { Hand }
+import ./rules/sample_games { entry_of, the_seven }
 
 with test_tabs
 

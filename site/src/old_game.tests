@@ -5,8 +5,8 @@ import ./player {
   long_oval, old_canvas, old_ground, open_meadow, rows, scores, store_games, visit,
 }
 import ./review { cramped_screens, out_of_sight, wordiest_hand }
-import ./rules/games { entry_of, the_seven }
 import ./rules/hands { Hand, circle }
+import ./rules/sample_games { entry_of, the_seven }
 import ./rules/sowing { sow }
 import ./rules/vector { Vector }
 

@@ -2,10 +2,10 @@
 import json
 import test_tabs { BrowserTab, TestColor, css, in_row, open_blank_tab, wait }
 import ./rules/entry { Entry }
-import ./rules/games { game_after }
 import ./rules/hands { Hand }
 import ./rules/record { Record }
 import ./rules/ring { Ring }
+import ./rules/sample_games { game_after }
 import ./rules/sowing { MeadowNumber, sow }
 import ./rules/vector { Vector }
 

@@ -1,7 +1,7 @@
 import test_tabs { BrowserTab, css }
 import ./player { finish_game, forget, open_meadow, store_games }
-import ./rules/games { entry_of, the_seven }
 import ./rules/hands { Hand }
+import ./rules/sample_games { entry_of, the_seven }
 import ./rules/vector { Vector }
 
 with test_tabs

@@ -3,8 +3,8 @@ import ./player {
   draw, finish_game, load_last_year, load_review, open_meadow, reload, store_games, stored_games,
   visit,
 }
-import ./rules/games { entry_of, game_after, the_seven, today }
 import ./rules/hands { Hand }
+import ./rules/sample_games { entry_of, game_after, the_seven, today }
 
 with test_tabs
 

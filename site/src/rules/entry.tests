@@ -1,5 +1,5 @@
-import ./games { entry_of, pick_at_random, the_seven, today }
 import ./hands { Hand }
+import ./sample_games { entry_of, pick_at_random, the_seven, today }
 import ./sowing { sow }
 import ./vector { Vector }
 

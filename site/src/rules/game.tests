@@ -1,9 +1,9 @@
-import ./games { five_in_meadow_7, pick_at_random, the_two }
 import ./hands { Hand, circle, stroke_of }
+import ./sample_games { five_in_meadow_7, pick_at_random, the_two }
 import ./sowing { MeadowNumber, sow }
 import ./vector { Vector }
 
-fn hand_on(game: Game, id: Int) -> Hand { Hand.on(game.season().rings[id].circle) }
+fn tracing(game: Game, id: Int) -> Hand { Hand.on(game.season().rings[id].circle) }
 
 test "any seven rings can be finished for full marks" (number: MeadowNumber, pick: u8) {
   var game = Game(sow(number).meadow)
@@ -22,8 +22,8 @@ test "any seven rings can be finished for full marks" (number: MeadowNumber, pic
 test "a round can't be skipped, or scored twice" {
   var game = Game(sow(5).meadow)
   game.advance()
-  game.submit(hand_on(game, 2).stroke())
-  game.submit(hand_on(game, 3).stroke())
+  game.submit(tracing(game, 2).stroke())
+  game.submit(tracing(game, 3).stroke())
   game.advance()
   game.advance()
   expect game.round == 1 and game.attempts.map(attempt => attempt.ring.id) == [2]
@@ -31,18 +31,18 @@ test "a round can't be skipped, or scored twice" {
 
 test "a stroke that stops short can be drawn again" {
   var game = Game(sow(5).meadow)
-  short = Hand { ..hand_on(game, 2), to: 260.0 }.stroke()
+  short = Hand { ..tracing(game, 2), to: 260.0 }.stroke()
   expect game.submit(short) fails Refusal.stopped_short(_)
-  game.submit(hand_on(game, 2).stroke())
+  game.submit(tracing(game, 2).stroke())
   expect game.total() == 100
 }
 
 test "a finished ring that's traced again isn't scored again" {
   var game = Game(sow(5).meadow)
   id = each(0..9)
-  game.submit(hand_on(game, id).stroke())
+  game.submit(tracing(game, id).stroke())
   game.advance()
-  game.submit(hand_on(game, id).stroke()) catch _ {}
+  game.submit(tracing(game, id).stroke()) catch _ {}
   expect game.attempts.count(attempt => attempt.ring.id == id) == 1
 }
 
@@ -50,7 +50,7 @@ test "each year's score stands through the later years, and their refused stroke
   meadow = sow(5).meadow
   var game = Game(meadow)
   for round in 0..7 {
-    exact = hand_on(game, round)
+    exact = tracing(game, round)
     expect game.submit(Hand { ..exact, to: 260.0 }.stroke()) fails Refusal.stopped_short(260)
     game.submit(Hand { ..exact, radius: exact.radius * (1.0 + 0.01 * F64(round)) }.stroke())
     game.advance()
@@ -62,7 +62,7 @@ test "each year's score stands through the later years, and their refused stroke
 
 test "a finished ring's mushrooms go, and the strays and the other rings' stay" {
   var game = Game(sow(5).meadow)
-  game.submit(hand_on(game, 2).stroke())
+  game.submit(tracing(game, 2).stroke())
   game.advance()
 
   var unclaimed = game.standing_mushrooms()
@@ -80,7 +80,7 @@ type Years = Int where 1 <= it <= 6
 type Slip = Int where -3 <= it <= 3
 
 // Each stroke is a little too large and a little oval, so its flowers aren't on its ring's outline.
-fn game_after(years: Years, number: MeadowNumber, pick: u8) -> Game {
+fn game_in_flower(years: Years, number: MeadowNumber, pick: u8) -> Game {
   var game = Game(sow(number).meadow)
   for _ in 0..years {
     rings = game.unfinished_rings()
@@ -99,7 +99,7 @@ test "tracing any earlier year's flowers costs nothing, even a few units off" (
   across: Slip,
   down: Slip,
 ) {
-  before = game_after(years, number, pick)
+  before = game_in_flower(years, number, pick)
   slip = Vector { x: F64(across), y: F64(down) }
   for finished in before.attempts {
     var game = copy before
@@ -111,8 +111,8 @@ test "tracing any earlier year's flowers costs nothing, even a few units off" (
 
 test "a stroke along flowers is told so, however far around it goes" {
   var game = Game(sow(42).meadow)
-  game.submit(hand_on(game, 3).stroke())
-  again = Hand { ..hand_on(game, 3), to: each(200.0, 269.0, 720.0) }
+  game.submit(tracing(game, 3).stroke())
+  again = Hand { ..tracing(game, 3), to: each(200.0, 269.0, 720.0) }
   game.advance()
   expect game.submit(again.stroke()) fails Refusal.gone_to_flower
 }
@@ -122,7 +122,7 @@ test "flowers don't keep a true stroke from any unfinished ring" (
   number: MeadowNumber,
   pick: u8,
 ) {
-  before = game_after(years, number, pick)
+  before = game_in_flower(years, number, pick)
   for ring in before.unfinished_rings() {
     var game = copy before
     game.submit(Hand { ..Hand.on(ring.circle), to: 275.0 }.stroke())
@@ -154,7 +154,7 @@ test "a pick takes one mushroom or changes nothing, and putting back undoes them
   number: MeadowNumber,
   choices: List<u8>,
 ) {
-  start = game_after(years, number, 0)
+  start = game_in_flower(years, number, 0)
   var game = copy start
   for choice in choices {
     (before, standing) = (copy game, game.standing_mushrooms())
@@ -177,7 +177,7 @@ test "whatever is picked, a true stroke gets full marks, and the next year is th
   id: u8,
   choices: List<u8>,
 ) {
-  var plain = game_after(years, number, 0)
+  var plain = game_in_flower(years, number, 0)
   var game = copy plain
   ring = copy plain.unfinished_rings()[Int(id) % (9 - years)]
   for spot in ring.mushrooms[..4] {
@@ -222,7 +222,7 @@ test "a ring keeps its last five, though the basket has room, and a full basket 
 test "in the last year, a ring keeps the mushroom that gives it its bend, and spares another" {
   var game = Game(sow(42).meadow)
   for id in 1..=6 {
-    game.submit(hand_on(game, id).stroke())
+    game.submit(tracing(game, id).stroke())
     game.advance()
   }
 
@@ -236,7 +236,7 @@ test "nothing is picked twice, from a finished ring or in a review, nor put back
   var game = Game(sow(42).meadow)
   game.pick(the_two[0])
   game.pick(the_two[0])
-  game.submit(hand_on(game, 3).stroke())
+  game.submit(tracing(game, 3).stroke())
   game.pick(the_two[1])
   game.put_back()
   game.advance()

@@ -1,7 +1,7 @@
 import ./attempt { Attempt }
-import ./games { game_after, the_seven, today }
 import ./hands { Hand, circle }
 import ./journal { Journal }
+import ./sample_games { game_after, the_seven, today }
 import ./samples { sample_ring }
 import ./sowing { sow }
 import ./vector { Vector }

@@ -1,4 +1,4 @@
-import ./games { game_after, the_seven, today }
+import ./sample_games { game_after, the_seven, today }
 
 // These rules don't look at a game's strokes, so one game will do for every meadow.
 fn any_game() -> Game { game_after(the_seven(42), steps: 8) }

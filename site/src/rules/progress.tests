@@ -1,4 +1,4 @@
-import ./games { entry_of, the_seven }
+import ./sample_games { entry_of, the_seven }
 
 // First plays of meadows 1, 2 and so on, whose rings are all too large by these percentages.
 fn plays(percents: [F64]) -> List<Entry> {

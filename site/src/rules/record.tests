@@ -1,6 +1,6 @@
-import ./games { five_in_meadow_7, pick_at_random }
 import ./hands { Hand }
 import ./judge { Refusal }
+import ./sample_games { five_in_meadow_7, pick_at_random }
 import ./sowing { sow }
 
 fn after_saving(number: MeadowNumber, game: Game) -> Game {

@@ -1,4 +1,4 @@
-// Finished games for tests.
+// Strokes, games and entries for other files' tests to start from.
 import time { Date }
 import ./entry { Entry }
 import ./game { Game }
