@@ -1,4 +1,4 @@
-import test_tabs { BrowserTab, open_blank_tab, open_tab }
+import test_tabs { BrowserTab, open_blank_tab }
 import ./player { draw, hand_on, open_meadow, reload, scores, visit }
 import ./rules/hands { stroke_of }
 

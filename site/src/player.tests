@@ -87,10 +87,23 @@ pub fn load_review(tab: BrowserTab, hands: [Hand], number: MeadowNumber = 42) {
 
 pub fn scores(tab: BrowserTab) -> List<Text> { tab.texts(css(".years b")) }
 
+// What the basket says while it's empty.
+pub const hint = "Tap a mushroom to pick it. It’s free."
+
+pub fn basket(tab: BrowserTab) -> Text { tab.texts(css(".basket :is(p, button)")).join(" | ") }
+
+pub fn holding(count: Int) -> Text { "Basket: {count} of 8 | Put back" }
+
 // What's painted over the ground at a point.
 pub fn color_at(tab: BrowserTab, point: Vector) -> TestColor {
   scale = pixels_per_unit(tab)
   tab.color_at(canvas, point.x * scale, point.y * scale)
+}
+
+// Whether a mushroom is painted there, once they've all come up.
+pub fn stands(tab: BrowserTab, x: Int, y: Int) -> Bool {
+  wait(2s)
+  color_at(tab, Vector { x: F64(x), y: F64(y) }).a == 255
 }
 
 // What a canvas shows at these places in the meadow. The ground tells where a close-up has got to.

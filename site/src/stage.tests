@@ -1,11 +1,12 @@
 import test_tabs { BrowserTab, css, role, wait }
 import ./player {
-  air, canvas, color_at, draw, hand_on, hold_stroke, open_meadow, pixels_per_unit, press_at, reload,
-  ring_in, scores,
+  air, basket, canvas, color_at, draw, hand_on, hint, hold_stroke, holding, load_review,
+  open_meadow, pixels_per_unit, press_at, reload, ring_in, scores, stands, tap_at,
 }
 import ./rules/grid { Spot }
 import ./rules/hands { Hand, circle }
 import ./rules/ring { Species }
+import ./rules/sample_games { the_seven }
 import ./rules/sowing { sow }
 import ./rules/vector { Vector }
 
@@ -284,4 +285,143 @@ test "a stroke or a tap counts just when the meadow has held still, and otherwis
     expect counted == [if is_tap { "Basket: 1 of 8" } else { "85" }]
       and not tab.is_visible(role(:alert))
   }
+}
+
+// Taps a pixel of the window, where the target has to be uppermost.
+fn tap_pixel(tab: BrowserTab, target: Str, pixel: Vector, is_touched: Bool) {
+  box = tab.bounding_box(target)
+  if is_touched {
+    tab.finger_down(target, pixel.x - box.x, pixel.y - box.y)
+    tab.finger_up()
+  } else {
+    tab.point_at(target, pixel.x - box.x, pixel.y - box.y)
+    tab.pointer_down()
+    tab.pointer_up()
+  }
+}
+
+fn double_tap(tab: BrowserTab, button: Str, pixel: Vector, is_touched: Bool) {
+  tap_pixel(tab, button, pixel, is_touched)
+  wait(150ms)
+  tap_pixel(tab, canvas, pixel, is_touched)
+}
+
+fn middle_of(tab: BrowserTab, target: Str) -> Vector {
+  box = tab.bounding_box(target)
+  Vector { x: box.x + box.width / 2.0, y: box.y + box.height / 2.0 }
+}
+
+fn pixel_of(tab: BrowserTab, x: Int, y: Int) -> Vector {
+  box = tab.bounding_box(canvas)
+  Vector { x: box.x, y: box.y } + Vector { x: F64(x), y: F64(y) } * pixels_per_unit(tab)
+}
+
+fn review_year_1(width: Int, height: Int, is_touched: Bool) -> BrowserTab {
+  tab = open_meadow(screen: (width, height), is_touched: is_touched)
+  load_review(tab, the_seven(42)[..1])
+  tab
+}
+
+fn is_untouched(tab: BrowserTab) -> Bool {
+  tab.is_visible("Year 2 of 7") and basket(tab) == hint and not tab.is_visible(role(:alert))
+}
+
+test "a double tap that lets a year pass picks nothing" {
+  set_time_limit(2m)
+  tab = review_year_1(568, 320, true)
+  double_tap(tab, "Let a year pass", middle_of(tab, "Let a year pass"), true)
+  expect is_untouched(tab)
+}
+
+test "a double tap that closes the journal picks nothing" {
+  set_time_limit(2m)
+  tab = review_year_1(320, 568, true)
+  tab.press("enter")
+  tab.scroll_by(canvas, 0.0, 20.0)
+
+  // A step that aims at the button would first scroll all of it into sight.
+  tab.fire_event("Journal", "click")
+  wait(1s)
+  double_tap(tab, "Close the journal", Vector { x: 282.0, y: 56.0 }, true)
+  expect is_untouched(tab)
+}
+
+test "a double click on \"Stay\" picks nothing, and a click a second later does" {
+  set_time_limit(2m)
+  tab = review_year_1(1280, 900, false)
+  tab.press("enter")
+  tab.click("New meadow")
+  wait(1s)
+  double_tap(tab, "Stay", pixel_of(tab, 833, 544), false)
+  expect is_untouched(tab)
+  wait(1s)
+  tap_at(tab, 833, 544)
+  expect basket(tab) == holding(1) and not stands(tab, 833, 544)
+}
+
+test "a tap does nothing just when it's within half a second and 30 pixels of a button's press" {
+  set_time_limit(6m)
+  (delay, across, down, is_ignored) = each(
+    (0ms, 0.0, 30.0, true),
+    (490ms, -8.0, 28.0, true),
+    (510ms, 0.0, 29.0, false),
+    (150ms, -11.0, 28.0, false),
+  )
+  is_touched = each(false, true)
+  tab = open_meadow(screen: (320, 568), is_touched: is_touched)
+
+  // This button stays where it is, just above the meadow.
+  box = tab.bounding_box("Mute")
+  pressed = Vector { x: (box.x + 10.0).round(), y: (box.y + box.height - 2.0).round() }
+  tap_pixel(tab, "Mute", pressed, is_touched)
+  wait(delay)
+  before = tab.screen()
+  tap_pixel(tab, canvas, pressed + Vector { x: across, y: down }, is_touched)
+  expect (tab.screen() == before) == is_ignored
+}
+
+// Presses "Stay" over (833, 544) in year 2.
+fn stay(tab: BrowserTab, held_for: Duration = 0s) {
+  tab.click("New meadow")
+  (pixel, box) = (pixel_of(tab, 833, 544), tab.bounding_box("Stay"))
+  tab.point_at("Stay", pixel.x - box.x, pixel.y - box.y)
+  tab.pointer_down()
+  wait(held_for)
+  tab.pointer_up()
+  wait(150ms)
+}
+
+test "a button's second tap leaves everything as it was, however slow either press is" {
+  set_time_limit(4m)
+  (first, second, is_moved) = each((1s, 0s, false), (0s, 1s, false), (0s, 0s, true))
+  tab = review_year_1(1280, 900, false)
+  tab.press("enter")
+  short = Hand { ..the_seven(42)[1], to: 200.0 }
+  draw(tab, short, steps: 8)
+  wait(6s)
+  before = tab.screen()
+
+  stay(tab, held_for: first)
+  press_at(tab, 833, 544)
+  wait(second)
+  if is_moved { tab.resize(1278, 900) }
+  tab.pointer_up()
+  wait(500ms)
+  start = short.trace()[0] * pixels_per_unit(tab)
+  expect tab.screen() == before and tab.color_at(air, start.x, start.y).a > 0
+}
+
+test "a real stroke counts, though it begins just where and when a button's second tap would" {
+  set_time_limit(2m)
+  tab = review_year_1(1280, 900, false)
+  tab.press("enter")
+  stay(tab)
+  scale = pixels_per_unit(tab)
+  press_at(tab, 833, 544)
+  for point in the_seven(42)[1].trace(steps: 12) {
+    tab.point_at(canvas, point.x * scale, point.y * scale)
+  }
+
+  tab.pointer_up()
+  expect scores(tab).size == 2
 }
