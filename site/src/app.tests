@@ -1,7 +1,7 @@
 import test_tabs { BrowserTab, css, open_tab, role }
 import ./player {
-  draw, hand_on, hold_stroke, load_last_year, load_review, open_meadow, reload, scores, tap_at,
-  visit,
+  draw, finish_game, hand_on, hold_stroke, load_last_year, load_review, open_meadow, reload, rows,
+  scores, tap_at, visit,
 }
 import ./rules/sample_games { the_seven }
 
@@ -127,4 +127,31 @@ test "a link asks just when \"New meadow\" would" {
   // Until it's played in, the linked meadow doesn't take the game's place.
   visit(tab, "/")
   expect question(tab) == [] and tab.is_visible("Meadow 42") and scores(tab).size == scored
+}
+
+test "a link to no meadow asks nothing, and neither it nor staying loses a score or a pick" {
+  set_time_limit(2m)
+  tab = open_meadow()
+  draw(tab, the_seven(42)[0])
+  tab.press("enter")
+  tap_at(tab, 865, 124)
+  for link in ["0", "10000", "moss", "7"] {
+    visit(tab, "/?meadow={link}")
+    if link == "7" { tab.click("Stay") }
+    expect question(tab) == []
+    expect tab.texts(css("hgroup p, .years b, .basket b, h2"))
+      == ["Meadow 42", "100", "Basket: 1 of 8", "Year 2 of 7"]
+  }
+}
+
+test "leaving the last review for a link keeps the game's entry, and its total as the best" {
+  set_time_limit(2m)
+  tab = open_meadow()
+  finish_game(tab, 42, the_seven(42))
+  visit(tab, "/?meadow=7")
+  tab.click("Leave")
+  expect tab.texts(css("hgroup p, h2")) == ["Meadow 7", "Year 1 of 7"]
+  tab.click("Journal")
+  expect rows(tab) == ["Meadow 42 Mar 1, 2027 700 Center 0 Radius 0 Oval 0 Shake 0"]
+  expect tab.stored(:local, "fairy-ring-best") == "700"
 }

@@ -1,9 +1,10 @@
 import test_tabs { BrowserTab, css, wait }
 import ./player {
-  color_at, draw, finish_game, hand_on, load_review, long_oval, open_meadow, scores,
+  color_at, draw, finish_game, hand_on, keep_game, load_review, long_oval, open_meadow, reload,
+  scores,
 }
-import ./rules/hands { Hand }
-import ./rules/sample_games { the_seven }
+import ./rules/hands { Hand, circle }
+import ./rules/sample_games { game_after, the_seven }
 import ./rules/vector { Vector }
 
 with test_tabs
@@ -114,4 +115,73 @@ test "the ending and the journal agree that three small rings and three large ru
   expect tab.texts(css(".journal .omen")) == ["Your rings run true to size"]
   tab.click(css(".entry"))
   expect tab.texts(css(".journal .omen")) == [advice]
+}
+
+// The seven, each too small by as many percent as it's to lose. One that loses 100 is too shaky.
+fn losing(points: [Int]) -> List<Hand> {
+  var hands = the_seven(42)
+  for round, lost in points {
+    if lost == 100 {
+      hands[round].tremor = 0.45
+    } else {
+      hands[round].radius *= 1.0 - F64(lost) / 100.0
+    }
+  }
+
+  hands
+}
+
+test "each rank is given from its least total to its greatest" {
+  set_time_limit(6m)
+  (points, total, title) = each(
+    ([10, 10, 10, 10, 10, 10, 10], "630", "One of the fair folk"),
+    ([11, 10, 10, 10, 10, 10, 10], "629", "Keeper of the rings"),
+    ([0, 10, 10, 10, 10, 10, 100], "550", "Keeper of the rings"),
+    ([1, 10, 10, 10, 10, 10, 100], "549", "Moonlight dancer"),
+    ([10, 10, 10, 10, 10, 100, 100], "450", "Moonlight dancer"),
+    ([11, 10, 10, 10, 10, 100, 100], "449", "Mushroom gatherer"),
+    ([0, 0, 0, 100, 100, 100, 100], "300", "Mushroom gatherer"),
+    ([1, 0, 0, 100, 100, 100, 100], "299", "Lost traveler"),
+  )
+  tab = open_meadow()
+  load_review(tab, losing(points))
+  tab.click("See your meadow")
+  expect tab.texts(css(".verdict :is(strong, h2)")) == [total, title]
+}
+
+test "the advice is about the one thing that was wrong, if anything was" {
+  set_time_limit(4m)
+  exact = circle(120.0, 506.0, 585.0)
+  (first, steps, total, advice) = each(
+    (exact, 180, "700", "Not a point lost. The fairies suspect a compass."),
+    (
+      circle(120.0, 518.0, 585.0),
+      180,
+      "690",
+      "Mistaken centers cost you most: 10 points. Picture a spoke from each end of the arc, and see where they cross.",
+    ),
+    (
+      Hand { ..exact, stretch: 0.05 },
+      180,
+      "695",
+      "Ovals cost you most: 5 points. Try drawing from the elbow, with your wrist still.",
+    ),
+    (
+      exact,
+      8,
+      "685",
+      "A shaky hand cost you most: 10 points. A quick, bold stroke is smoother than a careful one.",
+    ),
+  )
+  var game = game_after([first], steps: steps)
+  for hand in the_seven(42)[1..] {
+    game.advance()
+    game.submit(hand.stroke())
+  }
+
+  tab = open_meadow()
+  keep_game(tab, 42, game)
+  reload(tab)
+  tab.click("See your meadow")
+  expect tab.texts(css(".verdict strong, .omen")) == [total, advice]
 }

@@ -2,6 +2,7 @@
 import json
 import test_tabs { BrowserTab, TestColor, css, in_row, open_blank_tab, wait }
 import ./rules/entry { Entry }
+import ./rules/game { Game }
 import ./rules/hands { Hand }
 import ./rules/record { Record }
 import ./rules/ring { Ring }
@@ -78,10 +79,14 @@ pub fn tap_at(tab: BrowserTab, x: Int, y: Int) {
   tab.pointer_up()
 }
 
-// Opens the review of the last of these strokes. That's much quicker than drawing them smoothly.
+// Makes it the game that the tab keeps. That's much quicker than drawing its strokes smoothly.
+pub fn keep_game(tab: BrowserTab, number: MeadowNumber, game: Game) {
+  tab.store(:session, "fairy-ring-game", json.encode(Record.of(number, game)))
+}
+
+// Opens the review of the last of these strokes.
 pub fn load_review(tab: BrowserTab, hands: [Hand], number: MeadowNumber = 42) {
-  record = Record.of(number, game_after(hands, number: number))
-  tab.store(:session, "fairy-ring-game", json.encode(record))
+  keep_game(tab, number, game_after(hands, number: number))
   reload(tab)
 }
 
@@ -133,7 +138,7 @@ pub fn choose(tab: BrowserTab, lens: Str) {
 pub fn load_last_year(tab: BrowserTab, number: MeadowNumber, hands: [Hand]) {
   var game = game_after(hands[..6], number: number)
   game.advance()
-  tab.store(:session, "fairy-ring-game", json.encode(Record.of(number, game)))
+  keep_game(tab, number, game)
   visit(tab, "/?meadow={number}")
 }
 

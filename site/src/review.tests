@@ -32,6 +32,23 @@ test "each kind of error is listed with its size and its cost" {
   ]
 }
 
+test "each verdict is given from its least score to its greatest" {
+  set_time_limit(6m)
+  (percent, score, title) = each(
+    (7.0, "93", "Fairy-made"),
+    (8.0, "92", "Fit for dancing"),
+    (20.0, "80", "Fit for dancing"),
+    (21.0, "79", "A fair ring"),
+    (35.0, "65", "A fair ring"),
+    (36.0, "64", "A stumbling dance"),
+    (60.0, "40", "A stumbling dance"),
+    (61.0, "39", "Pixie-led"),
+  )
+  tab = open_meadow()
+  draw(tab, circle(111.0 * (1.0 + percent / 100.0), 658.0, 354.0), steps: 60)
+  expect tab.texts(css(".verdict :is(strong, h2)")) == [score, title]
+}
+
 test "a score of 0 has no line about sharing if its errors come to just 100" {
   // This is 10% off center and 15% too large, and two and a half times as wide as it's tall.
   exact = hand_on(0, 3)

@@ -91,6 +91,19 @@ test "a loop that marks the center is explained, and costs nothing" {
   expect scores(tab).is_empty()
 }
 
+test "a loop beside the center is explained until Escape is pressed, and costs nothing" {
+  set_time_limit(2m)
+  tab = open_meadow()
+  draw(tab, circle(60.0, 769.0, 354.0))
+  expect tab.texts(role(:alert))
+    == ["That loop misses the center of the ring it fits best. Follow the arc’s own curve."]
+  expect tab.is_visible("Year 1 of 7")
+  tab.press("escape")
+  expect not tab.is_visible(role(:alert))
+  draw(tab, circle(111.0, 658.0, 354.0))
+  expect scores(tab) == ["100"]
+}
+
 test "a finished ring's flowers can't be drawn again, even after a reload" {
   set_time_limit(2m)
   tab = open_meadow()
