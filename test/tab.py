@@ -112,9 +112,12 @@ class Tab:
     def question(self):
         return self.texts("dialog[open]:not(.journal) p")
 
+    def wait_for_paint(self):
+        self.run("return (async () => { for (let i = 0; i < 3; i++) await new Promise(requestAnimationFrame) })()")
+
     def picture(self):
-        frame = "await new Promise(requestAnimationFrame)"
-        return self.run(f"return (async () => {{ {frame}; {frame}; {frame}; return one('#meadow').toDataURL() }})()")
+        self.wait_for_paint()
+        return self.run("return one('#meadow').toDataURL()")
 
     def journal(self):
         self.press("Journal")
