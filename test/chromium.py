@@ -47,6 +47,12 @@ class Browser:
                     return answer["result"]["value"]
             time.sleep(0.05)
 
+    def quit(self):
+        """Quits as a person would."""
+        self.session = {}
+        self.send("Browser.close")
+        self.process.wait()
+
     def close(self):
         self.process.terminate()
         self.process.wait()
@@ -55,11 +61,8 @@ class Browser:
 @contextlib.contextmanager
 def new_browser():
     with tempfile.TemporaryDirectory(ignore_cleanup_errors=True) as profile:
-        browser = Browser(profile)
-        try:
+        with contextlib.closing(Browser(profile)) as browser:
             yield browser
-        finally:
-            browser.close()
 
 
 class Site(http.server.SimpleHTTPRequestHandler):

@@ -1,5 +1,5 @@
 """A tab of the built page, which keeps the pages that it leaves for Back and Forward."""
-import contextlib, json, sys
+import contextlib, json, math, sys
 
 from chromium import new_browser
 
@@ -94,12 +94,16 @@ class Tab:
     def tap(self, x, y):
         self.run(f"drag([[{x}, {y}]])")
 
-    def draw(self, radius, x, y):
-        self.run(f"drag(Array.from({{length: 91}}, (_, i) => [{x} + {radius} * Math.cos(i * Math.PI / 45), {y} + {radius} * Math.sin(i * Math.PI / 45)]))")
+    def draw(self, radius, x, y, laps=1, positions=91):
+        step = laps * math.tau / (positions - 1)
+        self.run(f"drag(Array.from({{length: {positions}}}, (_, i) => [{x} + {radius} * Math.cos(i * {step}), {y} + {radius} * Math.sin(i * {step})]))")
+
+    def leave_any_review(self):
+        self.run("one('.review .onward')?.click()")
 
     def play(self, rings):
         for ring in rings:
-            self.run("one('.review .onward')?.click()")
+            self.leave_any_review()
             self.draw(*ring)
 
     def texts(self, selector):
