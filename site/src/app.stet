@@ -8,6 +8,7 @@ import ./journal { Journal }
 import ./panel { Panel }
 import ./play
 import ./shelf
+import ./sketch
 import ./stage { Stage }
 
 claim before shelf.forget(_) { dialog.confirm returned true }
@@ -23,7 +24,7 @@ task keep_meadow_in_view {
 var is_journal_open = false
 
 fn open_journal() {
-  play.take_back_stroke()
+  sketch.take_back()
   @is_journal_open = true
 }
 
@@ -32,7 +33,7 @@ view Page() {
   // focus.
   <main
     class="night dark"
-    on.keydown.escape={if not @is_journal_open { play.rub_out() }}
+    on.keydown.escape={if not @is_journal_open { sketch.take_back_and_clear_refusal() }}
     on.keydown.enter={if event.target_is_self and not @is_journal_open { play.advance() }}
   >
     <div class="game"><Masthead/><Stage/><Panel/></div>
@@ -86,7 +87,7 @@ task answer_invitation {
   run while play.invitation is not none
   restart on router.url, play.number
 
-  play.take_back_stroke()
+  sketch.take_back()
   leave_meadow.stop()
   if await agrees_to_leave("in meadow {play.number}") {
     play.accept_invitation()

@@ -7,7 +7,6 @@ import ./paint/ink
 import ./paint/mushrooms
 import ./paint/scene
 import ./paint/timing
-import ./play
 import ./rules/camera { Camera }
 import ./rules/game { Phase }
 import ./rules/grid { meadow_size }
@@ -15,6 +14,7 @@ import ./rules/oval { Oval }
 import ./rules/score { Fault }
 import ./rules/season { Mushroom, ring_count }
 import ./rules/sight { Sight }
+import ./sketch
 
 // More pixels than this across cost frames, and can hardly be seen.
 const most_pixels = 1800
@@ -139,11 +139,9 @@ pub view Layers(sight: Sight, lens: Fault?, is_played: Bool = false, children: v
 fn prefers_stillness() -> Bool { Window.matches_media("(prefers-reduced-motion: reduce)") }
 
 fn paint_sketch(pen: Pen) {
-  if play.refused is some(refused) { ink.paint_refused(pen, refused.trace) }
-  if play.sketch is some(sketch) and not sketch.is_echo {
-    for lit in play.touched { mushrooms.paint(pen, lit.spot, lit.species, light: 1.0) }
-    ink.paint_wet(pen, sketch.trace)
-  }
+  if sketch.refused is some(refused) { ink.paint_refused(pen, refused.trace) }
+  for lit in sketch.touched { mushrooms.paint(pen, lit.spot, lit.species, light: 1.0) }
+  ink.paint_wet(pen, sketch.trace)
 }
 
 fn pixels_across(canvas: HTMLCanvasElement) -> Int {

@@ -8,23 +8,13 @@ import ./rules/judge { Refusal }
 import ./rules/meadow { round_count }
 import ./rules/record { Record }
 import ./rules/score { Fault }
-import ./rules/season { Mushroom }
 import ./rules/sight { Sight }
 import ./rules/sowing { MeadowNumber, last_meadow, sow }
 import ./rules/stroke { Stroke }
 import ./rules/tap { Tap }
 import ./rules/vector { Vector }
 import ./shelf
-
-// A stroke touches a mushroom if it passes this close to the middle of its cap.
-const touching = 13.0
-
-// A stroke that's under way. It `is_echo` while it may be the second half of a double tap on a
-// button, and does nothing unless it grows longer than a tap.
-pub data Sketch { pointer: Int, trace: List<Vector>, is_echo: Bool }
-
-// A stroke that was refused stays in sight until the next is begun.
-pub data Refused { reason: Refusal, trace: List<Vector> }
+import ./sketch
 
 // Each tab has its own, so that games in two tabs can't overwrite each other. It changes while this
 // page is frozen in the tab's history, if the game goes on in a later one.
@@ -46,9 +36,6 @@ pub var number = first_number() else random_number()
 pub live land = sow(@number)
 pub var game = first_game()
 pub live sight = Sight.of(@number, @land.terrain, @game)
-pub var sketch: Sketch? = none
-pub live is_under_way = @sketch is not none
-pub var refused: Refused? = none
 
 // Whether this game was finished, and the browser wouldn't save it in the journal.
 pub var is_left_out = was_left_out()
@@ -59,9 +46,6 @@ pub live invitation = if @linked != @number and @game.is_at_stake() { @linked } 
 
 // The rings being played are those of the meadow that the page names, and whose ground it paints.
 tested claim @game.meadow == @land.meadow
-
-// The mushrooms that the latest stroke has lit. Strays light up too, so it gives nothing away.
-pub var touched: List<Mushroom> = []
 
 // The one kind of error that the review shows, or none for all of them.
 pub var lens: Fault? = none
@@ -98,7 +82,7 @@ fn arrive_again() {
   @number = first_number() else @number
   @game = first_game()
   @is_left_out = was_left_out()
-  rub_out()
+  sketch.take_back_and_clear_refusal()
   @lens = none
 }
 
@@ -121,52 +105,18 @@ fn save() {
   }
 }
 
-// Only the pointer that began a stroke can go on with it, so a second finger does no harm.
-pub fn begin_stroke(pointer: Int, point: Vector, is_echo: Bool) {
-  if @game.phase != :drawing or @invitation is not none { return }
-  if @sketch is some(sketch) and sketch.pointer != pointer { return }
-  @sketch = Sketch { pointer, trace: [point], is_echo }
-  @touched = []
-  if not is_echo { @refused = none }
-}
+pub live can_draw = @game.phase == :drawing and @invitation is none
 
-pub fn extend_stroke(pointer: Int, point: Vector) {
-  if edit @sketch is some(sketch) and sketch.pointer == pointer {
-    first_unseen = if sketch.is_echo { 1 } else { sketch.trace.size }
-    sketch.trace.push(point)
-    if sketch.is_echo and Stroke.of(sketch.trace) is none { return }
-
-    sketch.is_echo = false
-    @refused = none
-    for i in first_unseen..sketch.trace.size {
-      touch_mushrooms(sketch.trace[i - 1], sketch.trace[i])
-    }
+// Scores a stroke, or picks a mushroom for a tap, or else says why not.
+pub fn submit(trace: [Vector]) {
+  {
+    if Stroke.of(trace) is some(stroke) { score(stroke) } else { pick_at(trace[0]) }
+  } catch reason {
+    sketch.refuse(reason, trace)
   }
 }
 
-fn touch_mushrooms(from: Vector, to: Vector) {
-  for mushroom in @sight.standing {
-    is_near = Vector.at(mushroom.spot).distance_to_segment(from, to) <= touching
-    if is_near and not @touched.has(mushroom) {
-      chimes.ring_for_mushroom(@touched.size)
-      @touched.push(mushroom)
-    }
-  }
-}
-
-pub fn end_stroke(pointer: Int, point: Vector) {
-  extend_stroke(pointer, point)
-  ended = copy @sketch else return
-  if ended.pointer != pointer { return }
-
-  take_back_stroke()
-  if ended.is_echo { return }
-  submit(ended.trace) catch reason { refuse(reason, ended.trace) }
-  if @game.under_review() is some(attempt) { chimes.ring_for_score(attempt.errors.score()) }
-}
-
-fn submit(trace: [Vector]) {
-  stroke = Stroke.of(trace) else return pick_at(trace[0])
+fn score(stroke: Stroke) {
   @game.submit(stroke)
   save()
 
@@ -175,6 +125,8 @@ fn submit(trace: [Vector]) {
     @is_left_out = true
     save()
   }
+
+  if @game.under_review() is some(attempt) { chimes.ring_for_score(attempt.errors.score()) }
 }
 
 fn pick_at(point: Vector) {
@@ -185,47 +137,8 @@ fn pick_at(point: Vector) {
 // A refusal goes too, since its reason may no longer be true.
 pub fn put_back() {
   @game.put_back()
-  rub_out()
+  sketch.take_back_and_clear_refusal()
   save()
-}
-
-fn refuse(reason: Refusal, trace: [Vector]) {
-  @refused = Refused { reason, trace }
-  explain_refusal()
-}
-
-// The reason is shown over the meadow, where it may hide mushrooms, so it doesn't stay long.
-action explain_refusal() {
-  restart if running
-
-  await sleep(5s)
-}
-
-pub live is_explaining = explain_refusal.running
-
-pub fn lose_pointer(pointer: Int) {
-  if @sketch?.pointer == pointer { take_back_stroke() }
-}
-
-// Its line goes too, since that's no longer where it was aimed.
-pub fn spoil_stroke() {
-  if @sketch is some(sketch) and not sketch.is_echo { refuse(:meadow_moved, []) }
-  take_back_stroke()
-}
-
-pub fn take_back_stroke() { @sketch = none }
-
-pub fn rub_out() {
-  @sketch = none
-  @refused = none
-}
-
-// A button that's let go in another window may never be reported.
-task rub_out_on_leaving {
-  loop {
-    await Window.wait_for(["blur"])
-    rub_out()
-  }
 }
 
 pub fn look_at(fault: Fault?) { @lens = fault }
@@ -240,7 +153,7 @@ pub fn advance() {
 pub fn start_over() {
   @game = Game(@land.meadow)
   @is_left_out = false
-  rub_out()
+  sketch.take_back_and_clear_refusal()
   @lens = none
   save()
 }

@@ -7,6 +7,7 @@ import ./rules/grid { meadow_size }
 import ./rules/press { Press }
 import ./rules/remarks
 import ./rules/vector { Vector }
+import ./sketch
 
 // Where the meadow was on the screen when the stroke under way began.
 var place: Rect? = none
@@ -22,12 +23,12 @@ task hear_buttons {
 
 // A stroke can leave the meadow, so this hears the wheel anywhere in the window.
 task hold_the_wheel {
-  window.on_wheel(event => if play.is_under_way { event.prevent_default() }, passive: false)
+  window.on_wheel(event => if sketch.is_under_way { event.prevent_default() }, passive: false)
 }
 
 // The meadow may move, and even come back, while the pointer rests.
 task watch_the_meadow {
-  run while play.is_under_way
+  run while sketch.is_under_way
 
   loop {
     _ = await Window.next_frame()
@@ -42,32 +43,36 @@ pub view Stage() {
     is_played={true}
     class.ready={play.game.phase == :drawing}
     on.pointerdown={
-      if event.button != 0 { return }
-      if not play.is_under_way { @place = place_on_screen() }
-      play.begin_stroke(event.id, point_of(event), is_echo(event))
+      if event.button != 0 or not play.can_draw { return }
+      if not sketch.is_under_way { @place = place_on_screen() }
+      sketch.begin(event.id, may_be_second_tap(event))
+      follow(event.id, point_of(event))
     }
     on.pointermove={
       check_place()
-      for point in path_of(event) { play.extend_stroke(event.id, point) }
+      for point in path_of(event) { follow(event.id, point) }
     }
     on.pointerup={
       check_place()
-      play.end_stroke(event.id, point_of(event))
+      follow(event.id, point_of(event))
+      if sketch.end(event.id) is some(trace) { play.submit(trace) }
     }
     on.pointercancel={
       check_place()
-      play.lose_pointer(event.id)
+      sketch.take_back_if_drawn_by(event.id)
     }
-    on.contextmenu={if play.is_under_way { event.prevent_default() }}
+    on.contextmenu={if sketch.is_under_way { event.prevent_default() }}
   >
     if play.game.phase == :drawing and play.game.round > 0 {
       <div class="winter" aria-hidden="true">"Year {play.game.round + 1}"</div>
     }
-    if play.is_explaining and play.refused is some(refused) {
-      <p class="refusal" role="alert">{remarks.on_refusal(refused.reason)}</p>
+    if sketch.reason_shown is some(reason) {
+      <p class="refusal" role="alert">{remarks.on_refusal(reason)}</p>
     }
   </Layers>
 }
+
+fn follow(pointer: Int, point: Vector) { sketch.extend(pointer, point, play.sight.standing) }
 
 fn note_press(event: MouseEvent) {
   if event.target?.as<browser.Element>()?.closest("button") is none { return }
@@ -78,13 +83,15 @@ fn note_press(event: MouseEvent) {
 }
 
 // This goes by when the pointer went down, which on a busy page is well before it's heard.
-fn is_echo(event: PointerEvent) -> Bool {
+fn may_be_second_tap(event: PointerEvent) -> Bool {
   press = Press { pixel: Vector { x: event.client_x, y: event.client_y }, ms: event.time_stamp }
-  @button_presses.any(earlier => press.echoes(earlier))
+  @button_presses.any(earlier => press.repeats(earlier))
 }
 
 fn check_place() {
-  if play.is_under_way and place_on_screen() != @place { play.spoil_stroke() }
+  if sketch.is_under_way and place_on_screen() != @place {
+    sketch.take_back_and_say_why(:meadow_moved)
+  }
 }
 
 // A zoom or a move of the window changes this, even if the page's own layout stays as it is.
