@@ -3,6 +3,7 @@ import browser
 import fields
 import extra/data_table
 import widgets/toasts
+import ./best
 import ./paint/colors
 import ./play
 import ./review { Verdict }
@@ -34,7 +35,7 @@ pub view Ending() {
   <section class="ending">
     <div tabindex="-1" autofocus>
       <Verdict score={@total} title={habits.rank(@total)}>
-        "Out of {best_total}. Your best is {play.best}."
+        "Out of {best_total}. Your best is {best.counting(@total)}."
       </Verdict>
     </div>
     if play.is_left_out {
@@ -49,7 +50,7 @@ pub view Ending() {
       <button class="primary" on.click={if event.click_count < 2 { play.start_elsewhere() }}>
         "Play another"
       </button>
-      <button on.click={if event.click_count < 2 { play.start_over() }}>
+      <button on.click={if event.click_count < 2 { play.start_in(play.number) }}>
         "Replay"
       </button>
       <button on.click={if event.click_count < 2 { copy_result() }}>

@@ -1,6 +1,9 @@
 import test_tabs { BrowserTab, open_blank_tab }
 import ./player { draw, hand_on, open_meadow, reload, scores, visit }
+import ./rules/game { Game }
 import ./rules/hands { stroke_of }
+import ./rules/sowing { MeadowNumber, last_meadow, sow }
+import ./rules/vector { Vector }
 
 with test_tabs
 
