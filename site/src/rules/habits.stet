@@ -1,8 +1,10 @@
 // What a whole game's strokes say about the player.
 import ./entry { Entry }
 import ./game { Game }
+import ./lean { Lean, signed_radius_error }
+import ./mean { rounded_mean }
 import ./outcome { Outcome }
-import ./progress { Lean, Progress, rounded_mean }
+import ./progress { Progress }
 import ./score { Fault }
 
 pub fn lost_to(outcomes: [Outcome], fault: Fault) -> Int {
@@ -41,11 +43,8 @@ fn lean_of(outcomes: [Outcome]) -> Lean {
   claim (result == :small) == (10 * tenths <= -195 * outcomes.size)
   claim (result == :large) == (10 * tenths >= 195 * outcomes.size)
 
-  Lean.of(rounded_mean(outcomes.sum(signed_radius_error), outcomes.size))
-}
-
-fn signed_radius_error(outcome: Outcome) -> Int {
-  if outcome.is_too_small() { -Int(outcome.errors.radius) } else { Int(outcome.errors.radius) }
+  sum = outcomes.sum(outcome => signed_radius_error(outcome.errors, outcome.is_too_small()))
+  Lean.of(rounded_mean(sum, outcomes.size))
 }
 
 // A game's ending never disagrees about its rings' size with a journal that holds just that game.

@@ -1,25 +1,17 @@
 // What the journal's first plays say about the player. Means are in tenths, as they're shown.
-import ./entry { Entry, Year }
+import ./entry { Entry }
 import ./journal { Journal }
+import ./lean { Lean, signed_radius_error }
+import ./mean { is_mean, rounded_mean }
 import ./score { Fault }
 
 // The latest games are compared with as many before them.
 const span = 5
 
-// A mean radius error under this many tenths of a percent is true to size.
-const least_bias = 20
-
 pub table Trend | title: Str {
   better        | "better"
   worse         | "worse"
   same          | "the same"
-}
-
-pub type Lean = small | true_to_size | large
-
-// Which way rings run, by their mean radius error.
-pub fn Lean.of(bias: Int) -> Lean {
-  if bias.abs() < least_bias { :true_to_size } else if bias < 0 { :small } else { :large }
 }
 
 // The games run newest first.
@@ -77,11 +69,7 @@ pub fn Progress.radius_bias(self) -> Int {
   )
 
   years = @latest().flat_map(game => game.years)
-  rounded_mean(years.sum(signed_radius_error), years.size)
-}
-
-fn signed_radius_error(year: Year) -> Int {
-  if year.is_too_small { -Int(year.errors.radius) } else { Int(year.errors.radius) }
+  rounded_mean(years.sum(year => signed_radius_error(year.errors, year.is_too_small)), years.size)
 }
 
 pub fn Progress.on_radius(self) -> Text {
@@ -98,20 +86,3 @@ pub fn in_tenths(mean: Int) -> Text {
 
   "{mean / 10}.{mean % 10}"
 }
-
-pub fn rounded_mean(sum: Int, count: Int) -> Int {
-  require count > 0
-
-  claim is_mean(result, sum, count)
-
-  size = (2 * sum.abs() + count) / (2 * count)
-  if sum < 0 { -size } else { size }
-}
-
-// It's the nearest whole number to the true mean, and of two that are as near, the further from 0.
-spec fn is_mean(mean: Int, sum: Int, count: Int) -> Bool {
-  gap = 2 * (mean * count - sum)
-  if sum < 0 { -count <= gap < count } else { -count < gap <= count }
-}
-
-expect [14, 15, 25, -14, -15, -25].map(sum => rounded_mean(sum, 10)) == [1, 2, 3, -1, -2, -3]
