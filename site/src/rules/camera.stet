@@ -1,4 +1,5 @@
 // The square of the meadow that's in view.
+import ./bounds { Bounds }
 import ./grid { meadow_size }
 import ./outcome { Outcome }
 import ./vector { Vector }
@@ -15,12 +16,8 @@ pub data Camera { corner: Vector = Vector {}, side: F64 = whole_side }
 pub fn Camera.close_on(outcome: Outcome) -> Camera {
   center = Vector.at(outcome.ring.circle.center)
   reach = Vector { x: 1.0, y: 1.0 } * F64(outcome.ring.circle.radius)
-  var low = center - reach, high = center + reach
-  for point in outcome.points {
-    low = Vector { x: min(low.x, point.x), y: min(low.y, point.y) }
-    high = Vector { x: max(high.x, point.x), y: max(high.y, point.y) }
-  }
-
+  around_ring = Bounds { low: center - reach, high: center + reach }
+  Bounds { low, high } = around_ring.grown_to_hold(outcome.points)
   side = min(roominess * max(high.x - low.x, high.y - low.y), whole_side)
   x = ((low.x + high.x - side) / 2.0).clamp(0.0, whole_side - side)
   y = ((low.y + high.y - side) / 2.0).clamp(0.0, whole_side - side)

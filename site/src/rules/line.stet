@@ -1,6 +1,7 @@
 // A light copy of a stroke, for looking at. It has every point that was painted, since the flowers
 // are counted along them, and a stroke has at most 1,501 of those however long it is.
 import json { Json }
+import ./bounds { Bounds }
 import ./record { Reach }
 import ./stroke { Stroke }
 import ./vector { Vector }
@@ -15,12 +16,7 @@ pub type Line { left: Reach, top: Reach, right: Reach, bottom: Reach, shares: Li
 pub Line is Json
 
 pub fn Line.of(stroke: Stroke) -> Line {
-  var low = stroke.points[0], high = stroke.points[0]
-  for point in stroke.points {
-    low = Vector { x: min(low.x, point.x), y: min(low.y, point.y) }
-    high = Vector { x: max(high.x, point.x), y: max(high.y, point.y) }
-  }
-
+  Bounds { low, high } = Bounds.at(stroke.points[0]).grown_to_hold(stroke.points)
   var shares = List<u8>()
   for point in stroke.points {
     shares.put_le16(share_of(point.x, low.x, high.x))
