@@ -84,16 +84,8 @@ fn Ring.left_after(self, picks: [Spot]) -> List<Spot> {
   @mushrooms.filter(spot => not picks.has(spot))
 }
 
-// The player is never left with mushrooms that are all in a line, which no circle would fit.
-pub proof fn is_never_straight(ring: Ring) {
-  claim any a in ring.mushrooms {
-    any b in ring.mushrooms {
-      any c in ring.mushrooms { doubled_area(a, b, c) > 0 }
-    }
-  }
-}
-
-// Three of a ring's mushrooms make a triangle of at least a twentieth of its radius squared.
+// Three of a ring's mushrooms make a triangle of at least a twentieth of its radius squared. So the
+// player is never left with mushrooms that are all in a line, which no circle would fit.
 pub proof fn is_never_nearly_straight(ring: Ring) {
   spec radius = ring.circle.radius
   claim any a in ring.mushrooms {
