@@ -3,7 +3,7 @@
 import json { Json }
 import time { Date }
 import ./attempt { Attempt }
-import ./game { Basket, Game, standing_in }
+import ./game { Basket, Game, is_unfinished, standing_in }
 import ./line { Line }
 import ./meadow { Meadow, Round, round_count }
 import ./outcome { Outcome }
@@ -108,7 +108,8 @@ pub fn Entry.sight(self, land: Land, reviewed: Round?) -> Sight {
   })
 
   season = @season(land.meadow, round)
-  unfinished = season.rings.filter(ring => outcomes.all(outcome => outcome.ring.id != ring.id))
+  finished = outcomes.map(outcome => outcome.ring)
+  unfinished = season.rings.filter(ring => is_unfinished(ring, finished))
   Sight {
     number: @number,
     terrain: land.terrain,

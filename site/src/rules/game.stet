@@ -57,6 +57,9 @@ pub fn Game.season(self) -> Season {
   @meadow.seasons[@round].without(@basket())
 }
 
+// Each is as it was in the year that it was scored.
+pub fn Game.finished_rings(self) -> List<Ring> { @attempts.map(attempt => attempt.ring) }
+
 // A finished ring goes to flower, and has no mushrooms in later rounds. These are the rest.
 pub fn Game.unfinished_rings(self) -> List<Ring> {
   claim every ring in result { @season().rings.has(ring) }
@@ -67,27 +70,29 @@ pub fn Game.unfinished_rings(self) -> List<Ring> {
   // There's always a ring left to draw.
   claim result.size == 9 - @attempts.size and not result.is_empty()
 
-  proof each_attempt_takes_one_ring(@season(), @attempts)
-  @season().rings.filter(ring => is_unfinished(ring, @attempts))
+  finished = @finished_rings()
+  proof each_attempt_takes_one_ring(@season(), finished)
+  @season().rings.filter(ring => is_unfinished(ring, finished))
 }
 
-pub fn is_unfinished(ring: Ring, attempts: [Attempt]) -> Bool {
-  attempts.all(attempt => attempt.ring.id != ring.id)
+// A ring is a different one each year, but keeps its id.
+pub fn is_unfinished(ring: Ring, finished: [Ring]) -> Bool {
+  finished.all(other => other.id != ring.id)
 }
 
-proof fn each_attempt_takes_one_ring(season: Season, attempts: [Attempt]) {
-  require attempts.all_distinct(attempt => attempt.ring.id)
-  require every attempt in attempts { 0 <= attempt.ring.id < 9 }
+proof fn each_attempt_takes_one_ring(season: Season, finished: [Ring]) {
+  require finished.all_distinct(ring => ring.id)
+  require every ring in finished { 0 <= ring.id < 9 }
 
-  claim season.rings.count(ring => is_unfinished(ring, attempts)) == 9 - attempts.size
+  claim season.rings.count(ring => is_unfinished(ring, finished)) == 9 - finished.size
 
-  if attempts.last() is some(last) {
-    earlier = attempts[..attempts.size - 1]
+  if finished.last() is some(last) {
+    earlier = finished[..finished.size - 1]
     each_attempt_takes_one_ring(season, earlier)
     count_differs_at(
       season.rings,
-      last.ring.id,
-      ring => is_unfinished(ring, attempts),
+      last.id,
+      ring => is_unfinished(ring, finished),
       ring => is_unfinished(ring, earlier),
     )
   }

@@ -1,9 +1,8 @@
 // The proof that a pick takes exactly one mushroom. The strays and each ring lose whatever stands
 // at the picked spot, and no two mushrooms share a spot.
-import ./attempt { Attempt }
 import ./game { Game, crop_of, is_unfinished }
 import ./grid { Spot }
-import ./ring { Species }
+import ./ring { Ring, Species }
 import ./season { Mushroom, Season }
 
 pub proof fn one_more_pick(before: Game, after: Game, spot: Spot) {
@@ -32,41 +31,41 @@ pub proof fn one_more_pick(before: Game, after: Game, spot: Spot) {
     )
   }
 
-  crops_lose_a_spot(before.season(), after.season(), spot, before.attempts, 9)
-  spots_are_unshared(before.season(), before.attempts, 9)
+  crops_lose_a_spot(before.season(), after.season(), spot, before.finished_rings(), 9)
+  spots_are_unshared(before.season(), before.finished_rings(), 9)
   crops_are_standing(before)
   crops_are_standing(after)
-  all = crops(before.season(), before.attempts, 9)
+  all = crops(before.season(), before.finished_rings(), 9)
   permutation_filter(before.standing_mushrooms(), all, seen => seen.spot != spot)
   just_one_goes(all, spot)
 }
 
 // The strays, and the mushrooms of those of the first `count` rings that are unfinished.
-spec fn crops(season: Season, attempts: [Attempt], count: Int) -> [Mushroom] {
+spec fn crops(season: Season, finished: [Ring], count: Int) -> [Mushroom] {
   season.strays
-    + season.rings[..count].filter(ring => is_unfinished(ring, attempts)).flat_map(crop_of)
+    + season.rings[..count].filter(ring => is_unfinished(ring, finished)).flat_map(crop_of)
 }
 
-proof fn one_more_crop(season: Season, attempts: [Attempt], id: Int) {
+proof fn one_more_crop(season: Season, finished: [Ring], id: Int) {
   require 0 <= id < 9
 
   spec ring = season.rings[id]
-  claim crops(season, attempts, id + 1)
-    == crops(season, attempts, id)
-      + (if is_unfinished(ring, attempts) { crop_of(ring) } else { [] })
+  claim crops(season, finished, id + 1)
+    == crops(season, finished, id)
+      + (if is_unfinished(ring, finished) { crop_of(ring) } else { [] })
 }
 
-proof fn spots_are_unshared(season: Season, attempts: [Attempt], count: Int) {
+proof fn spots_are_unshared(season: Season, finished: [Ring], count: Int) {
   require 0 <= count <= 9
 
-  claim crops(season, attempts, count).all_distinct(seen => seen.spot)
-  claim every seen in crops(season, attempts, count) {
+  claim crops(season, finished, count).all_distinct(seen => seen.spot)
+  claim every seen in crops(season, finished, count) {
     every id in count..9 { season.rings[id].circle.stays_clear_of(seen.spot) }
   }
 
   if count > 0 {
-    spots_are_unshared(season, attempts, count - 1)
-    one_more_crop(season, attempts, count - 1)
+    spots_are_unshared(season, finished, count - 1)
+    one_more_crop(season, finished, count - 1)
   }
 }
 
@@ -74,7 +73,7 @@ proof fn crops_lose_a_spot(
   before: Season,
   after: Season,
   spot: Spot,
-  attempts: [Attempt],
+  finished: [Ring],
   count: Int,
 ) {
   require 0 <= count <= 9
@@ -83,10 +82,10 @@ proof fn crops_lose_a_spot(
     crop_of(after.rings[id]) == crop_of(before.rings[id]).filter(seen => seen.spot != spot)
   }
 
-  claim crops(after, attempts, count)
-    == crops(before, attempts, count).filter(seen => seen.spot != spot)
+  claim crops(after, finished, count)
+    == crops(before, finished, count).filter(seen => seen.spot != spot)
 
-  if count > 0 { crops_lose_a_spot(before, after, spot, attempts, count - 1) }
+  if count > 0 { crops_lose_a_spot(before, after, spot, finished, count - 1) }
 }
 
 proof fn strays_lose_a_spot(strays: [Mushroom], picks: [Spot], more: [Spot], spot: Spot) {
@@ -124,7 +123,7 @@ proof fn just_one_goes(standing: [Mushroom], spot: Spot) {
 }
 
 proof fn crops_are_standing(game: Game) {
-  claim is_permutation(game.standing_mushrooms(), crops(game.season(), game.attempts, 9))
+  claim is_permutation(game.standing_mushrooms(), crops(game.season(), game.finished_rings(), 9))
 
   prove game.season().rings[..9] == game.season().rings
 }
