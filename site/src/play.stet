@@ -3,9 +3,9 @@ import ./best
 import ./chimes
 import ./link
 import ./rules/game { Game }
-import ./rules/judge { Refusal }
 import ./rules/meadow { round_count }
 import ./rules/record { Record }
+import ./rules/refusal { Refusal }
 import ./rules/score { Fault }
 import ./rules/sight { Sight }
 import ./rules/sowing { MeadowNumber, last_meadow, sow }
@@ -96,7 +96,7 @@ fn score_or_pick(trace: [Vector]) {
 }
 
 fn pick_at(point: Vector) {
-  @sitting.game.pick(Tap.at(point).target(@sight.standing) else fail Refusal.too_short)
+  @sitting.game.pick(Tap.at(point).target(@sight.standing) else fail Refusal.no_mushroom)
   save()
 }
 

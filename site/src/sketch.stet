@@ -2,7 +2,7 @@
 import browser
 import ./chimes
 import ./rules/drag { Drag }
-import ./rules/judge { Refusal }
+import ./rules/refusal { Refusal }
 import ./rules/season { Mushroom }
 import ./rules/vector { Vector }
 

@@ -2,6 +2,7 @@
 import ./judge
 import ./outcome { Outcome }
 import ./oval { Oval }
+import ./refusal { Refusal }
 import ./ring { Ring }
 import ./score { Errors, Permille }
 import ./stroke { Stroke }
@@ -19,7 +20,7 @@ pub type Attempt {
   claim identical(@oval, Oval.under(@stroke))
   claim @errors == errors_of(@stroke, @oval, @ring)
 
-pub fn Attempt.new(stroke: Stroke, rings: [Ring]) -> Attempt fails judge.Refusal {
+pub fn Attempt.new(stroke: Stroke, rings: [Ring]) -> Attempt fails Refusal {
   require not rings.is_empty()
 
   claim succeeds == (judge.travel(stroke, judge.best_fit(stroke, rings)) >= 270)

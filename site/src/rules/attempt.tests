@@ -126,7 +126,7 @@ test "any scribble has an oval that can be drawn" (corners: List<(i8, i8)>) {
 test "a sliver around the center doesn't count, and would score nothing" {
   corners = [(300.0, 498.0), (700.0, 498.0), (700.0, 502.0), (300.0, 502.0), (300.0, 498.0)]
   sliver = stroke_of(corners.map(((x, y)) => Vector { x, y }))
-  expect Attempt(sliver, [sample_ring(0, 500, 500, 200)]) fails judge.Refusal.near_center
+  expect Attempt(sliver, [sample_ring(0, 500, 500, 200)]) fails Refusal.near_center
   expect errors_in(sliver).score() == 0
 }
 
@@ -134,6 +134,6 @@ test "a sliver around the center doesn't count, and would score nothing" {
 test "a pointer that jitters around the center doesn't count, and would score nothing" {
   corners = [(499.5, 499.5), (500.75, 499.5), (500.75, 500.75), (499.5, 500.75)]
   jitter = stroke_of(List.filled_by(41, i => Vector { x: corners[i % 4].0, y: corners[i % 4].1 }))
-  expect Attempt(jitter, [sample_ring(0, 500, 500, 200)]) fails judge.Refusal.near_center
+  expect Attempt(jitter, [sample_ring(0, 500, 500, 200)]) fails Refusal.near_center
   expect errors_in(jitter).score() == 0 and Oval.under(jitter).center.length().is_finite()
 }

@@ -1,9 +1,10 @@
 // A game: one ring to finish in each round, while the meadow ages.
 import ./attempt { Attempt }
 import ./grid { Spot }
-import ./judge { Refusal }
+import ./judge
 import ./meadow { Meadow, Round, round_count }
-import ./picking { one_more_pick }
+import ./pick_proof { one_more_pick }
+import ./refusal { Refusal }
 import ./ring { Ring }
 import ./score { full_marks }
 import ./season { Mushroom, Season }
@@ -266,13 +267,13 @@ pub fn Game.submit(edit self, stroke: Stroke) fails Refusal {
     fail Refusal.gone_to_flower
   }
 
-  @restore(stroke)
+  @score_against_rings(stroke)
 }
 
-// Gives a saved stroke its score again. This doesn't look at the flowers, since a game may have
-// been saved before they could refuse a stroke, and a reload mustn't take back that year and the
-// rest.
-pub fn Game.restore(edit self, stroke: Stroke) fails Refusal {
+// Every stroke gets its score here. A new one is first checked against the flowers, by `submit`. A
+// saved one isn't, since it may be from before they could refuse a stroke, and a reload mustn't
+// take back that year and the rest.
+pub fn Game.score_against_rings(edit self, stroke: Stroke) fails Refusal {
   if @phase != :drawing { return }
   @attempts.push(Attempt(stroke, @unfinished_rings()))
   @phase = :reviewing

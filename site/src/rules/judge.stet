@@ -1,5 +1,6 @@
 // Decides which ring a stroke is scored against, and whether it's scored at all.
 import ./oval { Oval }
+import ./refusal { Refusal }
 import ./ring { Ring }
 import ./stroke { Stroke }
 import ./vector { Vector }
@@ -13,19 +14,6 @@ const hub = 0.25
 
 // A stroke that sweeps this far about its own middle looks like a closed loop.
 const closed_degrees = 340
-
-// Why a stroke wasn't scored. One that's `beside_center` is a loop, but not around the ring's
-// center. One that's `near_center` does go around that, but too close to it. The last two are why a
-// tap couldn't pick its mushroom.
-pub type Refusal =
-  | too_short
-  | gone_to_flower
-  | stopped_short(degrees: Int)
-  | beside_center
-  | near_center
-  | meadow_moved
-  | basket_full
-  | ring_needs_it
 
 // How badly a stroke fits a ring, in hundredths of a unit. It's the mean distance from the stroke
 // to the outline, plus that from the ring's mushrooms to the stroke. Without the second part, a

@@ -56,7 +56,7 @@ pub fn Record.resume(self, take meadow: Meadow) -> Game {
     game.advance()
     @pick_again(edit game) catch _ { return game }
     stroke = Stroke.of(trace.map(it => Vector { x: it.x, y: it.y })) else return game
-    game.restore(stroke) catch _ { return game }
+    game.score_against_rings(stroke) catch _ { return game }
   }
 
   if not @is_reviewing { game.advance() }

@@ -1,5 +1,5 @@
 import ./hands { Hand }
-import ./judge { Refusal }
+import ./refusal { Refusal }
 import ./sample_games { five_in_meadow_7, pick_at_random }
 import ./sowing { sow }
 

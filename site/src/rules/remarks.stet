@@ -1,11 +1,12 @@
-// What the page says about a stroke.
-import ./judge { Refusal, least_degrees }
+// What the page says about a stroke or a tap.
+import ./judge { least_degrees }
 import ./outcome { Outcome }
+import ./refusal { Refusal }
 import ./score { Fault }
 
 pub fn on_refusal(reason: Refusal) -> Text {
   match reason {
-    :too_short => "Hold down and draw a whole ring, without letting go."
+    :no_mushroom => "Hold down and draw a whole ring, without letting go."
     :gone_to_flower => "That ring has already gone to flower. Pick an arc of mushrooms."
     :stopped_short(degrees) => "That went {percent_of_turn(degrees)}% of the way around. It takes {percent_of_turn(least_degrees)}% to count, so try again."
     :beside_center =>
