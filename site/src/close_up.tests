@@ -111,8 +111,8 @@ test "the true ring spreads both ways from the middle of the arc" {
 
 // The strokes of a game that ends at this ring, with one that's a little small and off center.
 fn game_up_to(seasons: [Season], round: Int, id: Int) -> List<Hand> {
-  earlier = List.filled_by(round, year => {
-    Hand.on(seasons[year].rings[(id + 1 + year) % ring_count].circle)
+  earlier = List.filled_by(round, before => {
+    Hand.on(seasons[before].rings[(id + 1 + before) % ring_count].circle)
   })
 
   exact = Hand.on(seasons[round].rings[id].circle)

@@ -15,11 +15,11 @@ import ./rules/remarks
 import ./rules/score { Errors, Fault }
 
 // A row of the table. Each kind of error has a field of the same name, with what it cost.
-data Year { year: Int, center: Int, radius: Int, oval: Int, shake: Int, score: Int }
-Year is fields.Fields
+data Row { year: Int, center: Int, radius: Int, oval: Int, shake: Int, score: Int }
+Row is fields.Fields
 
-fn Year.new(round: Int, errors: Errors) -> Year {
-  Year {
+fn Row.new(round: Int, errors: Errors) -> Row {
+  Row {
     year: round + 1,
     center: errors.cost_of(:center),
     radius: errors.cost_of(:radius),
@@ -61,11 +61,11 @@ pub view Ending() {
 }
 
 pub view Ledger(outcomes: [Outcome], year: view(Round) = view(round) { "{round + 1}" }) {
-  live years = List.filled_by(outcomes.size, i => Year(i, outcomes[i].errors))
+  live rows = List.filled_by(outcomes.size, i => Row(i, outcomes[i].errors))
   live columns = [data_table.column("year", "Year", sortable: false)]
     + Fault.all.map(fault => figures(fault.name, fault.title))
     + [figures("score", "Score")]
-  live table = data_table.table(@years, row => "{row.year}", @columns)
+  live table = data_table.table(@rows, row => "{row.year}", @columns)
 
   <data_table.Table table={@table} label="Points lost each year" cards={false} class="ledger">
     view cell(row, field) {

@@ -94,14 +94,14 @@ pub view OldGame(entry: Entry, round: Round?, on.choose: Round, on.back, childre
 
 view Years(entry: Entry, round: Round?, on.choose: Round) {
   <ol class="years" aria-label="Each year’s score">
-    for shown, year in entry.years key shown {
+    for shown, saved in entry.rounds key shown {
       <li aria-current={if round == shown { "step" } else { "false" }}>
         <button
           class="plain"
-          aria-label="Year {shown + 1}, {year.errors.score()} points"
+          aria-label="Year {shown + 1}, {saved.errors.score()} points"
           on.click={on.choose(shown)}
         >
-          <YearScore score={year.errors.score()}/>
+          <YearScore score={saved.errors.score()}/>
         </button>
       </li>
     }

@@ -15,7 +15,8 @@ import ./sowing { Land, MeadowNumber }
 
 type RingId = Int where 0 <= it < ring_count
 
-pub data Year {
+// What an entry keeps of one round.
+pub data SavedRound {
   ring: RingId,
   oval: Oval,
   errors: Errors,
@@ -24,7 +25,7 @@ pub data Year {
   basket: Basket = [],
 }
 
-pub Year is Json
+pub SavedRound is Json
 
 // A later game has a higher `serial`, even if the clock has been put back.
 pub type Entry {
@@ -33,11 +34,14 @@ pub type Entry {
   pub readonly number: MeadowNumber,
   pub readonly date: Date,
   pub readonly is_replay: Bool,
-  pub readonly years: List<Year>,
+  pub readonly rounds: List<SavedRound>,
 }
-  claim @years.size == round_count
+  claim @rounds.size == round_count
 
-pub Entry is Json { is_saved = true }
+pub Entry is Json {
+  is_saved = true
+  rounds as "years"
+}
 
 pub fn Entry.of(
   game: Game,
@@ -51,8 +55,8 @@ pub fn Entry.of(
 
   // It has the figures that the player saw.
   claim every round, attempt in game.attempts {
-    year = result.years[round]
-    year.errors == attempt.errors and year.ring == attempt.ring.id
+    saved = result.rounds[round]
+    saved.errors == attempt.errors and saved.ring == attempt.ring.id
   }
 
   claim result.total() == game.total()
@@ -64,12 +68,13 @@ pub fn Entry.of(
       and season.rings[attempt.ring.id] == attempt.ring
   }
 
-  years = List.filled_by(round_count, round => year_of(game.attempts[round], game.baskets[round]))
-  Entry { id, serial, number, date, is_replay, years }
+  rounds =
+    List.filled_by(round_count, round => SavedRound.of(game.attempts[round], game.baskets[round]))
+  Entry { id, serial, number, date, is_replay, rounds }
 }
 
-fn year_of(attempt: Attempt, basket: Basket) -> Year {
-  Year {
+fn SavedRound.of(attempt: Attempt, basket: Basket) -> SavedRound {
+  SavedRound {
     ring: attempt.ring.id,
     oval: attempt.oval,
     errors: attempt.errors,
@@ -79,9 +84,11 @@ fn year_of(attempt: Attempt, basket: Basket) -> Year {
   }
 }
 
-pub fn Entry.total(self) -> Int { @years.sum(year => year.errors.score()) }
+pub fn Entry.total(self) -> Int { @rounds.sum(saved => saved.errors.score()) }
 
-pub fn Entry.cost_of(self, fault: Fault) -> Int { @years.sum(year => year.errors.cost_of(fault)) }
+pub fn Entry.cost_of(self, fault: Fault) -> Int {
+  @rounds.sum(saved => saved.errors.cost_of(fault))
+}
 
 // This holds for whatever can be read as an entry, and not just for those that were written here.
 pub proof fn adds_up_to_700(entry: Entry) {
@@ -93,7 +100,7 @@ pub proof fn adds_up_to_700(entry: Entry) {
 // A year's mushrooms, less its picks. Only a damaged entry has picks that couldn't have been made,
 // and that can't be told without growing its meadow. Then the year is shown as it came up.
 fn Entry.season(self, meadow: Meadow, round: Round) -> Season {
-  (grown, basket) = (meadow.seasons[round], @years[round].basket)
+  (grown, basket) = (meadow.seasons[round], @rounds[round].basket)
   if grown.can_spare(basket) { grown.without(basket) } else { grown }
 }
 
@@ -101,10 +108,10 @@ fn Entry.season(self, meadow: Meadow, round: Round) -> Season {
 pub fn Entry.sight(self, land: Land, reviewed: Round?) -> Sight {
   round = reviewed else round_count - 1
   outcomes = List.filled_by(round + 1, i => Outcome {
-    points: @years[i].line.points(),
-    ring: @season(land.meadow, i).rings[@years[i].ring],
-    oval: @years[i].oval,
-    errors: @years[i].errors,
+    points: @rounds[i].line.points(),
+    ring: @season(land.meadow, i).rings[@rounds[i].ring],
+    oval: @rounds[i].oval,
+    errors: @rounds[i].errors,
   })
 
   season = @season(land.meadow, round)

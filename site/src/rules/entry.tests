@@ -66,6 +66,10 @@ test "a saved entry shows each year without its own picks" (
   expect_alike(entry.sight(land, none), Sight.of(number, land.terrain, game))
 }
 
+test "an entry's rounds are saved under the name that older pages gave them" {
+  expect json.encode(entry_of(42, the_seven(42))).contains(`"years":[{"ring":0,`)
+}
+
 test "an entry that was saved before picking has nothing picked" {
   entry = entry_of(42, the_seven(42))
   text = json.encode(entry).replace(`,"basket":[]`, "")
@@ -75,7 +79,7 @@ test "an entry that was saved before picking has nothing picked" {
 test "an entry with picks that no ring could spare still opens, with that year as it came up" {
   (land, entry) = (sow(42), entry_of(42, the_seven(42)))
   var damaged = copy entry
-  damaged.years[0].basket = land.meadow.seasons[0].rings[0].mushrooms[..8]
+  damaged.rounds[0].basket = land.meadow.seasons[0].rings[0].mushrooms[..8]
   expect damaged.sight(land, 0) == entry.sight(land, 0)
 }
 

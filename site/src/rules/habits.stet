@@ -55,9 +55,9 @@ pub proof fn ending_agrees_with_journal(game: Game, entry: Entry, progress: Prog
 
   claim lean_of(game.attempts.map(attempt => attempt.outcome())) == Lean.of(progress.radius_bias())
 
-  prove identical(progress.latest().flat_map(it => it.years), entry.years)
+  prove identical(progress.latest().flat_map(it => it.rounds), entry.rounds)
   prove every round, attempt in game.attempts {
-    entry.years[round].is_too_small == attempt.outcome().is_too_small()
+    entry.rounds[round].is_too_small == attempt.outcome().is_too_small()
   }
 }
 

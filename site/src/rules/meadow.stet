@@ -4,7 +4,7 @@ import ./season { Season, ring_count }
 
 pub const round_count = 7
 
-// Rounds are counted from 0.
+// A round is what the player knows as a year. Rounds are counted from 0, and years from 1.
 pub type Round = Int where 0 <= it < round_count
 
 // Each round, every ring is bigger about the same center, is of the same kind, and has no more

@@ -61,15 +61,15 @@ pub fn Means.trend(self) -> Trend? {
 
 // The mean radius error of the latest games' rings, which is negative if they run small.
 pub fn Progress.radius_bias(self) -> Int {
-  spec rings = @games[..min(5, @games.size)].flat_map(game => game.years)
+  spec rings = @games[..min(5, @games.size)].flat_map(game => game.rounds)
   claim is_mean(
     result,
     rings.sum(ring => (if ring.is_too_small { -1 } else { 1 }) * Int(ring.errors.radius)),
     rings.size,
   )
 
-  years = @latest().flat_map(game => game.years)
-  rounded_mean(years.sum(year => signed_radius_error(year.errors, year.is_too_small)), years.size)
+  rounds = @latest().flat_map(game => game.rounds)
+  rounded_mean(rounds.sum(it => signed_radius_error(it.errors, it.is_too_small)), rounds.size)
 }
 
 pub fn Progress.on_radius(self) -> Text {
