@@ -3,8 +3,6 @@
 import browser
 import ./paint/brush { Pen }
 import ./paint/ground
-import ./paint/ink
-import ./paint/mushrooms
 import ./paint/scene
 import ./paint/timing
 import ./rules/camera { Camera }
@@ -14,7 +12,6 @@ import ./rules/oval { Oval }
 import ./rules/score { Fault }
 import ./rules/season { Mushroom, ring_count }
 import ./rules/sight { Sight }
-import ./sketch
 
 // More pixels than this across cost frames, and can hardly be seen.
 const most_pixels = 1800
@@ -38,9 +35,10 @@ data Picture {
 // How often the browser has emptied a canvas, as a phone may while the page is in the background.
 var losses = 0
 
-// Only the meadow that `is_played` shows the stroke under way. Other attributes go to the canvas
-// that takes the pointer, and the children lie over it.
-pub view Layers(sight: Sight, lens: Fault?, is_played: Bool = false, children: view(), ...canvas) {
+// `on.paint_air` may add to each frame of the top canvas, so that a stroke can grow without this
+// view being drawn again. Other attributes go to the middle canvas, which takes the pointer, and
+// the children lie over all three.
+pub view Layers(sight: Sight, lens: Fault?, on.paint_air: Pen, children: view(), ...canvas) {
   var seconds_in_phase = 0.0
 
   // The view closes in on a stroke that's under review, since its errors may be only a few units
@@ -85,7 +83,7 @@ pub view Layers(sight: Sight, lens: Fault?, is_played: Bool = false, children: v
         :air => {
           clock = if prefers_stillness() { 0.0 } else { picture.seconds }
           scene.paint_lights(pen, sight, lens, @seconds_in_phase, clock)
-          if is_played { paint_sketch(pen) }
+          on.paint_air(pen)
         }
       }
 
@@ -112,7 +110,6 @@ pub view Layers(sight: Sight, lens: Fault?, is_played: Bool = false, children: v
   <div class="stage">
     // The ground is slow to paint, so the browser enlarges it for a close-up.
     <canvas
-      id={if is_played { "ground" } else { "old-ground" }}
       class="ground"
       aria-hidden="true"
       style.scale={@camera.zoom()}
@@ -120,29 +117,17 @@ pub view Layers(sight: Sight, lens: Fault?, is_played: Bool = false, children: v
       on.mount={await keep_painted(element, :ground)}
     ></canvas>
     <canvas
-      id={if is_played { "meadow" } else { "old-meadow" }}
       role="img"
       aria-label={@description}
       on.mount={await keep_painted(element, :meadow)}
       ...
     ></canvas>
-    <canvas
-      id={if is_played { "air" } else { "old-air" }}
-      class="air"
-      aria-hidden="true"
-      on.mount={await keep_painted(element, :air)}
-    ></canvas>
+    <canvas class="air" aria-hidden="true" on.mount={await keep_painted(element, :air)}></canvas>
     children()
   </div>
 }
 
 fn prefers_stillness() -> Bool { Window.matches_media("(prefers-reduced-motion: reduce)") }
-
-fn paint_sketch(pen: Pen) {
-  if sketch.refused is some(refused) { ink.paint_refused(pen, refused.trace) }
-  for lit in sketch.touched { mushrooms.paint(pen, lit.spot, lit.species, light: 1.0) }
-  ink.paint_wet(pen, sketch.trace)
-}
 
 fn pixels_across(canvas: HTMLCanvasElement) -> Int {
   (F64(canvas.client_width) * window.device_pixel_ratio).round().to_int_clamped(1, most_pixels)

@@ -47,7 +47,7 @@ pub view OldGame(entry: Entry, round: Round?, on.choose: Round, on.back, childre
       </button>
       children()
     </header>
-    <Layers sight={@sight} lens={if round is none { none } else { @lens }}/>
+    <Layers id="old-meadow" sight={@sight} lens={if round is none { none } else { @lens }}/>
     <div class="panel">
       <Years entry={entry} round={round} on.choose={choose(value)}/>
       if @sight.under_review() is some(outcome) {

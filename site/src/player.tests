@@ -11,10 +11,10 @@ import ./rules/sowing { MeadowNumber, sow }
 import ./rules/vector { Vector }
 
 // The game's three canvases, and two of those of a game in the journal.
-pub const ground = css("#ground")
+pub const ground = css("main > .game .ground")
 pub const canvas = css("#meadow")
-pub const air = css("#air")
-pub const old_ground = css("#old-ground")
+pub const air = css("main > .game .air")
+pub const old_ground = css(".journal .ground")
 pub const old_canvas = css("#old-meadow")
 
 pub const lenses = ["All errors", "Center", "Radius", "Oval", "Shake"]

@@ -1,6 +1,9 @@
 // The stroke that's under way, and the last one that was refused.
 import browser
 import ./chimes
+import ./paint/brush { Pen }
+import ./paint/ink
+import ./paint/mushrooms
 import ./rules/drag { Drag }
 import ./rules/refusal { Refusal }
 import ./rules/season { Mushroom }
@@ -13,15 +16,21 @@ var drag: Drag? = none
 pub live is_under_way = @drag is not none
 
 // The positions of the drag that count so far.
-pub var trace: List<Vector> = []
+var trace: List<Vector> = []
 
 // The mushrooms that those have lit. Strays light up too, so it gives nothing away.
-pub var touched: List<Mushroom> = []
+var touched: List<Mushroom> = []
 
 // A stroke that was refused stays in sight until the next is begun.
-pub data Refused { reason: Refusal, trace: List<Vector> }
-pub var refused: Refused? = none
+data Refused { reason: Refusal, trace: List<Vector> }
+var refused: Refused? = none
 pub live reason_shown = if show_reason.running { @refused?.reason } else { none }
+
+pub fn paint(pen: Pen) {
+  if @refused is some(refused) { ink.paint_refused(pen, refused.trace) }
+  for lit in @touched { mushrooms.paint(pen, lit.spot, lit.species, light: 1.0) }
+  ink.paint_wet(pen, @trace)
+}
 
 // Only the pointer that began a stroke can go on with it, so a second finger does no harm.
 pub fn begin(pointer: Int, may_be_second_tap: Bool) {

@@ -38,9 +38,10 @@ task watch_the_meadow {
 
 pub view Stage() {
   <Layers
+    id="meadow"
     sight={play.sight}
     lens={play.lens}
-    is_played={true}
+    on.paint_air={sketch.paint(value)}
     class.ready={play.game.phase == :drawing}
     on.pointerdown={
       if event.button != 0 or not play.can_draw { return }
