@@ -39,11 +39,11 @@ pub fn begin(pointer: Int, may_be_second_tap: Bool) {
   @drag = Drag(pointer, may_be_second_tap)
 }
 
-pub fn extend(pointer: Int, point: Vector, standing: [Mushroom]) {
+pub fn extend(pointer: Int, take points: List<Vector>, standing: [Mushroom]) {
   if not is_drawn_by(pointer) { return }
-  for position in @drag?.move_to(point) else [] {
-    if @trace.last() is some(last) { touch_mushrooms(last, position, standing) }
-    @trace.push(position)
+  for point in @drag?.move_through(points) else [] {
+    if @trace.last() is some(last) { touch_mushrooms(last, point, standing) }
+    @trace.push(point)
     @refused = none
   }
 }

@@ -47,15 +47,15 @@ pub view Stage() {
       if event.button != 0 or not play.can_draw { return }
       if not sketch.is_under_way { @place = place_on_screen() }
       sketch.begin(event.id, may_be_second_tap(event))
-      follow(event.id, point_of(event))
+      follow(event.id, [point_of(event)])
     }
     on.pointermove={
       check_place()
-      for point in path_of(event) { follow(event.id, point) }
+      follow(event.id, path_of(event))
     }
     on.pointerup={
       check_place()
-      follow(event.id, point_of(event))
+      follow(event.id, [point_of(event)])
       if sketch.end(event.id) is some(trace) { play.submit(trace) }
     }
     on.pointercancel={
@@ -73,7 +73,9 @@ pub view Stage() {
   </Layers>
 }
 
-fn follow(pointer: Int, point: Vector) { sketch.extend(pointer, point, play.sight.standing) }
+fn follow(pointer: Int, take points: List<Vector>) {
+  sketch.extend(pointer, points, play.sight.standing)
+}
 
 fn note_press(event: MouseEvent) {
   if event.target?.as<browser.Element>()?.closest("button") is none { return }

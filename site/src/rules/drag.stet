@@ -11,13 +11,13 @@ pub fn Drag.new(pointer: Int, may_be_second_tap: Bool) -> Drag {
 }
 
 // Returns the positions that count now, and didn't before.
-pub fn Drag.move_to(edit self, point: Vector) -> List<Vector> {
+pub fn Drag.move_through(edit self, take points: List<Vector>) -> List<Vector> {
   if edit @held_back is some(held) {
-    held.push(point)
+    held.extend(points)
     if Stroke.of(held) is none { return [] }
   }
 
-  @held_back.take() else [point]
+  @held_back.take() else points
 }
 
 test "each position counts once, but a second tap's not until it's 40 units long" {
@@ -25,7 +25,7 @@ test "each position counts once, but a second tap's not until it's 40 units long
   points: List<Vector> = [0.0, 39.9, 40.0, 41.0].map(x => Vector { x })
   var drag = Drag(1, may_be_second_tap), all = List<Vector>()
   for i, point in points {
-    more = drag.move_to(point)
+    more = drag.move_through([point])
     expect more.size == counted[i]
     all.extend(more)
   }
