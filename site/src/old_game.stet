@@ -1,16 +1,14 @@
 // A game from the journal: its ending, or one year's review.
 import icons { Icon }
 import locale
-import ./ending { Ledger }
 import ./layers { Layers }
 import ./panel { YearScore }
-import ./review { Review, Verdict }
+import ./review { Review }
 import ./rules/entry { Entry }
-import ./rules/game { best_total }
-import ./rules/habits
 import ./rules/meadow { Round }
 import ./rules/score { Fault }
 import ./rules/sowing { sow }
+import ./summary { Summary }
 
 // The children are more buttons for its heading.
 pub view OldGame(entry: Entry, round: Round?, on.choose: Round, on.back, children: view()) {
@@ -65,28 +63,25 @@ pub view OldGame(entry: Entry, round: Round?, on.choose: Round, on.back, childre
           </div>
         </Review>
       } else {
-        <section class="ending">
-          <div tabindex="-1" autofocus={@last_round is none}>
-            <Verdict score={entry.total()} title={habits.rank(entry.total())}>
-              "Out of {best_total}. Choose a year."
-            </Verdict>
-          </div>
-          <p class="omen">{habits.advice(@sight.outcomes)}</p>
-          <Ledger outcomes={@sight.outcomes}>
-            view year(shown) {
-              <button
-                class="link row-link"
-                aria-label="Year {shown + 1}"
-                autofocus={@last_round == shown}
-                on.click={choose(shown)}
-              >
-                "{shown + 1}"
-                <Icon name={icons.chevron_right}/>
-              </button>
-            }
-          </Ledger>
+        <Summary
+          total={entry.total()}
+          outcomes={@sight.outcomes}
+          note="Choose a year."
+          has_focus={@last_round is none}
+        >
+          view year(shown) {
+            <button
+              class="link row-link"
+              aria-label="Year {shown + 1}"
+              autofocus={@last_round == shown}
+              on.click={choose(shown)}
+            >
+              "{shown + 1}"
+              <Icon name={icons.chevron_right}/>
+            </button>
+          }
           <button class="primary onward" on.click={on.back()}>"Back to the list"</button>
-        </section>
+        </Summary>
       }
     </div>
   </div>

@@ -2,6 +2,7 @@
 import fields
 import extra/data_table
 import ./chart { Chart, Kind }
+import ./ledger { figures }
 import ./rules/journal { Journal }
 import ./rules/meadow { round_count }
 import ./rules/progress { Progress, Trend, in_tenths }
@@ -44,12 +45,12 @@ fn Row.new(progress: Progress, fault: Fault) -> Row {
 view Means(progress: Progress) {
   live rows = Fault.all.map(fault => Row(progress, fault))
   live comparison = [
-    column("earlier", "Previous {progress.earlier().size}"),
-    column("trend", "Trend"),
+    figures("earlier", "Previous {progress.earlier().size}"),
+    figures("trend", "Trend"),
   ]
   live columns = [
     data_table.column("kind", "Kind", sortable: false),
-    column("latest", "Latest {progress.latest().size}"),
+    figures("latest", "Latest {progress.latest().size}"),
   ] + (if progress.earlier().is_empty() { [] } else { @comparison[..] })
   live table = data_table.table(@rows, row => row.kind, @columns)
 
@@ -65,8 +66,4 @@ view Means(progress: Progress) {
       }
     }
   </data_table.Table>
-}
-
-fn column(field: Str, label: Str) -> data_table.Column {
-  data_table.column(field, label, sortable: false, numeric: true)
 }
