@@ -13,7 +13,7 @@ import ./sketch
 import ./stage { Stage }
 
 claim before shelf.forget(_) { dialog.confirm returned true }
-claim before link.follow() { dialog.confirm returned true }
+claim before play.follow_link() { dialog.confirm returned true }
 
 // On a phone, the page may have been scrolled a long way, to read the brief or a review's caption.
 task keep_meadow_in_view {
@@ -85,12 +85,16 @@ action leave_meadow() {
 // Back and Forward decline a question, so each new address is asked about afresh. A page that they
 // wake may still have a stroke under way, or be asking about "New meadow".
 task ask_about_link {
-  run while link.is_waiting
+  run while play.is_link_waiting
   restart on router.url, play.number
 
   sketch.take_back()
   leave_meadow.stop()
-  if await agrees_to_leave("in meadow {play.number}") { link.follow() } else { link.point_here() }
+  if await agrees_to_leave("in meadow {play.number}") {
+    play.follow_link()
+  } else {
+    link.point_at(play.number)
+  }
 }
 
 fn agrees_to_leave(place: Str) -> Bool {

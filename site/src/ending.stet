@@ -26,7 +26,7 @@ pub view Ending() {
       <button class="primary" on.click={if event.click_count < 2 { play.start_elsewhere() }}>
         "Play another"
       </button>
-      <button on.click={if event.click_count < 2 { play.start_in(play.number) }}>
+      <button on.click={if event.click_count < 2 { play.start_over() }}>
         "Replay"
       </button>
       <button on.click={if event.click_count < 2 { copy_result() }}>

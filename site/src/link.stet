@@ -1,27 +1,22 @@
 // The meadow that the page's address names, which isn't always the one that's being played.
 import router
-import ./play
 import ./rules/sowing { MeadowNumber }
 
 pub live meadow = MeadowNumber.of(try router.query("meadow")?.to_int())
 
-// A link to another meadow waits while a game is at stake. Nothing is played until the player has
-// chosen between them.
-pub live is_waiting = @meadow is some(linked) and linked != play.number and play.game.is_at_stake()
+pub fn point_at(number: MeadowNumber) { router.replace("?meadow={number}") }
 
-// Gives up the game for the link that's waiting.
-pub fn follow() {
-  if @is_waiting and @meadow is some(linked) { play.start_in(linked) }
-}
+// A link away from the meadow that's `played` has to wait if a game is at stake there. `on.arrive`
+// is for an address that changes, with nothing at stake, while the page stays loaded.
+pub helper watch(played: MeadowNumber, is_at_stake: Bool, on.arrive) {
+  pub live waiting = if @meadow != played and is_at_stake { @meadow } else { none }
 
-// Changes the address to that of the meadow that's being played.
-pub fn point_here() { router.replace("?meadow={play.number}") }
-
-// Back and Forward stay in this page if a fragment was added to its address, and the entries on
-// either side can come to name different meadows.
-task hear_back_and_forward {
-  loop {
-    await Window.wait_for(["popstate"])
-    if @meadow != play.number and not play.game.is_at_stake() { play.arrive_again() }
+  // Back and Forward stay in this page if a fragment was added to its address, and the entries on
+  // either side can come to name different meadows.
+  task hear_back_and_forward {
+    loop {
+      await Window.wait_for(["popstate"])
+      if @meadow != played and not is_at_stake { on.arrive() }
+    }
   }
 }

@@ -19,9 +19,11 @@ import ./sketch
 // A game `is_left_out` if it was finished, and the browser wouldn't save it in the journal.
 data Sitting { game: Game, is_left_out: Bool = false }
 
+live kept = saved_game.in_this_tab(on.outside_change: arrive_again())
+
 pub var number = meadow_to_open() else random_number()
 live land = sow(@number)
-var sitting = sitting_from(saved_game.record)
+var sitting = sitting_from(@kept.record)
 
 // The one kind of error that the review shows, or none for all of them.
 pub var lens: Fault? = none
@@ -29,14 +31,16 @@ pub var lens: Fault? = none
 pub live game = @sitting.game
 pub live is_left_out = @sitting.is_left_out
 pub live sight = Sight.of(@number, @land.terrain, @game)
-pub live can_draw = @game.phase == :drawing and not link.is_waiting
+
+// While a link waits, nothing is played until the player has chosen between it and the game.
+live links = link.watch(@number, @game.is_at_stake(), on.arrive: arrive_again())
+pub live is_link_waiting = @links.waiting is not none
+pub live can_draw = @game.phase == :drawing and not @is_link_waiting
 
 // The rings being played are those of the meadow that the page names, and whose ground it paints.
 tested claim @game.meadow == @land.meadow
 
-fn meadow_to_open() -> MeadowNumber? {
-  saved_game.record?.meadow_to_open(link.meadow) else link.meadow
-}
+fn meadow_to_open() -> MeadowNumber? { @kept.record?.meadow_to_open(link.meadow) else link.meadow }
 
 fn random_number() -> MeadowNumber { 1 + Random.below(last_meadow) }
 
@@ -59,21 +63,24 @@ fn change_game(number: MeadowNumber, saved: Record?) {
 }
 
 // Shows what a reload would.
-pub fn arrive_again() {
-  change_game(meadow_to_open() else @number, saved_game.record)
-}
+fn arrive_again() { change_game(meadow_to_open() else @number, @kept.record) }
 
-pub fn start_in(number: MeadowNumber) {
+fn start_in(number: MeadowNumber) {
   change_game(number, none)
   save()
 }
+
+pub fn start_over() { start_in(@number) }
+
+// Gives up the game for the link that's waiting.
+pub fn follow_link() { start_in(@links.waiting else return) }
 
 // Starts a game in any meadow but this one.
 pub fn start_elsewhere() {
   var other = @number
   while other == @number { other = random_number() }
   start_in(other)
-  link.point_here()
+  link.point_at(other)
 }
 
 // Scores a stroke, or picks a mushroom for a tap, or else says why not.
@@ -110,7 +117,7 @@ pub fn put_back() {
 pub fn look_at(fault: Fault?) { @lens = fault }
 
 pub fn advance() {
-  if @game.phase != :reviewing or link.is_waiting { return }
+  if @game.phase != :reviewing or @is_link_waiting { return }
   @sitting.game.advance()
   @lens = none
   save()
@@ -118,6 +125,6 @@ pub fn advance() {
 
 // This follows every move, since the page can be closed or reloaded at any moment.
 fn save() {
-  saved_game.save(Record.of(@number, @game, is_left_out: @is_left_out))
+  @kept.save(Record.of(@number, @game, is_left_out: @is_left_out))
   if @game.attempts.size == round_count { best.save_if_higher(@game.total()) }
 }
