@@ -2,13 +2,13 @@
 import icons { Icon }
 import locale
 import ./layers { Layers }
-import ./panel { YearScore }
 import ./review { Review }
 import ./rules/entry { Entry }
 import ./rules/meadow { Round }
 import ./rules/score { Fault }
 import ./rules/sowing { sow }
 import ./summary { Summary }
+import ./years { YearScore, Years }
 
 // The children are more buttons for its heading.
 pub view OldGame(entry: Entry, round: Round?, on.choose: Round, on.back, children: view()) {
@@ -47,7 +47,17 @@ pub view OldGame(entry: Entry, round: Round?, on.choose: Round, on.back, childre
     </header>
     <Layers id="old-meadow" sight={@sight} lens={if round is none { none } else { @lens }}/>
     <div class="panel">
-      <Years entry={entry} round={round} on.choose={choose(value)}/>
+      <Years scores={entry.rounds.map(saved => saved.errors.score())} current={round}>
+        view scored(shown, score) {
+          <button
+            class="plain"
+            aria-label="Year {shown + 1}, {score} points"
+            on.click={choose(shown)}
+          >
+            <YearScore score={score}/>
+          </button>
+        }
+      </Years>
       if @sight.under_review() is some(outcome) {
         <Review tabs_id="old-faults" outcome={outcome} lens={@lens} on.look={@lens = value}>
           <div class="steps">
@@ -85,22 +95,6 @@ pub view OldGame(entry: Entry, round: Round?, on.choose: Round, on.back, childre
       }
     </div>
   </div>
-}
-
-view Years(entry: Entry, round: Round?, on.choose: Round) {
-  <ol class="years" aria-label="Each year’s score">
-    for shown, saved in entry.rounds key shown {
-      <li aria-current={if round == shown { "step" } else { "false" }}>
-        <button
-          class="plain"
-          aria-label="Year {shown + 1}, {saved.errors.score()} points"
-          on.click={on.choose(shown)}
-        >
-          <YearScore score={saved.errors.score()}/>
-        </button>
-      </li>
-    }
-  </ol>
 }
 
 // With nowhere to go, it's only marked as disabled, so that it keeps the focus.

@@ -7,10 +7,14 @@ import ./ending { Ending }
 import ./play
 import ./review { Review }
 import ./rules/meadow { round_count }
+import ./years { Years }
 
 pub view Panel() {
   <div class="panel">
-    <Years/>
+    <Years
+      scores={play.game.attempts.map(attempt => attempt.errors.score())}
+      current={if play.game.phase == :over { none } else { play.game.round }}
+    />
     if play.sight.under_review() is some(outcome) {
       <Review
         tabs_id="faults"
@@ -43,20 +47,3 @@ fn advance_on_enter(review: HTMLElement) {
     capture: true,
   )
 }
-
-view Years() {
-  <ol class="years" aria-label="Each year’s score">
-    for round in 0..round_count {
-      is_current = round == play.game.round and play.game.phase != :over
-      <li aria-current={if is_current { "step" } else { "false" }}>
-        if play.game.attempts.get(round) is some(attempt) {
-          <YearScore score={attempt.errors.score()}/>
-        } else {
-          "{round + 1}"
-        }
-      </li>
-    }
-  </ol>
-}
-
-pub view YearScore(score: Int) { <b style.--share="{score}%">"{score}"</b> }
