@@ -228,7 +228,7 @@ html, body { background: var(--night); }
 .contents p, .contents h2 { margin: 0; }
 .contents h2 { font: 500 1.4rem/1.25 var(--font-heading); letter-spacing: 0; }
 
-.findings { display: grid; grid-template-columns: minmax(0, 1fr) 20rem; gap: 1rem 2rem; }
+.chart-and-means { display: grid; grid-template-columns: minmax(0, 1fr) 20rem; gap: 1rem 2rem; }
 .means { display: grid; grid-template-columns: minmax(0, 1fr); gap: 0.4rem; align-content: start; }
 .means .omen { margin-top: 0.4rem; color: var(--gold); }
 .means .ledger td:last-child { font-weight: 400; }
@@ -302,7 +302,7 @@ html, body { background: var(--night); }
 }
 
 @media (max-width: 42rem) {
-  .findings { grid-template-columns: minmax(0, 1fr); }
+  .chart-and-means { grid-template-columns: minmax(0, 1fr); }
   .entry { grid-template: "total place" "costs costs" / 3.6rem 1fr; }
 }
 

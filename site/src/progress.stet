@@ -14,7 +14,7 @@ pub view ProgressReport(journal: Journal) {
   <section class="progress">
     <h2>"Progress"</h2>
     if @progress is some(progress) {
-      <div class="findings">
+      <div class="chart-and-means">
         <Chart games={progress.games}/>
         <div class="means">
           <Means progress={progress}/>
