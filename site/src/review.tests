@@ -32,6 +32,21 @@ test "each kind of error is listed with its size and its cost" {
   ]
 }
 
+test "the README's first year goes as it says" {
+  set_time_limit(2m)
+  tab = open_meadow()
+  load_review(tab, [circle(111.0, 658.0, 354.0)])
+  expect tab.texts(css(".verdict")) == ["100 Fairy-made A ring of 16 chanterelles"]
+  load_review(tab, [circle(99.9, 669.1, 354.0)])
+  expect tab.texts(css(".verdict")) == ["80 Fit for dancing A ring of 16 chanterelles"]
+  expect tab.texts(role(:tab))[1..] == [
+    "Center 10.0% of a radius to the right −10",
+    "Radius 10.0% too small −10",
+    "Oval Perfectly round 0",
+    "Shake Perfectly steady 0",
+  ]
+}
+
 test "each verdict is given from its least score to its greatest" {
   set_time_limit(6m)
   (percent, score, title) = each(
