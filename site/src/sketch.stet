@@ -91,7 +91,8 @@ pub fn take_back_if_drawn_by(pointer: Int) {
   if is_drawn_by(pointer) { take_back() }
 }
 
-// Its line doesn't stay in sight, as a refused stroke's does.
+// Its line goes, though a refused stroke's would stay. A drag that's still held back goes
+// unremarked.
 pub fn take_back_and_say_why(reason: Refusal) {
   if not @trace.is_empty() { refuse(reason, []) }
   take_back()
